@@ -1,0 +1,75 @@
+// Greedy set cover. Patterns are numbered from 0, and a file is given as the patterns that exclude
+// it, with none repeated.
+
+pub spec fn is_covered(file: [Size], patterns: [Size]) -> Bool {
+  any pattern in file { patterns.has(pattern) }
+}
+
+// Whether there's a file that `pattern` excludes and no other of `patterns` does.
+pub spec fn is_needed(files: [List<Size>], patterns: [Size], pattern: Size) -> Bool {
+  any file in files {
+    file.has(pattern) and every other in file { other == pattern or not patterns.has(other) }
+  }
+}
+
+// Returns, in order, a few patterns that exclude all the files that any pattern does.
+pub fn choose(files: [List<Size>], pattern_count: Size) -> List<Size> {
+  claim every file in files { file.is_empty() or is_covered(file, result) }
+  claim every pattern in result { is_needed(files, result, pattern) }
+
+  without_spares(files, pick_greedily(files, pattern_count).sorted())
+}
+
+fn pick_greedily(files: [List<Size>], pattern_count: Size) -> List<Size> {
+  claim every file in files { file.is_empty() or is_covered(file, result) }
+
+  var picked = List<Size>(), left = files.filter(file => not file.is_empty())
+  while not left.is_empty() {
+    invariant every file in files {
+      file.is_empty() or left.has(file) or is_covered(file, picked)
+    }
+
+    best = most_common(left, pattern_count)
+    picked.push(best)
+    left.retain(file => not file.has(best))
+  }
+
+  picked
+}
+
+// Returns the pattern that excludes the most files. A tie goes to the earliest.
+fn most_common(files: [List<Size>], pattern_count: Size) -> Size {
+  var counts = List.filled(pattern_count, 0)
+  for file in files {
+    for pattern in file { counts[pattern] += 1 }
+  }
+
+  counts.find_max_by(count => count) else panic("a file that's left has a pattern")
+}
+
+// Later picks can add up to cover an earlier one, which is then a spare. The last pattern is tried
+// first, so that earlier ones stay.
+fn without_spares(files: [List<Size>], picked: [Size]) -> List<Size> {
+  claim every file in files {
+    if is_covered(file, picked) { is_covered(file, result) }
+  }
+
+  claim every pattern in result { is_needed(files, result, pattern) }
+
+  var kept = copy picked
+  for at, pattern in reverse picked {
+    invariant every file in files {
+      if is_covered(file, picked) { is_covered(file, kept) }
+    }
+
+    invariant every each in kept { picked[..at].has(each) or is_needed(files, kept, each) }
+
+    is_spare = files.all(file => {
+      not file.has(pattern) or file.any(other => other != pattern and kept.has(other))
+    })
+
+    if is_spare { kept.retain(other => other != pattern) }
+  }
+
+  kept
+}
