@@ -1,0 +1,40 @@
+// Reads the exclusion list, and says what each line asks of fnmatch. README.md has the rules.
+import ./paths
+
+// A line of the list. Blank lines and comments are patterns too, which normally match nothing.
+// GNU tar has no comments, so a line such as #*# has to be checked like any other.
+pub data Pattern { line: List<u8> }
+
+pub data ZeroByte { line_number: Int }
+
+pub fn parse(list: [u8]) -> List<Pattern> {
+  var patterns = List<Pattern>()
+  if list.is_empty() { return patterns }
+
+  for line in (list.strip_suffix("\n") else list).split('\n') {
+    if line.has(0) { fail ZeroByte { line_number: patterns.size + 1 } }
+    patterns.push(Pattern { line })
+  }
+
+  patterns
+}
+
+pub fn Pattern.text(self) -> [u8] { paths.line_content(@line).trim_end() }
+
+pub fn Pattern.is_blank_or_comment(self) -> Bool { @text().is_empty() or @text().starts_with("#") }
+
+pub fn Pattern.is_for_folders(self) -> Bool { @text().ends_with("/") }
+
+// The pattern matches a path if fnmatch, with no flags, says that one of these does.
+pub fn Pattern.globs(self) -> List<List<u8>> {
+  var glob = @text()
+  if glob.is_empty() { return [] }
+
+  // Paths have lost their leading dot and their final slash, so the pattern does too.
+  if glob == "." or glob.starts_with("./") { glob = glob[1..] }
+  while glob.ends_with("/") { glob = glob[..glob.size - 1] }
+  if glob.is_empty() { return [['/']] }
+
+  // The second glob matches the part of a path after any slash, which a leading star does already.
+  if glob[0] is '/' | '*' { [glob] } else { [glob, concat(["*/", glob])] }
+}

@@ -1,0 +1,30 @@
+fn globs(line: [u8]) -> List<Text> { Pattern { line }.globs().map(glob => glob.utf8_lossy()) }
+
+test "every line is kept as it was written" {
+  lines = parse(each("# old\r\n\n*.o \n", "# old\r\n\n*.o ")).map(each => each.line.utf8_lossy())
+  expect lines == ["# old\r", "", "*.o "]
+  expect parse("") == []
+}
+
+test "a zero byte is refused, since it would cut the pattern short in C" {
+  expect parse("a\n*\0.o\n") fails ZeroByte { line_number: 2 }
+}
+
+test "a pattern matches at any depth, unless it starts at the top" {
+  expect globs("a/b") == ["a/b", "*/a/b"]
+  expect globs(".cache") == [".cache", "*/.cache"]
+  expect globs("*.o") == ["*.o"]
+  expect globs(each("/a", "./a", "/a/", "/a//")) == ["/a"]
+  expect globs(each("/", ".", "./")) == ["/"]
+}
+
+test "blanks count at the start of a line, and not at its end" {
+  expect globs(each("/a \t", "/a\r", "\u{feff}/a")) == ["/a"]
+  expect globs(" a") == [" a", "*/ a"]
+  expect globs(each("", " ", "\r")) == []
+}
+
+test "a final slash limits a pattern to folders" {
+  expect Pattern { line: "cache/\r" }.is_for_folders()
+  expect not Pattern { line: "cache/*" }.is_for_folders()
+}
