@@ -1,0 +1,323 @@
+// Decides what becomes of each pattern, given which patterns match which paths.
+import ./cover
+import ./tree { Tree }
+
+pub type Verdict =
+  | kept                     // the shorter list needs it
+  | unmatched                // it excludes nothing today, and stays for review
+  | dropped(by: List<Size>)  // these kept patterns exclude all that it does
+  | dangerous                // it excludes something protected, and is set aside
+
+// Whether the pattern is in the proposed list.
+pub fn Verdict.stays(self) -> Bool { self is :kept | :unmatched }
+
+pub data Plan {
+  verdicts: List<Verdict>,      // one for each pattern
+  now_saved: List<Size>,        // the listed nodes whose fate changes
+  excluders: List<List<Size>>,  // for each node, the old patterns that exclude it
+  protection: List<Bool>,       // for each node, whether it's protected
+}
+
+spec fn is_listed(tree: Tree, at: Size) -> Bool {
+  tree.nodes.get(at) is some(node) and node.presence is :listed
+}
+
+spec fn catches_protected(tree: Tree, matches: [List<Size>], pattern: Size) -> Bool {
+  any at in 0..tree.nodes.size {
+    tree.is_protected(at) and tree.excludes(matches, pattern, at)
+  }
+}
+
+spec fn catches_listed(tree: Tree, matches: [List<Size>], pattern: Size) -> Bool {
+  any at in 0..tree.nodes.size { is_listed(tree, at) and tree.excludes(matches, pattern, at) }
+}
+
+spec fn old_list_excludes(tree: Tree, matches: [List<Size>], at: Size) -> Bool {
+  any pattern: Size { tree.excludes(matches, pattern, at) }
+}
+
+spec fn new_list_excludes(
+  tree: Tree,
+  matches: [List<Size>],
+  verdicts: [Verdict],
+  at: Size,
+) -> Bool {
+  any pattern, verdict in verdicts {
+    verdict is :kept | :unmatched and tree.excludes(matches, pattern, at)
+  }
+}
+
+// Whether a node is listed, and `pattern` is the only kept one that excludes it.
+spec fn depends_on(
+  tree: Tree,
+  matches: [List<Size>],
+  verdicts: [Verdict],
+  at: Size,
+  pattern: Size,
+) -> Bool {
+  is_listed(tree, at) and tree.excludes(matches, pattern, at) and every other, verdict in verdicts {
+    if verdict is :kept and other != pattern { not tree.excludes(matches, other, at) }
+  }
+}
+
+// `matches` has, for each of the tree's nodes, the patterns that match its own path.
+pub fn Plan.new(tree: Tree, matches: [List<Size>], pattern_count: Size) -> Plan {
+  require every found in matches {
+    every pattern in found { pattern < pattern_count }
+  }
+
+  claim result.verdicts.size == pattern_count
+
+  // No pattern that stays matches a protected path, or any folder above one.
+  claim every pattern, verdict in result.verdicts {
+    if verdict.stays() { not catches_protected(tree, matches, pattern) }
+  }
+
+  // A listed file is still excluded exactly if a harmless pattern excluded it before.
+  claim every at in 0..tree.nodes.size {
+    if is_listed(tree, at) {
+      new_list_excludes(tree, matches, result.verdicts, at) == any pattern in 0..pattern_count {
+        tree.excludes(matches, pattern, at) and not catches_protected(tree, matches, pattern)
+      }
+    }
+  }
+
+  // No file's fate changes unannounced, and none is announced in vain.
+  claim every at: Size {
+    result.now_saved.has(at)
+      == (is_listed(tree, at)
+        and old_list_excludes(tree, matches, at)
+          != new_list_excludes(tree, matches, result.verdicts, at))
+  }
+
+  claim every pattern, verdict in result.verdicts {
+    (verdict is :dangerous) == catches_protected(tree, matches, pattern)
+  }
+
+  claim every pattern, verdict in result.verdicts {
+    (verdict is :unmatched)
+      == not (catches_protected(tree, matches, pattern) or catches_listed(tree, matches, pattern))
+  }
+
+  // The patterns that are named beside a dropped one are kept, and do all of its work.
+  claim every pattern, verdict in result.verdicts {
+    if verdict is :dropped(others) {
+      (every other in others { result.verdicts.get(other) is some(:kept) })
+        and every at in 0..tree.nodes.size {
+          if is_listed(tree, at) and tree.excludes(matches, pattern, at) {
+            any other in others { tree.excludes(matches, other, at) }
+          }
+        }
+    }
+  }
+
+  // The list can't lose another pattern: each kept one has a file that no other excludes.
+  claim every pattern, verdict in result.verdicts {
+    if verdict is :kept {
+      any at in 0..tree.nodes.size { depends_on(tree, matches, result.verdicts, at, pattern) }
+    }
+  }
+
+  excluders = tree.excluders(matches)
+  protection = tree.protection()
+  listed = tree.nodes.map(node => node.presence is :listed)
+  is_dangerous = excludes_any(excluders, protection, pattern_count)
+  is_used = excludes_any(excluders, listed, pattern_count)
+  prove every pattern in 0..pattern_count {
+    is_dangerous[pattern] == catches_protected(tree, matches, pattern)
+  }
+
+  prove every pattern in 0..pattern_count {
+    is_used[pattern] == catches_listed(tree, matches, pattern)
+  }
+
+  files = harmless_excluders(excluders, listed, is_dangerous)
+  prove every at in 0..tree.nodes.size {
+    every pattern: Size {
+      files[at].has(pattern)
+        == (is_listed(tree, at)
+          and pattern < pattern_count
+          and tree.excludes(matches, pattern, at)
+          and not is_dangerous[pattern])
+    }
+  }
+
+  verdicts = judge(files, is_dangerous, is_used)
+  prove every at in 0..tree.nodes.size {
+    if is_listed(tree, at) {
+      new_list_excludes(tree, matches, verdicts, at) == not files[at].is_empty()
+    }
+  }
+
+  prove every at in 0..tree.nodes.size {
+    old_list_excludes(tree, matches, at) == not excluders[at].is_empty()
+  }
+
+  prove every at in 0..tree.nodes.size {
+    every pattern in 0..pattern_count {
+      if is_only_kept(files[at], verdicts, pattern) {
+        depends_on(tree, matches, verdicts, at, pattern)
+      }
+    }
+  }
+
+  var now_saved = List<Size>()
+  for at in 0..tree.nodes.size {
+    invariant every done: Size {
+      now_saved.has(done)
+        == (done < at
+          and listed[done]
+          and files[done].is_empty()
+          and not excluders[done].is_empty())
+    }
+
+    if listed[at] and files[at].is_empty() and not excluders[at].is_empty() { now_saved.push(at) }
+  }
+
+  Plan { verdicts, now_saved, excluders, protection }
+}
+
+// Returns what the new list has to cover: for each listed node, the harmless patterns that exclude
+// it.
+fn harmless_excluders(
+  excluders: [List<Size>],
+  listed: [Bool],
+  is_dangerous: [Bool],
+) -> List<List<Size>> {
+  require listed.size == excluders.size
+  claim result.size == excluders.size
+  claim every at in 0..excluders.size {
+    every pattern: Size {
+      result[at].has(pattern)
+        == (listed[at] and excluders[at].has(pattern) and is_dangerous.get(pattern) == false)
+    }
+  }
+
+  List.filled_by(
+    excluders.size,
+    at => excluders[at].filter(pattern => listed[at] and not is_dangerous[pattern]),
+  )
+}
+
+spec fn is_only_kept(file: [Size], verdicts: [Verdict], pattern: Size) -> Bool {
+  file.has(pattern)
+    and every other in file { other == pattern or verdicts.get(other) is not some(:kept) }
+}
+
+fn judge(files: [List<Size>], is_dangerous: [Bool], is_used: [Bool]) -> List<Verdict> {
+  require is_used.size == is_dangerous.size
+  proved require every file in files {
+    every pattern in file {
+      pattern < is_used.size and is_used[pattern] and not is_dangerous[pattern]
+    }
+  }
+
+  claim result.size == is_dangerous.size
+  claim every pattern, verdict in result {
+    (verdict is :dangerous) == is_dangerous[pattern]
+      and (verdict is :unmatched) == not (is_dangerous[pattern] or is_used[pattern])
+  }
+
+  claim every file in files {
+    file.is_empty() or any pattern in file { result[pattern] is :kept }
+  }
+
+  claim every pattern, verdict in result {
+    if verdict is :kept {
+      any at in 0..files.size { is_only_kept(files[at], result, pattern) }
+    }
+  }
+
+  claim every pattern, verdict in result {
+    if verdict is :dropped(others) {
+      (every other in others { result.get(other) is some(:kept) }) and every file in files {
+        if file.has(pattern) { cover.is_covered(file, others) }
+      }
+    }
+  }
+
+  pattern_count = is_dangerous.size
+  kept = cover.choose(files, pattern_count)
+  prove every pattern in kept {
+    pattern < pattern_count and is_used[pattern] and not is_dangerous[pattern]
+  }
+
+  var verdicts = List<Verdict>()
+  for next in 0..pattern_count {
+    invariant verdicts.size == next
+    invariant every pattern, verdict in verdicts {
+      (verdict is :dangerous) == is_dangerous[pattern]
+        and (verdict is :unmatched) == not (is_dangerous[pattern] or is_used[pattern])
+        and (verdict is :kept) == kept.has(pattern)
+    }
+
+    invariant every pattern, verdict in verdicts {
+      if verdict is :dropped(others) {
+        (every other in others { kept.has(other) }) and every file in files {
+          if file.has(pattern) { cover.is_covered(file, others) }
+        }
+      }
+    }
+
+    verdicts.push(
+      if is_dangerous[next] {
+        :dangerous
+      } else if not is_used[next] {
+        :unmatched
+      } else if kept.has(next) {
+        :kept
+      } else {
+        :dropped(replacements(files, kept, next, pattern_count))
+      }
+    )
+  }
+
+  verdicts
+}
+
+// Says for each pattern whether it excludes any of the selected nodes.
+fn excludes_any(excluders: [List<Size>], selected: [Bool], pattern_count: Size) -> List<Bool> {
+  require selected.size == excluders.size
+  claim result.size == pattern_count
+  claim every pattern in 0..pattern_count {
+    result[pattern] == any at in 0..excluders.size { selected[at] and excluders[at].has(pattern) }
+  }
+
+  var found = List.filled(pattern_count, false)
+  for at, patterns in excluders {
+    invariant found.size == pattern_count
+    invariant every pattern in 0..pattern_count {
+      found[pattern] == any done in 0..at { selected[done] and excluders[done].has(pattern) }
+    }
+
+    if not selected[at] { continue }
+    for index, each in patterns {
+      invariant found.size == pattern_count
+      invariant every pattern in 0..pattern_count {
+        found[pattern]
+          == (patterns[..index].has(pattern)
+            or any done in 0..at { selected[done] and excluders[done].has(pattern) })
+      }
+
+      found[each] = true
+    }
+  }
+
+  found
+}
+
+// Returns a few of the kept patterns that together exclude all the files that `dropped` does.
+fn replacements(
+  files: [List<Size>],
+  kept: [Size],
+  dropped: Size,
+  pattern_count: Size,
+) -> List<Size> {
+  claim every pattern in result { kept.has(pattern) }
+  claim every file in files {
+    if file.has(dropped) and cover.is_covered(file, kept) { cover.is_covered(file, result) }
+  }
+
+  own = files.filter(file => file.has(dropped))
+  cover.choose(own.map(file => file.filter(pattern => kept.has(pattern))), pattern_count)
+}
