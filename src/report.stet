@@ -1,0 +1,151 @@
+// Writes the report that the operator reads.
+import ./exclusions { Pattern }
+import ./plan { Plan, Verdict }
+import ./tree { Tree }
+
+// How many catches are shown under a dangerous pattern. The list of changed files is never cut.
+const max_catches = 10
+
+pub data Report { patterns: read List<Pattern>, tree: read Tree, plan: read Plan }
+
+pub fn Report.text(self) -> Text {
+  counts = @excluded_counts()
+  var set_aside = "", dropped = "", kept = "", unmatched = ""
+  for at, verdict in @plan.verdicts {
+    heading = "  {@label(at)}  ({counts[at].with_noun("path")})\n"
+    match verdict {
+      :dangerous => set_aside += heading + @catches(at)
+      :dropped(others) =>
+        dropped += heading + others.map(other => "    covered by {@label(other)}\n").join("")
+      :kept => kept += heading
+      :unmatched => if not @is_comment(at) { unmatched += "  {@label(at)}\n" }
+    }
+  }
+
+  @summary()
+    + section("Set aside, because they catch protected paths", set_aside)
+    + section("Protected, but not in the listing (check the spelling)", @missing_lines())
+    + section("Dropped, because kept patterns exclude the same paths", dropped)
+    + section("Kept", kept)
+    + section("Kept for review, because they match nothing today", unmatched)
+    + section("Now saved, because only dangerous patterns excluded them", @now_saved_lines())
+}
+
+// Whether something precious was at risk, or may still be.
+pub fn Report.needs_attention(self) -> Bool {
+  @plan.verdicts.has(:dangerous) or not @missing_lines().is_empty()
+}
+
+fn section(title: Str, lines: Str) -> Text {
+  if lines.is_empty() { "" } else { "\n{title}:\n{lines}" }
+}
+
+fn Report.label(self, pattern: Size) -> Text {
+  "line {pattern + 1}: {printable(@patterns[pattern].text())}"
+}
+
+// A line that starts with # and matches something is reported like any other pattern.
+fn Report.is_comment(self, pattern: Size) -> Bool {
+  @plan.verdicts[pattern] is :unmatched and @patterns[pattern].is_blank_or_comment()
+}
+
+fn Report.summary(self) -> Text {
+  var verdicts = List<Verdict>()
+  for at, verdict in @plan.verdicts {
+    if not @is_comment(at) { verdicts.push(verdict) }
+  }
+
+  staying = verdicts.count(verdict => verdict.stays())
+  dangerous = verdicts.count(verdict => verdict is :dangerous)
+  dropped = verdicts.count(verdict => verdict is :dropped(_))
+  listed = @tree.nodes.count(node => node.presence is :listed)
+  "The proposed list has {staying.with_commas()} of {verdicts.size.with_noun("pattern")}: "
+    + "{dangerous.with_commas()} set aside, {dropped.with_commas()} dropped.\n"
+    + "It changes the fate of {@plan.now_saved.size.with_commas()} of {listed.with_noun("listed path")}.\n"
+}
+
+// Returns how many listed paths each pattern excludes.
+fn Report.excluded_counts(self) -> List<Int> {
+  var counts = List.filled(@patterns.size, 0)
+  for at, node in @tree.nodes {
+    if node.presence is not :listed { continue }
+    for pattern in @plan.excluders[at] { counts[pattern] += 1 }
+  }
+
+  counts
+}
+
+fn Report.is_caught(self, at: Size, pattern: Size) -> Bool {
+  @plan.protection[at] and @plan.excluders[at].has(pattern)
+}
+
+// Names the protected paths that a pattern excludes. A folder stands for all that's in it.
+fn Report.catches(self, pattern: Size) -> Text {
+  var lines = "", count = 0
+  for at, node in @tree.nodes {
+    if not @is_caught(at, pattern) { continue }
+    if node.parent is some(parent) and @is_caught(parent, pattern) { continue }
+    count += 1
+    if count > max_catches { continue }
+
+    var top = at
+    while @tree.nodes[top].parent is some(above) and @plan.excluders[above].has(pattern) {
+      top = above
+    }
+
+    through = if top == at {
+      ""
+    } else {
+      "  (through the folder {printable(@tree.nodes[top].path)})"
+    }
+
+    lines += "    catches {printable(node.path)}{through}\n"
+  }
+
+  if count > max_catches {
+    lines += "    and {(count - max_catches).with_commas()} more\n"
+  }
+
+  lines
+}
+
+fn Report.missing_lines(self) -> Text {
+  var lines = ""
+  for node in @tree.nodes {
+    if node.is_marked and node.presence is :absent { lines += "  {printable(node.path)}\n" }
+  }
+
+  lines
+}
+
+fn Report.now_saved_lines(self) -> Text {
+  var lines = ""
+  for at in @plan.now_saved {
+    numbers = @plan.excluders[at].sorted().map(pattern => "{pattern + 1}")
+    noun = if numbers.size == 1 { "line" } else { "lines" }
+    mark = if @plan.protection[at] { "protected, " } else { "" }
+    lines += "  {printable(@tree.nodes[at].path)}  ({mark}was excluded by {noun} {numbers.join(", ")})\n"
+  }
+
+  lines
+}
+
+// Writes control characters and bytes that aren't UTF-8 as \xNN, so that a file's name can't forge
+// a line of the report. A backslash before an x is written that way too, so no two names look
+// alike.
+pub fn printable(name: [u8]) -> Text {
+  var text = "", at = 0
+  while at < name.size {
+    if name.decode_char(at) is some((char, size))
+        and not char.is_unsafe_to_print()
+        and not name[at..].starts_with(`\x`) {
+      text.push_char(char)
+      at += size
+    } else {
+      text += `\x` + Int(name[at]).hex(2)
+      at += 1
+    }
+  }
+
+  text
+}
