@@ -19,6 +19,11 @@ pub fn parse(list: [u8]) -> List<Pattern> {
   patterns
 }
 
+// Returns a list with just these lines, each as it was written.
+pub fn render(patterns: [Pattern], positions: [Size]) -> List<u8> {
+  positions.flat_map(at => concat([patterns[at].line, "\n"]))
+}
+
 pub fn Pattern.text(self) -> [u8] { paths.line_content(@line).trim_end() }
 
 pub fn Pattern.is_blank_or_comment(self) -> Bool { @text().is_empty() or @text().starts_with("#") }

@@ -1,4 +1,4 @@
-// prune-exclusions EXCLUSIONS LISTING PROTECTED
+// prune-exclusions EXCLUSIONS LISTING PROTECTED [-o FILE] [-0]
 //
 // Reads the three files, has fnmatch match the patterns, and prints what it proposes.
 import cli
@@ -16,11 +16,16 @@ data Options {
   exclusions: cli.File,  // the patterns, one on each line
   listing: cli.File,     // the machine's files
   protected: cli.File,   // the files and folders that must always be saved
+  out: cli.File?,        // where to write the proposed list
   null: Bool,            // the listing's paths end with zero bytes, as from find -print0
 }
 
 Options is cli.Cli {
-  exclusions as "EXCLUSIONS", listing as "LISTING", protected as "PROTECTED", null as "-0 --null"
+  exclusions as "EXCLUSIONS",
+  listing as "LISTING",
+  protected as "PROTECTED",
+  out as "-o --out",
+  null as "-0 --null"
 }
 
 type Failure { message: Text }
@@ -55,8 +60,32 @@ fn explain(error: matching.MatchError) -> Text {
   }
 }
 
+fn is_an_input(out: cli.File, options: Options) -> Bool {
+  io.is_same_file(out.path(), options.exclusions.path())
+    or io.is_same_file(out.path(), options.listing.path())
+    or io.is_same_file(out.path(), options.protected.path())
+}
+
+fn save_list(out: cli.File, list: [u8], options: Options) {
+  {
+    if is_an_input(out, options) {
+      fail Failure {
+        message: "{out.text()} is one of the inputs, so choose another file for --out",
+      }
+    }
+
+    io.save_or_print(out.path(), add => add(list))
+  } catch io.Error(e) {
+    fail Failure { message: "{e.unquoted()}" }
+  }
+}
+
 // Returns whether the report needs attention.
 fn run(options: Options) -> Bool {
+  // Nothing is proposed unless the matching succeeded.
+  claim before save_list(_, _, _) { matching.matches returned _ }
+  claim before io.write_stdout(_) { matching.matches returned _ }
+
   patterns = read_patterns(options.exclusions)
   tree = Tree.new(
     read_paths(options.listing, if options.null { :zero } else { :newline }),
@@ -65,6 +94,10 @@ fn run(options: Options) -> Bool {
 
   matches = matching.matches(patterns, tree.nodes) catch e { fail Failure { message: explain(e) } }
   plan = Plan.new(tree, matches, patterns.size)
+  if options.out is some(out) {
+    save_list(out, exclusions.render(patterns, plan.proposed()), options)
+  }
+
   findings = Report { patterns, tree, plan }
   io.write_stdout(findings.text()) catch e {
     fail Failure { message: "the report is incomplete: {e}" }

@@ -58,12 +58,26 @@ test "a missing file is an error, and not an empty list" {
   expect Log.lines == ["prune-exclusions: {file}: no such file or folder"]
 }
 
-test "an odd answer from fnmatch is an error, with no report" {
+test "an odd answer from fnmatch is an error, with no report and no list" {
   Fs.files = disk_with("/a\n", "/a\n", "")
-  Env.arguments = inputs
+  Env.arguments = inputs + ["-o", "new"]
   Libc.fnmatch.answer_next(:ok([1, -1]))
-  expect main() == 2 and Stdout.out == ""
+  expect main() == 2 and Stdout.out == "" and not Fs.files.has("new")
   expect Log.lines == [
     "prune-exclusions: fnmatch returned -1, which is neither match nor no match, for the pattern on line 1 and the path /a",
   ]
+}
+
+test "the proposed list is the old one, less the lines that were dropped or set aside" {
+  Fs.files =
+    disk_with("# Junk\r\n/tmp/*\n/tmp/ \r\n\n*.db\n/mnt", "/tmp/\n/tmp/a\n/b.db\n", "/b.db")
+  Env.arguments = inputs + ["--out", "new"]
+  expect main() == 1 and Fs.files["new"] == "# Junk\r\n/tmp/ \r\n\n/mnt\n".bytes
+}
+
+test "an input is never overwritten" {
+  Fs.files = disk_with("/a\n/a\n", "/a\n/b\n", "/b\n")
+  Env.arguments = inputs + ["-o", inputs[each(0..3)]]
+  expect main() == 2 and Stdout.out == "" and Log.lines[0].contains("is one of the inputs")
+  expect Fs.files == disk_with("/a\n/a\n", "/a\n/b\n", "/b\n")
 }

@@ -177,6 +177,20 @@ pub fn Plan.new(tree: Tree, matches: [List<Size>], pattern_count: Size) -> Plan 
   Plan { verdicts, now_saved, excluders, protection }
 }
 
+// Returns the positions of the proposed list's patterns, in order.
+pub fn Plan.proposed(self) -> List<Size> {
+  claim every pattern: Size {
+    result.has(pattern) == (@verdicts.get(pattern) is some(:kept | :unmatched))
+  }
+
+  var positions = List<Size>()
+  for at, verdict in @verdicts {
+    if verdict.stays() { positions.push(at) }
+  }
+
+  positions
+}
+
 // Returns what the new list has to cover: for each listed node, the harmless patterns that exclude
 // it.
 fn harmless_excluders(

@@ -21,8 +21,18 @@ expect_text() {
 printf '/tmp\n*.o\n' > list
 printf '/tmp/a.o\n/tmp/b\n/home/c\n' > listing
 printf '/home\n' > protected
-expect_exit 0 "$PROGRAM" list listing protected
+expect_exit 0 "$PROGRAM" list listing protected -o new
 expect_text out 'covered by line 1: /tmp'
+printf '/tmp\n' | cmp - new
+
+# An input isn't overwritten under another name either.
+ln -s list link
+expect_exit 2 "$PROGRAM" list listing protected -o link
+expect_text err 'is one of the inputs'
+printf '/tmp\n*.o\n' | cmp - list
+
+expect_exit 2 "$PROGRAM" list listing protected -o missing/new
+expect_text err 'no such file or folder'
 
 # The listing can come from a pipe.
 printf '/home/c.o\0' | expect_exit 1 "$PROGRAM" -0 list /dev/stdin protected
