@@ -81,3 +81,132 @@ test "an input is never overwritten" {
   expect main() == 2 and Stdout.out == "" and Log.lines[0].contains("is one of the inputs")
   expect Fs.files == disk_with("/a\n/a\n", "/a\n/b\n", "/b\n")
 }
+
+// What follows is a slow model of the spec and of README.md's pattern rules. It shares nothing with
+// the program, not even fnmatch. Few names are used, so that patterns and paths often meet.
+table Name | text: Str {
+  a        | "a"
+  b        | "b"
+  ab       | "ab"
+}
+
+table Piece | text: Str {
+  a         | "a"
+  b         | "b"
+  slash     | "/"
+  star      | "*"
+  question  | "?"
+}
+
+type DrawnPath = (Name, Name?, Name?)
+type DrawnPattern = (Piece, Piece?, Piece?, Piece?)
+
+fn path_text(drawn: DrawnPath) -> Text {
+  "/{drawn.0.text}" + [drawn.1, drawn.2].filter_map(name => "/{(try name).text}").join("")
+}
+
+fn pattern_text(drawn: DrawnPattern) -> Text {
+  "{drawn.0.text}" + [drawn.1, drawn.2, drawn.3].filter_map(piece => "{(try piece).text}").join("")
+}
+
+fn wildcard_match(glob: Str, text: Str) -> Bool {
+  if glob.is_empty() { return text.is_empty() }
+  if glob[0] == '*' and wildcard_match(glob[1..], text) { return true }
+  if text.is_empty() { return false }
+  if glob[0] == '*' { return wildcard_match(glob, text[1..]) }
+  (glob[0] == '?' or glob[0] == text[0]) and wildcard_match(glob[1..], text[1..])
+}
+
+fn model_matches(pattern: Str, path: Str, is_folder: Bool) -> Bool {
+  if pattern.ends_with("/") and not is_folder { return false }
+  var glob = pattern
+  while glob.size > 1 and glob.ends_with("/") { glob = glob[..glob.size - 1] }
+  for start in 0..path.size {
+    if (start == 0 or path[start - 1] == '/') and wildcard_match(glob, path[start..]) {
+      return true
+    }
+  }
+
+  false
+}
+
+data Machine { listed: List<Text>, protected: List<Text> }
+
+fn Machine.excludes(self, pattern: Str, path: Str) -> Bool {
+  for end in 0..path.size {
+    if path[end] == '/' and model_matches(pattern, path[..max(end, 1)], true) { return true }
+  }
+
+  has_contents = (@listed + @protected).any(other => other.starts_with("{path}/"))
+  model_matches(pattern, path, has_contents or not @listed.has(path))
+}
+
+fn Machine.is_protected(self, path: Str) -> Bool {
+  @protected.any(named => path == named or path.starts_with("{named}/"))
+}
+
+fn Machine.is_dangerous(self, pattern: Str) -> Bool {
+  (@listed + @protected).any(path => @is_protected(path) and @excludes(pattern, path))
+}
+
+fn Machine.skipped(self, list: [Text]) -> List<Text> {
+  @listed.filter(path => list.any(pattern => @excludes(pattern, path)))
+}
+
+// Returns the lines under a title of the report, without their first indent.
+fn section_lines(report: Str, title: Str) -> List<Text> {
+  section = report.split_text("\n\n").first_where(each => each.starts_with(title)) else return []
+  section.lines()[1..].map(line => "{line[2..]}")
+}
+
+// Returns the pattern in "line 3: PATTERN", which may have a count after it.
+fn named_pattern(line: Str) -> Text {
+  after = line.cut_text(": ").1 else panic("the line names a pattern")
+  "{after.cut(' ').0}"
+}
+
+test "the list and the report agree with the model" (
+  drawn_list: List<DrawnPattern>,
+  drawn_listing: List<DrawnPath>,
+  drawn_protected: (DrawnPath?, DrawnPath?),
+) {
+  list = drawn_list.map(drawn => pattern_text(drawn))
+  machine = Machine {
+    listed: Set.of(drawn_listing.map(drawn => path_text(drawn))).keys(),
+    protected: [drawn_protected.0, drawn_protected.1].filter_map(drawn => path_text(try drawn)),
+  }
+
+  Fs.files = disk_with(list.join("\n"), machine.listed.join("\n"), machine.protected.join("\n"))
+  Env.arguments = inputs + ["-o", "new"]
+  expect main() != 2
+  report = Stdout.out.utf8_lossy()
+  proposed = Fs.files["new"].utf8_lossy().lines().map(line => "{line}")
+
+  expect not proposed.any(pattern => machine.is_dangerous(pattern))
+  harmless = list.filter(pattern => not machine.is_dangerous(pattern))
+  still_skipped = machine.skipped(proposed)
+  expect still_skipped == machine.skipped(harmless)
+
+  changed = machine.skipped(list).filter(path => not still_skipped.has(path))
+  expect section_lines(report, "Now saved").map(line => "{line.cut(' ').0}").sorted()
+    == changed.sorted()
+
+  set_aside = section_lines(report, "Set aside").filter(line => line.starts_with("line"))
+  expect set_aside.map(line => named_pattern(line))
+    == list.filter(pattern => machine.is_dangerous(pattern))
+
+  unmatched = harmless.filter(pattern => machine.skipped([pattern]).is_empty())
+  expect proposed.filter(pattern => unmatched.has(pattern)) == unmatched
+  expect section_lines(report, "Kept for review").map(line => named_pattern(line)) == unmatched
+
+  explanations = section_lines(report, "Dropped")
+    .join("\n")
+    .split_text("\nline")
+    .filter(each => not each.is_empty())
+  expect explanations.size == harmless.size - proposed.size
+  for explanation in explanations {
+    named = explanation.lines().map(line => named_pattern(line))
+    expect named[1..].all(pattern => proposed.has(pattern))
+    expect Set.of(machine.skipped(named[1..])).has_all(Set.of(machine.skipped(named[..1])))
+  }
+}
