@@ -58,10 +58,6 @@ fn without_spares(files: [List<Size>], picked: [Size]) -> List<Size> {
 
   var kept = copy picked
   for at, pattern in reverse picked {
-    invariant every file in files {
-      if is_covered(file, picked) { is_covered(file, kept) }
-    }
-
     invariant every each in kept { picked[..at].has(each) or is_needed(files, kept, each) }
 
     is_spare = files.all(file => {

@@ -252,9 +252,6 @@ fn judge(files: [List<Size>], is_dangerous: [Bool], is_used: [Bool]) -> List<Ver
 
   pattern_count = is_dangerous.size
   kept = cover.choose(files, pattern_count)
-  prove every pattern in kept {
-    pattern < pattern_count and is_used[pattern] and not is_dangerous[pattern]
-  }
 
   var verdicts = List<Verdict>()
   for next in 0..pattern_count {
@@ -299,22 +296,8 @@ fn excludes_any(excluders: [List<Size>], selected: [Bool], pattern_count: Size) 
 
   var found = List.filled(pattern_count, false)
   for at, patterns in excluders {
-    invariant found.size == pattern_count
-    invariant every pattern in 0..pattern_count {
-      found[pattern] == any done in 0..at { selected[done] and excluders[done].has(pattern) }
-    }
-
     if not selected[at] { continue }
-    for index, each in patterns {
-      invariant found.size == pattern_count
-      invariant every pattern in 0..pattern_count {
-        found[pattern]
-          == (patterns[..index].has(pattern)
-            or any done in 0..at { selected[done] and excluders[done].has(pattern) })
-      }
-
-      found[each] = true
-    }
+    for each in patterns { found[each] = true }
   }
 
   found

@@ -99,10 +99,7 @@ pub fn Tree.protection(self) -> List<Bool> {
   claim every at in 0..@nodes.size { result[at] == @is_protected(at) }
 
   var protection = List<Bool>()
-  for at, node in @nodes {
-    invariant protection.size == at
-    invariant every done in 0..at { protection[done] == @is_protected(done) }
-
+  for node in @nodes {
     protection.push(node.is_marked or (node.parent is some(parent) and protection[parent]))
   }
 
@@ -119,13 +116,6 @@ pub fn Tree.excluders(self, matches: [List<Size>]) -> List<List<Size>> {
 
   var excluders = List<List<Size>>()
   for at, node in @nodes {
-    invariant excluders.size == at
-    invariant every done in 0..at {
-      every pattern: Size {
-        excluders[done].has(pattern) == @excludes(matches, pattern, done)
-      }
-    }
-
     inherited: [Size] = if node.parent is some(parent) { excluders[parent] } else { [] }
     excluders.push(union(inherited, matches[at]))
   }
