@@ -18,3 +18,17 @@
 5. Each dropped pattern is shown with surviving patterns that exclude everything it did.
 6. If fnmatch answers anything but match or no match, I get an error and no list.
 7. My three input files are never changed.
+
+## Other rules
+- Each greedy pick is the pattern that excludes the most listed paths that are left. A tie goes to
+  the earliest line.
+- A pick that the other picks turn out to cover is dropped too, trying the last line first.
+- A listed folder has a fate to keep, like a file. A folder that's only implied by its contents doesn't.
+- A protected path that isn't in the listing is taken to be possibly a folder, so `name/` catches it.
+- Matching is by UTF-8 characters whatever the user's locale, and by bytes for a name that isn't UTF-8.
+- A line loses a leading byte-order mark and a final carriage return. A path read with `-0` doesn't.
+- A zero byte in a line is an error, and so is a `-0` listing that doesn't end with one.
+- Blank lines and comments stay in the proposed list, and the report doesn't count them.
+- The report shows ten catches at most under a dangerous pattern. "Now saved" is never cut.
+- The report writes control characters, bytes that aren't UTF-8, and a backslash before an x as `\xNN`.
+- The proposed list is written even when the exit code is 1.
