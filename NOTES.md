@@ -25,7 +25,9 @@
 - A pick that the other picks turn out to cover is dropped too, trying the last line first.
 - A listed folder has a fate to keep, like a file. A folder that's only implied by its contents doesn't.
 - A protected path that isn't in the listing is taken to be possibly a folder, so `name/` catches it.
-- Matching is by UTF-8 characters whatever the user's locale, and by bytes for a name that isn't UTF-8.
+- Matching is by UTF-8 characters whatever the user's locale. It's by bytes where the pattern, or the
+  part of the path that it's tried on, isn't UTF-8. Some versions of glibc also accept a match by bytes
+  anywhere, so that `caf??` matches `café`, as it then does in tar.
 - A line loses a leading byte-order mark and a final carriage return. A path read with `-0` doesn't.
 - A zero byte in a line is an error, and so is a `-0` listing that doesn't end with one.
 - Blank lines and comments stay in the proposed list, and the report doesn't count them.

@@ -1,5 +1,7 @@
 import glue
 import ./helpers { tree_of }
+import ./paths
+import ./tree { Tree }
 
 fn paths_matched(pattern: Str, listing: Str) -> List<Text> {
   tree = tree_of(listing)
@@ -36,6 +38,12 @@ test "a backslash escapes, and a bracket that isn't closed is a plain character"
 
 test "a pattern is found once, though both its globs match" {
   expect paths_matched("?*b", "/a/ab") == ["/a/ab"]
+}
+
+test "a name is matched by its characters, even in a folder whose name isn't UTF-8" {
+  tree = Tree.new(paths.parse(concat(["/a/", [0xff], "/é/café"]), :newline), [])
+  found = matches(exclusions.parse("caf?\n*caf[é]\n?/caf?\n/?/caf?\n/caf?\n?caf?"), tree.nodes)
+  expect found.last() == [0, 1, 2]
 }
 
 test "answers from several calls stay with their paths" {

@@ -123,7 +123,7 @@ pub fn Tree.excluders(self, matches: [List<Size>]) -> List<List<Size>> {
   excluders
 }
 
-fn union(first: [Size], second: [Size]) -> List<Size> {
+pub fn union(first: [Size], second: [Size]) -> List<Size> {
   claim every pattern: Size {
     result.has(pattern) == (first.has(pattern) or second.has(pattern))
   }
