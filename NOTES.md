@@ -28,6 +28,8 @@
 - Matching is by UTF-8 characters whatever the user's locale. It's by bytes where the pattern, or the
   part of the path that it's tried on, isn't UTF-8. Some versions of glibc also accept a match by bytes
   anywhere, so that `caf??` matches `café`, as it then does in tar.
+- A lone backslash at the end of a pattern is a plain character, as in tar. If the pattern has a
+  wildcard too, it matches nothing.
 - A line loses a leading byte-order mark and a final carriage return. A path read with `-0` doesn't.
 - A zero byte in a line is an error, and so is a `-0` listing that doesn't end with one.
 - Blank lines and comments stay in the proposed list, and the report doesn't count them.

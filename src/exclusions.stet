@@ -5,6 +5,9 @@ import ./paths
 // GNU tar has no comments, so a line such as #*# has to be checked like any other.
 pub data Pattern { line: List<u8> }
 
+// What tar trims from the end of a line. `trim_end` would leave a vertical tab.
+const blanks = ascii_set(" \t\r\x0b\x0c")
+
 pub data ZeroByte { line_number: Int }
 
 pub fn parse(list: [u8]) -> List<Pattern> {
@@ -24,7 +27,7 @@ pub fn render(patterns: [Pattern], positions: [Size]) -> List<u8> {
   positions.flat_map(at => concat([patterns[at].line, "\n"]))
 }
 
-pub fn Pattern.text(self) -> [u8] { paths.line_content(@line).trim_end() }
+pub fn Pattern.text(self) -> [u8] { paths.line_content(@line).trim_end_chars(blanks) }
 
 pub fn Pattern.is_blank_or_comment(self) -> Bool { @text().is_empty() or @text().starts_with("#") }
 
@@ -40,6 +43,20 @@ pub fn Pattern.globs(self) -> List<List<u8>> {
   while glob.ends_with("/") { glob = glob[..glob.size - 1] }
   if glob.is_empty() { return [['/']] }
 
+  // fnmatch matches nothing with a lone backslash at the end. tar takes it as a plain character,
+  // unless the pattern has a wildcard.
+  whole = if is_plain_with_final_backslash(glob) { concat([glob, `\`]) } else { copy glob }
+
   // The second glob matches the part of a path after any slash, which a leading star does already.
-  if glob[0] is '/' | '*' { [glob] } else { [glob, concat(["*/", glob])] }
+  if glob[0] is '/' | '*' { [whole] } else { [whole, concat(["*/", whole])] }
+}
+
+fn is_plain_with_final_backslash(glob: [u8]) -> Bool {
+  var is_escaping = false
+  for byte in glob {
+    if not is_escaping and byte is '*' | '?' | '[' { return false }
+    is_escaping = not is_escaping and byte == '\\'
+  }
+
+  is_escaping
 }

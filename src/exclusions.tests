@@ -19,7 +19,7 @@ test "a pattern matches at any depth, unless it starts at the top" {
 }
 
 test "blanks count at the start of a line, and not at its end" {
-  expect globs(each("/a \t", "/a\r", "\u{feff}/a")) == ["/a"]
+  expect globs(each("/a \t", "/a\x0b\x0c", "/a\r", "\u{feff}/a")) == ["/a"]
   expect globs(" a") == [" a", "*/ a"]
   expect globs(each("", " ", "\r")) == []
 }
@@ -27,4 +27,10 @@ test "blanks count at the start of a line, and not at its end" {
 test "a final slash limits a pattern to folders" {
   expect Pattern { line: "cache/\r" }.is_for_folders()
   expect not Pattern { line: "cache/*" }.is_for_folders()
+}
+
+test "a lone backslash at the end is a plain character, unless there's a wildcard" {
+  expect globs(each(`/a\`, `/a\\`)) == [`/a\\`]
+  expect globs(`/\*\`) == [`/\*\\`]
+  expect globs(`/a*\`) == [`/a*\`]
 }

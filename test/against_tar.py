@@ -1,5 +1,6 @@
 #!/usr/bin/env python3
 """Makes real backups with GNU tar, by the old list and the proposed one, and compares them."""
+import itertools
 import os
 import random
 import re
@@ -44,7 +45,7 @@ def make_tree(rng, top):
 def now_saved(report):
     """Returns the paths that the report says are now saved, without its escapes."""
     lines = report.partition(b"\nNow saved")[2].splitlines()[1:]
-    names = [line.split(b"  ")[1] for line in lines]
+    names = [line[2:].rpartition(b"  (")[0] for line in lines]
     return {re.sub(rb"\\x(..)", lambda m: bytes([int(m[1], 16)]), name).decode(**BYTES) for name in names}
 
 
@@ -81,3 +82,12 @@ for seed in range(60):
         for _ in range(15)
     ]
     check(top, old, named)
+
+# Every short pattern of the characters that tar or fnmatch treats specially, against such names.
+top = os.path.abspath("odd")
+os.mkdir(top)
+names = ["q" + "".join(ending) for ending in itertools.product(["", "\\", "[", "*", " "], repeat=2)]
+for name in names:
+    open(os.path.join(top, name), "w").close()
+for ending in itertools.product(["", "\\", "[", "*", " ", "\v", "\f"], repeat=2):
+    check(top, ["q" + "".join(ending)], [top])
