@@ -1,6 +1,7 @@
 // These tests run the real main and the real fnmatch, on a disk in memory.
 import system { FakeDisk, FakeEnv, FakeLog, FakeStdout }
 import ./libc { Libc }
+import ./model { DrawnLine, DrawnPath, Ending, Line, Machine }
 
 with Env = FakeEnv.new(),
   Fs, Disk, FileInfo, FileControl = FakeDisk.new(),
@@ -82,122 +83,63 @@ test "an input is never overwritten" {
   expect Fs.files == disk_with("/a\n/a\n", "/a\n/b\n", "/b\n")
 }
 
-// What follows is a slow model of the spec and of README.md's pattern rules. It shares nothing with
-// the program, not even fnmatch. Few names are used, so that patterns and paths often meet.
-table Name | text: Str {
-  a        | "a"
-  b        | "b"
-  ab       | "ab"
-}
-
-table Piece | text: Str {
-  a         | "a"
-  b         | "b"
-  slash     | "/"
-  star      | "*"
-  question  | "?"
-}
-
-type DrawnPath = (Name, Name?, Name?)
-type DrawnPattern = (Piece, Piece?, Piece?, Piece?)
-
-fn path_text(drawn: DrawnPath) -> Text {
-  "/{drawn.0.text}" + [drawn.1, drawn.2].filter_map(name => "/{(try name).text}").join("")
-}
-
-fn pattern_text(drawn: DrawnPattern) -> Text {
-  "{drawn.0.text}" + [drawn.1, drawn.2, drawn.3].filter_map(piece => "{(try piece).text}").join("")
-}
-
-fn wildcard_match(glob: Str, text: Str) -> Bool {
-  if glob.is_empty() { return text.is_empty() }
-  if glob[0] == '*' and wildcard_match(glob[1..], text) { return true }
-  if text.is_empty() { return false }
-  if glob[0] == '*' { return wildcard_match(glob, text[1..]) }
-  (glob[0] == '?' or glob[0] == text[0]) and wildcard_match(glob[1..], text[1..])
-}
-
-fn model_matches(pattern: Str, path: Str, is_folder: Bool) -> Bool {
-  if pattern.ends_with("/") and not is_folder { return false }
-  var glob = pattern
-  while glob.size > 1 and glob.ends_with("/") { glob = glob[..glob.size - 1] }
-  for start in 0..path.size {
-    if (start == 0 or path[start - 1] == '/') and wildcard_match(glob, path[start..]) {
-      return true
-    }
-  }
-
-  false
-}
-
-data Machine { listed: List<Text>, protected: List<Text> }
-
-fn Machine.excludes(self, pattern: Str, path: Str) -> Bool {
-  for end in 0..path.size {
-    if path[end] == '/' and model_matches(pattern, path[..max(end, 1)], true) { return true }
-  }
-
-  has_contents = (@listed + @protected).any(other => other.starts_with("{path}/"))
-  model_matches(pattern, path, has_contents or not @listed.has(path))
-}
-
-fn Machine.is_protected(self, path: Str) -> Bool {
-  @protected.any(named => path == named or path.starts_with("{named}/"))
-}
-
-fn Machine.is_dangerous(self, pattern: Str) -> Bool {
-  (@listed + @protected).any(path => @is_protected(path) and @excludes(pattern, path))
-}
-
-fn Machine.skipped(self, list: [Text]) -> List<Text> {
-  @listed.filter(path => list.any(pattern => @excludes(pattern, path)))
-}
-
 // Returns the lines under a title of the report, without their first indent.
 fn section_lines(report: Str, title: Str) -> List<Text> {
   section = report.split_text("\n\n").first_where(each => each.starts_with(title)) else return []
   section.lines()[1..].map(line => "{line[2..]}")
 }
 
-// Returns the pattern in "line 3: PATTERN", which may have a count after it.
-fn named_pattern(line: Str) -> Text {
-  after = line.cut_text(": ").1 else panic("the line names a pattern")
-  "{after.cut(' ').0}"
+// Returns the line of the list that's named as in "line 3: PATTERN".
+fn named_line(list: [Line], text: Str) -> Line {
+  number = text.cut(':').0.cut_last(' ').1?.to_int() else panic("the text names a line")
+  list[number - 1]
+}
+
+// Returns the lines of the list that a file was made from.
+fn lines_in(file: [u8], list: [Line]) -> List<Line> {
+  file.split_inclusive('\n').map(written => {
+    copy list.first_where(line => model.list_file([line]) == written) else panic("it's a new line")
+  })
 }
 
 test "the list and the report agree with the model" (
-  drawn_list: List<DrawnPattern>,
-  drawn_listing: List<DrawnPath>,
+  drawn_list: List<DrawnLine>,
+  listing: List<DrawnPath>,
+  ending: Ending,
   drawn_protected: (DrawnPath?, DrawnPath?),
 ) {
-  list = drawn_list.map(drawn => pattern_text(drawn))
-  machine = Machine {
-    listed: Set.of(drawn_listing.map(drawn => path_text(drawn))).keys(),
-    protected: [drawn_protected.0, drawn_protected.1].filter_map(drawn => path_text(try drawn)),
-  }
+  list = drawn_list.map(drawn => drawn.line())
+  protected = [drawn_protected.0, drawn_protected.1].filter_map(path => path)
+  machine = Machine.new(listing, ending, protected)
+  Fs.files = disk_with(
+    model.list_file(list),
+    model.file_of(listing, ending),
+    model.file_of(protected, :newline),
+  )
 
-  Fs.files = disk_with(list.join("\n"), machine.listed.join("\n"), machine.protected.join("\n"))
   Env.arguments = inputs + ["-o", "new"]
+  if ending is :zero { Env.arguments.push("-0") }
   expect main() != 2
   report = Stdout.out.utf8_lossy()
-  proposed = Fs.files["new"].utf8_lossy().lines().map(line => "{line}")
+  proposed = lines_in(Fs.files["new"], list)
 
-  expect not proposed.any(pattern => machine.is_dangerous(pattern))
-  harmless = list.filter(pattern => not machine.is_dangerous(pattern))
+  expect not proposed.any(line => machine.is_dangerous(line))
+  harmless = list.filter(line => not machine.is_dangerous(line))
   still_skipped = machine.skipped(proposed)
   expect still_skipped == machine.skipped(harmless)
 
   changed = machine.skipped(list).filter(path => not still_skipped.has(path))
   expect section_lines(report, "Now saved").map(line => "{line.cut(' ').0}").sorted()
-    == changed.sorted()
+    == changed.map(path => model.shown_path(path)).sorted()
 
   set_aside = section_lines(report, "Set aside").filter(line => line.starts_with("line"))
-  expect set_aside.map(line => named_pattern(line))
-    == list.filter(pattern => machine.is_dangerous(pattern))
+  expect set_aside.map(text => named_line(list, text))
+    == list.filter(line => machine.is_dangerous(line))
 
-  unmatched = harmless.filter(pattern => machine.skipped([pattern]).is_empty())
-  expect proposed.filter(pattern => unmatched.has(pattern)) == unmatched
-  expect section_lines(report, "Kept for review").map(line => named_pattern(line)) == unmatched
+  unmatched = harmless.filter(line => machine.skipped([line]).is_empty())
+  expect proposed.filter(line => unmatched.has(line)) == unmatched
+  expect section_lines(report, "Kept for review").map(text => named_line(list, text))
+    == unmatched.filter(line => not line.is_comment())
 
   explanations = section_lines(report, "Dropped")
     .join("\n")
@@ -205,8 +147,8 @@ test "the list and the report agree with the model" (
     .filter(each => not each.is_empty())
   expect explanations.size == harmless.size - proposed.size
   for explanation in explanations {
-    named = explanation.lines().map(line => named_pattern(line))
-    expect named[1..].all(pattern => proposed.has(pattern))
+    named = explanation.lines().map(text => named_line(list, text))
+    expect named[1..].all(line => proposed.has(line))
     expect Set.of(machine.skipped(named[1..])).has_all(Set.of(machine.skipped(named[..1])))
   }
 }

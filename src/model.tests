@@ -1,0 +1,166 @@
+// A slow model of the spec and of README.md's pattern rules, and the inputs that are drawn for it.
+// It shares no code with the program, and does its own matching.
+import ./libc { Libc }
+
+// Few names are used, so that patterns and paths often meet.
+pub table Name | bytes: [u8] {
+  a            | "a"
+  b            | "b"
+  ab           | "ab"
+  accented     | "é"
+  hashed       | "#a"
+  not_utf8     | [0xff]
+  two_lines    | "a\nb"
+  here         | "."
+}
+
+pub table Spelling | start: Str | between: Str {
+  absolute         | "/"        | "/"
+  relative         | ""         | "/"
+  dotted           | "./"       | "/./"
+  doubled          | "//"       | "//"
+}
+
+// What ends each path of the listing.
+pub table Ending | bytes: [u8] {
+  newline        | "\n"
+  windows        | "\r\n"
+  zero           | "\0"
+}
+
+pub data DrawnPath { names: (Name, Name?, Name?), spelling: Spelling, has_final_slash: Bool }
+
+// Only a zero byte can end a path that has a line break.
+fn DrawnPath.name_list(self, ending: Ending) -> List<Name> {
+  [some(@names.0), @names.1, @names.2]
+    .filter_map(name => name)
+    .map(name => if name is :two_lines and ending is not :zero { Name.a } else { name })
+}
+
+pub fn file_of(paths: [DrawnPath], ending: Ending) -> List<u8> {
+  paths.flat_map(path => concat([
+    path.spelling.start,
+    path.name_list(ending).map(name => copy name.bytes).join(path.spelling.between),
+    if path.has_final_slash { "/" } else { "" },
+    ending.bytes,
+  ]))
+}
+
+pub table Piece | bytes: [u8] {
+  a             | "a"
+  b             | "b"
+  slash         | "/"
+  star          | "*"
+  question      | "?"
+  accented      | "é"
+  not_utf8      | [0xff]
+  hash          | "#"
+  dot_slash     | "./"
+}
+
+pub table Margin | text: Str {
+  bare           | ""
+  blanks         | " \t"
+  windows        | "\r"
+}
+
+pub data DrawnLine { pieces: (Piece?, Piece?, Piece?, Piece?), margin: Margin }
+
+pub data Line { pattern: List<u8>, margin: Margin }
+
+pub fn DrawnLine.line(self) -> Line {
+  pieces = [@pieces.0, @pieces.1, @pieces.2, @pieces.3].filter_map(piece => piece)
+  Line { pattern: pieces.flat_map(piece => copy piece.bytes), margin: @margin }
+}
+
+pub fn Line.is_comment(self) -> Bool { @pattern.first() is none | some('#') }
+
+pub fn list_file(lines: [Line]) -> List<u8> {
+  lines.flat_map(line => concat([line.pattern, line.margin.text, "\n"]))
+}
+
+fn wildcard_match(glob: [Char], text: [Char]) -> Bool {
+  if glob.is_empty() { return text.is_empty() }
+  if glob[0] == '*' and wildcard_match(glob[1..], text) { return true }
+  if text.is_empty() { return false }
+  if glob[0] == '*' { return wildcard_match(glob, text[1..]) }
+  (glob[0] == '?' or glob[0] == text[0]) and wildcard_match(glob[1..], text[1..])
+}
+
+// A path is its names, so the top has none.
+pub type Place = List<Name>
+
+fn spelled(path: [Name]) -> List<u8> { concat(["/", path.map(name => copy name.bytes).join("/")]) }
+
+// The folders above a path, from the top down, and then the path.
+fn way_to(path: [Name]) -> List<Place> { List.filled_by(path.size + 1, n => copy path[..n]) }
+
+// How the report writes a name or a pattern.
+fn shown(bytes: [u8]) -> Text {
+  bytes.replace([0xff], `\xff`).replace("\n", `\x0a`).utf8_lossy()
+}
+
+pub fn shown_path(path: [Name]) -> Text { shown(spelled(path)) }
+
+pub data Machine {
+  listed: List<Place>,
+  protected: List<Place>,
+  slashed: List<Place>,      // the paths that were written with a final slash
+  always_tries_bytes: Bool,  // whether this version of glibc lets ?? match é
+}
+
+fn places(paths: [DrawnPath], ending: Ending) -> List<Place> {
+  Set.of(paths.map(path => path.name_list(ending).filter(name => name is not :here))).keys()
+}
+
+pub fn Machine.new(listing: [DrawnPath], ending: Ending, protected: [DrawnPath]) -> Machine {
+  Machine {
+    listed: places(listing, ending),
+    protected: places(protected, :newline),
+    slashed: places(listing.filter(path => path.has_final_slash), ending)
+      + places(protected.filter(path => path.has_final_slash), :newline),
+    always_tries_bytes: Libc.fnmatch([copy "??".bytes], [copy "é".bytes]) == :ok([0]),
+  }
+}
+
+fn Machine.is_folder(self, path: [Name]) -> Bool {
+  path.is_empty()
+    or @slashed.has(path)
+    or not @listed.has(path)
+    or (@listed + @protected).any(other => other != path and other.starts_with(path))
+}
+
+fn Machine.glob_matches(self, glob: [u8], text: [u8]) -> Bool {
+  by_bytes = wildcard_match(glob.map(byte => Char(byte)), text.map(byte => Char(byte)))
+  (some(glob_text), some(whole)) = (glob.utf8(), text.utf8()) else return by_bytes
+  wildcard_match(glob_text.char_list(), whole.char_list()) or (by_bytes and @always_tries_bytes)
+}
+
+fn Machine.matches(self, line: Line, path: [Name]) -> Bool {
+  (pattern, text) = (line.pattern, spelled(path))
+  if pattern.ends_with("/") and not @is_folder(path) { return false }
+
+  var glob = if pattern.starts_with("./") { pattern[1..] } else { pattern[..] }
+  while glob.size > 1 and glob.ends_with("/") { glob = glob[..glob.size - 1] }
+  for start in 0..text.size {
+    if (start == 0 or text[start - 1] == '/') and @glob_matches(glob, text[start..]) { return true }
+  }
+
+  false
+}
+
+fn Machine.excludes(self, line: Line, path: [Name]) -> Bool {
+  way_to(path).any(above => @matches(line, above))
+}
+
+fn Machine.is_protected(self, path: [Name]) -> Bool {
+  @protected.any(named => path.starts_with(named))
+}
+
+pub fn Machine.is_dangerous(self, line: Line) -> Bool {
+  (@listed + @protected).any(path => @is_protected(path) and @excludes(line, path))
+}
+
+pub fn Machine.skipped(self, list: [Line]) -> List<Place> {
+  @listed.filter(path => list.any(line => @excludes(line, path)))
+}
