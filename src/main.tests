@@ -1,7 +1,7 @@
 // These tests run the real main and the real fnmatch, on a disk in memory.
 import system { FakeDisk, FakeEnv, FakeLog, FakeStdout }
 import ./libc { Libc }
-import ./model { DrawnLine, DrawnPath, Ending, Line, Machine }
+import ./model { DrawnLine, DrawnPath, Ending, Line, Machine, Outcome }
 
 with Env = FakeEnv.new(),
   Fs, Disk, FileInfo, FileControl = FakeDisk.new(),
@@ -119,8 +119,11 @@ test "the list and the report agree with the model" (
 
   Env.arguments = inputs + ["-o", "new"]
   if ending is :zero { Env.arguments.push("-0") }
-  expect main() != 2
+  exit_code = main()
   report = Stdout.out.utf8_lossy()
+  expect Outcome { exit_code, report, proposed: Fs.files["new"] } == machine.outcome(list)
+
+  // The rest is what the spec asks of any answer, however the patterns were chosen.
   proposed = lines_in(Fs.files["new"], list)
 
   expect not proposed.any(line => machine.is_dangerous(line))

@@ -164,3 +164,114 @@ pub fn Machine.is_dangerous(self, line: Line) -> Bool {
 pub fn Machine.skipped(self, list: [Line]) -> List<Place> {
   @listed.filter(path => list.any(line => @excludes(line, path)))
 }
+
+// Chooses among some lines, by their positions, as NOTES.md says.
+fn Machine.cover(self, list: [Line], choices: [Size], paths: [Place]) -> List<Size> {
+  var picked = List<Size>()
+  loop {
+    left = @left_over(list, picked, paths)
+    best = choices.min_by(at => (@left_over(list, [at], left).size, at)) else break
+    if @left_over(list, [best], left) == left { break }
+    picked.push(best)
+  }
+
+  picked.sort()
+  for at in picked.reversed() {
+    others = picked.filter(other => other != at)
+    if @left_over(list, others, paths).is_empty() { picked = others }
+  }
+
+  picked
+}
+
+fn Machine.left_over(self, list: [Line], picked: [Size], paths: [Place]) -> List<Place> {
+  paths.filter(path => not picked.any(at => @excludes(list[at], path)))
+}
+
+// Every path that's named, and the folders above it, in the order that they first come up.
+fn Machine.known(self) -> List<Place> {
+  Set.of((@listed + @protected).flat_map(path => way_to(path))).keys()
+}
+
+fn Machine.catch_lines(self, line: Line) -> Text {
+  caught = @known().filter(path => @is_protected(path) and @excludes(line, path))
+  tops = caught.filter(path => not caught.any(above => above != path and path.starts_with(above)))
+  lines = tops.first_items(10).map(path => {
+    way = way_to(path)
+    first = way.first_where(above => @matches(line, above)) else panic("the line excludes it")
+    through = if first == path { "" } else { "  (through the folder {shown_path(first)})" }
+    "    catches {shown_path(path)}{through}\n"
+  })
+
+  lines.join("") + if tops.size > 10 { "    and {tops.size - 10} more\n" } else { "" }
+}
+
+fn Machine.saved_line(self, list: [Line], path: [Name]) -> Text {
+  numbers = positions(list).filter(at => @excludes(list[at], path)).map(at => "{at + 1}")
+  mark = if @is_protected(path) { "protected, " } else { "" }
+  noun = if numbers.size == 1 { "line" } else { "lines" }
+  "  {shown_path(path)}  ({mark}was excluded by {noun} {numbers.join(", ")})\n"
+}
+
+fn positions(list: [Line]) -> List<Size> { List.filled_by(list.size, at => Size(at)) }
+
+fn label(list: [Line], at: Size) -> Text { "line {at + 1}: {shown(list[at].pattern)}" }
+
+fn Machine.heading(self, list: [Line], at: Size) -> Text {
+  "  {label(list, at)}  ({@skipped([list[at]]).size.with_noun("path")})\n"
+}
+
+fn section(title: Str, lines: [Text]) -> Text {
+  if lines.is_empty() { "" } else { "\n{title}:\n{lines.join("")}" }
+}
+
+pub data Outcome { exit_code: u8, report: Text, proposed: List<u8> }
+
+// All that a run should give.
+pub fn Machine.outcome(self, list: [Line]) -> Outcome {
+  dangerous = positions(list).filter(at => @is_dangerous(list[at]))
+  harmless = positions(list).filter(at => not dangerous.has(at))
+  unmatched = harmless.filter(at => @skipped([list[at]]).is_empty())
+  still_skipped = @skipped(harmless.map(at => list[at]))
+  kept = @cover(list, harmless, still_skipped)
+  dropped = harmless.filter(at => not kept.has(at) and not unmatched.has(at))
+  for_review = unmatched.filter(at => not list[at].is_comment())
+  skipped = @skipped(list)
+  saved = @known().filter(path => skipped.has(path) and not still_skipped.has(path))
+  missing = @known().filter(path => {
+    @protected.has(path) and not @listed.any(listed => listed.starts_with(path))
+  })
+
+  staying = kept.size + for_review.size
+  total = staying + dangerous.size + dropped.size
+  report = "The proposed list has {staying} of {total.with_noun("pattern")}: "
+    + "{dangerous.size} set aside, {dropped.size} dropped.\n"
+    + "It changes the fate of {saved.size} of {@listed.size.with_noun("listed path")}.\n"
+    + section(
+      "Set aside, because they catch protected paths",
+      dangerous.map(at => @heading(list, at) + @catch_lines(list[at])),
+    )
+    + section(
+      "Protected, but not in the listing (check the spelling)",
+      missing.map(path => "  {shown_path(path)}\n"),
+    )
+    + section("Dropped, because kept patterns exclude the same paths", dropped.map(at => {
+      others = @cover(list, kept, @skipped([list[at]]))
+      @heading(list, at) + others.map(other => "    covered by {label(list, other)}\n").join("")
+    }))
+    + section("Kept", kept.map(at => @heading(list, at)))
+    + section(
+      "Kept for review, because they match nothing today",
+      for_review.map(at => "  {label(list, at)}\n"),
+    )
+    + section(
+      "Now saved, because only dangerous patterns excluded them",
+      saved.map(path => @saved_line(list, path)),
+    )
+
+  Outcome {
+    exit_code: if dangerous.is_empty() and missing.is_empty() { 0 } else { 1 },
+    report,
+    proposed: list_file((kept + unmatched).sorted().map(at => list[at])),
+  }
+}
