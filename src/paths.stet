@@ -5,6 +5,16 @@
 pub type Entry { pub readonly path: List<u8>, pub readonly is_folder: Bool }
   claim @path.first() == '/'
 
+// Whether a path's first `size` bytes are the top, a folder above the path, or the path itself.
+pub spec fn is_cut(path: [u8], size: Int) -> Bool {
+  1 <= size <= path.size and (size == 1 or size == path.size or path[size] == '/')
+}
+
+// Whether a path is `folder` itself, or is anywhere below it.
+pub spec fn is_within(path: [u8], folder: [u8]) -> Bool {
+  is_cut(path, folder.size) and path[..folder.size] == folder
+}
+
 // Each name after a slash, leaving out those that lead nowhere.
 spec fn joined(names: [[u8]]) -> [u8] {
   last = names.last() else return []
