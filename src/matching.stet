@@ -1,4 +1,6 @@
 // Asks fnmatch which patterns match which paths.
+part proofs/matching
+
 import tasks
 import ./exclusions { Pattern }
 import ./libc { Libc }
@@ -18,8 +20,110 @@ data Question { glob: List<u8>, pattern: Size, is_for_folders: Bool }
 // A path, or its tail, that the globs are tried on.
 data Subject { text: List<u8>, is_folder: Bool }
 
+// fnmatch as a proof sees it: the globs and texts that match. Claims are about every Fnmatch that
+// agrees with the answers, so they only hold if each question that matters was asked.
+pub spec data Fnmatch { hits: List<(List<u8>, List<u8>)> }
+
+spec fn Fnmatch.says(self, glob: [u8], text: [u8]) -> Bool {
+  any hit in @hits { hit.0 == glob and hit.1 == text }
+}
+
+pub spec fn Fnmatch.agrees(self) -> Bool {
+  every Libc.fnmatch(globs, texts) returned answer {
+    if answer is :ok(codes) { @gives(globs, texts, codes) }
+  }
+}
+
+spec fn Fnmatch.gives(self, globs: [List<u8>], texts: [List<u8>], codes: [i32]) -> Bool {
+  every row, text in texts {
+    every column, glob in globs {
+      (codes.get(row * globs.size + column) == 0) == @says(glob, text)
+    }
+  }
+}
+
+// Whether every call so far answered each of its questions, with match or no match.
+pub spec fn has_only_plain_answers() -> Bool {
+  every Libc.fnmatch(globs, texts) returned answer {
+    answer is :ok(codes)
+      and codes.size == texts.size * globs.size
+      and every code in codes { code == 0 or code == 1 }
+  }
+}
+
+spec fn Fnmatch.matches_text(self, pattern: Pattern, text: [u8], is_folder: Bool) -> Bool {
+  (is_folder or not pattern.is_for_folders()) and any glob in pattern.globs() { @says(glob, text) }
+}
+
+// Whether a pattern matches this very path.
+pub spec fn Fnmatch.matches(self, pattern: Pattern, path: [u8], is_folder: Bool) -> Bool {
+  opaque
+  @matches_text(pattern, path, is_folder)
+    or (utf8_tail(path) is some(tail) and @matches_text(pattern, tail, is_folder))
+}
+
+// Whether `found` has, for each node, just the patterns that match it.
+pub spec fn Fnmatch.explains(
+  self,
+  found: [List<Size>],
+  patterns: [Pattern],
+  nodes: [Node],
+) -> Bool {
+  found.size == nodes.size and every at, node in nodes {
+    every pattern: Size {
+      found[at].has(pattern)
+        == (pattern < patterns.size and @matches(patterns[pattern], node.path, node.is_folder))
+    }
+  }
+}
+
 // Returns, for each node, the positions of the patterns that match its own path.
 pub fn matches(patterns: [Pattern], nodes: [Node]) -> List<List<Size>> {
+  claim succeeds == has_only_plain_answers()
+  claim every fnmatch: Fnmatch {
+    if succeeds and fnmatch.agrees() { fnmatch.explains(result, patterns, nodes) }
+  }
+
+  questions = questions_for(patterns)
+  prove every fnmatch: Fnmatch {
+    every pattern: Size {
+      every node: Node {
+        fnmatch.finds_node(questions, pattern, node)
+          == (pattern < patterns.size
+            and fnmatch.matches(patterns[pattern], node.path, node.is_folder))
+      }
+    }
+  } by {
+    finds_what_matches(fnmatch, questions, patterns, pattern, node)
+  }
+
+  batches = nodes.chunks(max(1, answers_per_call / max(1, questions.size))).list()
+  var all = List<List<Size>>()
+  results = tasks.map(batches, max_tasks: max_calls, batch => match_batch(questions, batch))
+  prove batches.flat_map(batch => batch) == nodes
+  prove every fnmatch: Fnmatch {
+    if fnmatch.agrees() {
+      every at, batch in batches { fnmatch.explains(results[at], patterns, batch) }
+    }
+  }
+
+  spec answered = results
+  for done, found in take results {
+    invariant every fnmatch: Fnmatch {
+      if every at, batch in batches { fnmatch.explains(answered[at], patterns, batch) } {
+        fnmatch.explains(all, patterns, batches[..done].flat_map(batch => batch))
+      }
+    }
+
+    all.append(found)
+  }
+
+  all
+}
+
+fn questions_for(patterns: [Pattern]) -> List<Question> {
+  claim are_for(result, patterns)
+
   var questions = List<Question>()
   for at, pattern in patterns {
     for glob in pattern.globs() {
@@ -27,17 +131,28 @@ pub fn matches(patterns: [Pattern], nodes: [Node]) -> List<List<Size>> {
     }
   }
 
-  batches = nodes.chunks(max(1, answers_per_call / max(1, questions.size))).list()
-  var all = List<List<Size>>()
-  results = tasks.map(batches, max_tasks: max_calls, batch => match_batch(questions, batch))
-  for found in take results { all.append(found) }
+  questions
+}
 
-  all
+spec fn starts_utf8_names(path: [u8], at: Int) -> Bool {
+  1 <= at < path.size and path[at - 1] == '/' and is_utf8(path[at..])
+}
+
+spec fn is_tail_start(path: [u8], at: Int) -> Bool {
+  not is_utf8(path)
+    and starts_utf8_names(path, at)
+    and every earlier in 1..at { not starts_utf8_names(path, earlier) }
 }
 
 // fnmatch goes by bytes if any part of a path isn't UTF-8, and then caf? doesn't match café. So the
 // names below the last such part are asked about again, by themselves. Returns those, if any.
 fn utf8_tail(path: [u8]) -> [u8]? {
+  claim if result is some(tail) {
+    is_tail_start(path, path.size - tail.size) and tail == path[path.size - tail.size..]
+  } else {
+    every at in 1..path.size { not is_tail_start(path, at) }
+  }
+
   if path.utf8() is not none { return none }
   for at in 1..path.size {
     if path[at - 1] == '/' and path[at..].utf8() is not none { return path[at..] }
@@ -47,26 +162,69 @@ fn utf8_tail(path: [u8]) -> [u8]? {
 }
 
 fn match_batch(questions: [Question], nodes: [Node]) -> List<List<Size>> {
+  claim succeeds == has_only_plain_answers()
+  claim if succeeds { result.size == nodes.size }
+  claim every fnmatch: Fnmatch {
+    if succeeds and fnmatch.agrees() {
+      every at, node in nodes {
+        every pattern: Size {
+          result[at].has(pattern) == fnmatch.finds_node(questions, pattern, node)
+        }
+      }
+    }
+  }
+
   var found =
     ask(questions, nodes.map(node => Subject { text: node.path, is_folder: node.is_folder }))
   var tails = List<Subject>(), owners = List<Size>()
   for at, node in nodes {
+    invariant owners.size == tails.size and every each, owner in owners {
+      owner < at
+        and utf8_tail(nodes[owner].path) == tails[each].text
+        and tails[each].is_folder == nodes[owner].is_folder
+    }
+
+    invariant every done in 0..at { utf8_tail(nodes[done].path) is none or owners.has(done) }
+
     tail = utf8_tail(node.path) else continue
     tails.push(Subject { text: tail, is_folder: node.is_folder })
     owners.push(at)
   }
 
-  if tails.is_empty() { return found }
-  for at, patterns in ask(questions, tails) {
-    found[owners[at]] = union(found[owners[at]], patterns)
+  if not tails.is_empty() { add_to_owners(edit found, owners, ask(questions, tails)) }
+  found
+}
+
+fn add_to_owners(edit found: List<List<Size>>, owners: [Size], more: [List<Size>]) {
+  require owners.size == more.size
+  claim found.size == (old found).size
+  claim every at in 0..found.size {
+    every pattern: Size {
+      found[at].has(pattern)
+        == ((old found)[at].has(pattern)
+          or any each, owner in owners { owner == at and more[each].has(pattern) })
+    }
   }
 
-  found
+  for each, owner in owners { found[owner] = union(found[owner], more[each]) }
 }
 
 fn ask(questions: [Question], subjects: [Subject]) -> List<List<Size>> {
   claim if succeeds {
     last Libc.fnmatch returned :ok(codes) and every code in codes { code == 0 or code == 1 }
+  }
+
+  claim succeeds == has_only_plain_answers()
+  claim if succeeds { result.size == subjects.size }
+  claim every fnmatch: Fnmatch {
+    if succeeds and fnmatch.agrees() {
+      every at, subject in subjects {
+        every pattern: Size {
+          result[at].has(pattern)
+            == fnmatch.finds(questions, pattern, subject.text, subject.is_folder)
+        }
+      }
+    }
   }
 
   globs = questions.map(question => question.glob)
@@ -97,6 +255,13 @@ fn ask(questions: [Question], subjects: [Subject]) -> List<List<Size>> {
 }
 
 fn matched(questions: [Question], codes: [i32], is_folder: Bool) -> List<Size> {
+  require codes.size == questions.size
+  claim every pattern: Size {
+    result.has(pattern) == any at, question in questions {
+      question.pattern == pattern and (is_folder or not question.is_for_folders) and codes[at] == 0
+    }
+  }
+
   var patterns = List<Size>()
   for at, question in questions {
     if codes[at] == libc.match_code and (is_folder or not question.is_for_folders) {

@@ -1,0 +1,50 @@
+// Ties the questions that are put to fnmatch to the patterns that they came from.
+part of matching
+
+// Whether one of a pattern's questions matches a text.
+spec fn Fnmatch.finds(
+  self,
+  questions: [Question],
+  pattern: Size,
+  text: [u8],
+  is_folder: Bool,
+) -> Bool {
+  any question in questions {
+    question.pattern == pattern
+      and (is_folder or not question.is_for_folders)
+      and @says(question.glob, text)
+  }
+}
+
+spec fn Fnmatch.finds_node(self, questions: [Question], pattern: Size, node: Node) -> Bool {
+  opaque
+  @finds(questions, pattern, node.path, node.is_folder)
+    or (utf8_tail(node.path) is some(tail) and @finds(questions, pattern, tail, node.is_folder))
+}
+
+// Whether the questions are the patterns' globs, each with its own pattern.
+spec fn are_for(questions: [Question], patterns: [Pattern]) -> Bool {
+  opaque
+  (every question in questions {
+    patterns.get(question.pattern) is some(pattern)
+      and pattern.globs().has(question.glob)
+      and question.is_for_folders == pattern.is_for_folders()
+  })
+    and every at, pattern in patterns {
+      every glob in pattern.globs() {
+        any question in questions { question.pattern == at and question.glob == glob }
+      }
+    }
+}
+
+proof fn finds_what_matches(
+  fnmatch: Fnmatch,
+  questions: [Question],
+  patterns: [Pattern],
+  pattern: Size,
+  node: Node,
+) {
+  require are_for(questions, patterns)
+  claim fnmatch.finds_node(questions, pattern, node)
+    == (pattern < patterns.size and fnmatch.matches(patterns[pattern], node.path, node.is_folder))
+}
