@@ -3,7 +3,19 @@ import ./paths
 
 // A line of the list. Blank lines and comments are patterns too, which normally match nothing.
 // GNU tar has no comments, so a line such as #*# has to be checked like any other.
-pub data Pattern { line: List<u8> }
+pub type Pattern { pub readonly line: List<u8> }
+  claim not @line.has('\n')
+
+// A file's lines, without their line breaks. The last line needn't have one.
+pub spec fn lines_of(list: [u8]) -> [[u8]] {
+  if list.size == 0 { return [] }
+  (if list.last() == '\n' { list[..list.size - 1] } else { list }).parts('\n')
+}
+
+// Whether a file is these patterns, in this order, and nothing else.
+pub spec fn is_list_of(list: [u8], patterns: [Pattern]) -> Bool {
+  lines_of(list) == patterns.map(pattern => pattern.line)
+}
 
 // What tar trims from the end of a line. `trim_end` would leave a vertical tab.
 const blanks = ascii_set(" \t\r\x0b\x0c")
@@ -11,10 +23,15 @@ const blanks = ascii_set(" \t\r\x0b\x0c")
 pub data ZeroByte { line_number: Int }
 
 pub fn parse(list: [u8]) -> List<Pattern> {
+  claim if succeeds { is_list_of(list, result) }
+
   var patterns = List<Pattern>()
   if list.is_empty() { return patterns }
 
+  spec lines = lines_of(list)
   for line in (list.strip_suffix("\n") else list).split('\n') {
+    invariant patterns.map(pattern => pattern.line) + _rest.remaining() == lines
+
     if line.has(0) { fail ZeroByte { line_number: patterns.size + 1 } }
     patterns.push(Pattern { line })
   }
@@ -24,7 +41,31 @@ pub fn parse(list: [u8]) -> List<Pattern> {
 
 // Returns a list with just these lines, each as it was written.
 pub fn render(patterns: [Pattern], positions: [Size]) -> List<u8> {
-  positions.flat_map(at => concat([patterns[at].line, "\n"]))
+  require every at in positions { at < patterns.size }
+  claim is_list_of(result, positions.map(at => patterns[at]))
+
+  var list = List<u8>()
+  for done, at in positions {
+    invariant list.size == 0 or list.last() == '\n'
+    invariant lines_of(list) == positions[..done].map(each => patterns[each].line)
+
+    proof one_more_line(list, patterns[at].line)
+    list.extend(patterns[at].line)
+    list.push('\n')
+  }
+
+  list
+}
+
+proof fn one_more_line(list: [u8], line: [u8]) {
+  require list.size == 0 or list.last() == '\n', not line.has('\n')
+  claim lines_of(list + line + ['\n']) == lines_of(list) + [line]
+
+  parts_one(line, '\n')
+  if list.size > 0 {
+    parts_join(list[..list.size - 1], '\n', line)
+    prove list[..list.size - 1] + ['\n'] + line == list + line
+  }
 }
 
 pub fn Pattern.text(self) -> [u8] { paths.line_content(@line).trim_end_chars(blanks) }

@@ -183,6 +183,8 @@ pub fn Plan.proposed(self) -> List<Size> {
     result.has(pattern) == (@verdicts.get(pattern) is some(:kept | :unmatched))
   }
 
+  claim every at in 1..result.size { result[at - 1] < result[at] }
+
   var positions = List<Size>()
   for at, verdict in @verdicts {
     if verdict.stays() { positions.push(at) }
