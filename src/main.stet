@@ -28,6 +28,20 @@ Options is cli.Cli {
   null as "-0 --null"
 }
 
+// The only change that's ever made to a file is one save, to --out, once that has been found not to
+// be any of the inputs.
+claim never uses files except [files.read, io.save_or_print]
+
+claim before io.save_or_print(target, _) {
+  not io.save_or_print called and any cli.read<Options>(_, _, _, _, _) returned options {
+    options.out is some(out)
+      and target == out.path()
+      and io.is_same_file(out.path(), options.exclusions.path()) returned false
+      and io.is_same_file(out.path(), options.listing.path()) returned false
+      and io.is_same_file(out.path(), options.protected.path()) returned false
+  }
+}
+
 type Failure { message: Text }
 
 fn read_file(file: cli.File) -> List<u8> {

@@ -1,4 +1,5 @@
 // These tests run the real main and the real fnmatch, on a disk in memory.
+import glue
 import system { FakeDisk, FakeEnv, FakeLog, FakeStdout }
 import ./libc { Libc }
 import ./model { DrawnLine, DrawnPath, Ending, Line, Machine, Outcome }
@@ -69,6 +70,21 @@ test "an odd answer from fnmatch is an error, with no report and no list" {
   ]
 }
 
+test "so is no answer, and the list from an earlier run is left as it was" {
+  (answer, message): (Libc.fnmatch, Str) = each(
+    (:ok([0]), "fnmatch didn't give one answer for each question"),
+    (:failed(glue.LibraryError { message: "no locale" }), "couldn't ask fnmatch: no locale"),
+    (:malformed, "the call to fnmatch was interrupted"),
+  )
+
+  Fs.files = disk_with("/a\n", "/a\n", "")
+  Fs.files["new"] = "earlier\n"
+  Env.arguments = inputs + ["-o", "new"]
+  Libc.fnmatch.answer_next(answer)
+  expect main() == 2 and Stdout.out == "" and Fs.files["new"] == "earlier\n".bytes
+  expect Log.lines == ["prune-exclusions: {message}"]
+}
+
 test "the proposed list is the old one, less the lines that were dropped or set aside" {
   Fs.files =
     disk_with("# Junk\r\n/tmp/*\n/tmp/ \r\n\n*.db\n/mnt", "/tmp/\n/tmp/a\n/b.db\n", "/b.db")
@@ -81,6 +97,40 @@ test "an input is never overwritten" {
   Env.arguments = inputs + ["-o", inputs[each(0..3)]]
   expect main() == 2 and Stdout.out == "" and Log.lines[0].contains("is one of the inputs")
   expect Fs.files == disk_with("/a\n/a\n", "/a\n/b\n", "/b\n")
+}
+
+test "a full disk is an error, with no report and no part of a list" {
+  Fs.files = disk_with("/a\n/b\n", "/a\n", "")
+  Fs.files["new"] = "earlier\n"
+  Fs.free_bytes = each(0, 3)
+  before = Fs.files
+  Env.arguments = inputs + ["-o", "new"]
+  expect main() == 2 and Stdout.out == "" and Fs.files == before
+}
+
+test "whichever call the disk fails, the inputs are unchanged, and the list is old or right" {
+  Fs.files = disk_with("/a\n/b\n", "/a\n/b\n", "/b\n")
+  Fs.files["new"] = "earlier\n"
+  Fs.failing_calls = [each(0..60)]
+  Env.arguments = inputs + ["-o", "new"]
+  exit_code = main()
+  for name, contents in disk_with("/a\n/b\n", "/a\n/b\n", "/b\n") {
+    expect Fs.files[name] == contents
+  }
+
+  if exit_code == 2 {
+    expect Stdout.out == "" and Log.lines.size == 1
+    expect Fs.files["new"].utf8() is some("earlier\n" | "/a\n")
+  } else {
+    expect exit_code == 1 and Fs.files["new"] == "/a\n".bytes
+  }
+}
+
+test "a report that can't be printed is an error" {
+  Fs.files = disk_with("/a\n", "/a\n", "")
+  Env.arguments = inputs
+  Stdout.lost = true
+  expect main() == 2 and Log.lines[0].starts_with("prune-exclusions: the report is incomplete")
 }
 
 // Returns the lines under a title of the report, without their first indent.

@@ -27,9 +27,17 @@ printf '/tmp\n' | cmp - new
 
 # An input isn't overwritten under another name either.
 ln -s list link
-expect_exit 2 "$PROGRAM" list listing protected -o link
+ln listing hard-link
+for name in link hard-link ./protected; do
+  expect_exit 2 "$PROGRAM" list listing protected -o "$name"
+  expect_text err 'is one of the inputs'
+done
+expect_exit 2 "$PROGRAM" list /dev/stdin protected -o listing < listing
 expect_text err 'is one of the inputs'
+expect_exit 2 "$PROGRAM" list listing protected -o missing/../list
 printf '/tmp\n*.o\n' | cmp - list
+printf '/tmp/a.o\n/tmp/b\n/home/c\n' | cmp - listing
+printf '/home\n' | cmp - protected
 
 expect_exit 2 "$PROGRAM" list listing protected -o missing/new
 expect_text err 'no such file or folder'
