@@ -7,9 +7,8 @@ import system
 import ./exclusions { Pattern }
 import ./matching
 import ./paths { Entry, Separator }
-import ./plan { Plan }
+import ./proposal { Proposal }
 import ./report { Report }
-import ./tree { Tree }
 
 // Shortens a list of backup exclusions, and exposes the patterns that catch protected files.
 data Options {
@@ -101,18 +100,17 @@ fn run(options: Options) -> Bool {
   claim before io.write_stdout(_) { matching.matches returned _ }
 
   patterns = read_patterns(options.exclusions)
-  tree = Tree.new(
+  proposal = Proposal.new(
+    patterns,
     read_paths(options.listing, if options.null { :zero } else { :newline }),
     read_paths(options.protected, :newline),
-  )
-
-  matches = matching.matches(patterns, tree.nodes) catch e { fail Failure { message: explain(e) } }
-  plan = Plan.new(tree, matches, patterns.size)
-  if options.out is some(out) {
-    save_list(out, exclusions.render(patterns, plan.proposed()), options)
+  ) catch matching.MatchError(e) {
+    fail Failure { message: explain(e) }
   }
 
-  findings = Report { patterns, tree, plan }
+  if options.out is some(out) { save_list(out, proposal.list, options) }
+
+  findings = Report { patterns, tree: proposal.tree, plan: proposal.plan }
   io.write_stdout(findings.text()) catch e {
     fail Failure { message: "the report is incomplete: {e}" }
   }

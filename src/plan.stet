@@ -18,11 +18,11 @@ pub data Plan {
   protection: List<Bool>,       // for each node, whether it's protected
 }
 
-spec fn is_listed(tree: Tree, at: Size) -> Bool {
+pub spec fn is_listed(tree: Tree, at: Size) -> Bool {
   tree.nodes.get(at) is some(node) and node.presence is :listed
 }
 
-spec fn catches_protected(tree: Tree, matches: [List<Size>], pattern: Size) -> Bool {
+pub spec fn catches_protected(tree: Tree, matches: [List<Size>], pattern: Size) -> Bool {
   any at in 0..tree.nodes.size {
     tree.is_protected(at) and tree.excludes(matches, pattern, at)
   }
@@ -32,11 +32,11 @@ spec fn catches_listed(tree: Tree, matches: [List<Size>], pattern: Size) -> Bool
   any at in 0..tree.nodes.size { is_listed(tree, at) and tree.excludes(matches, pattern, at) }
 }
 
-spec fn old_list_excludes(tree: Tree, matches: [List<Size>], at: Size) -> Bool {
+pub spec fn old_list_excludes(tree: Tree, matches: [List<Size>], at: Size) -> Bool {
   any pattern: Size { tree.excludes(matches, pattern, at) }
 }
 
-spec fn new_list_excludes(
+pub spec fn new_list_excludes(
   tree: Tree,
   matches: [List<Size>],
   verdicts: [Verdict],

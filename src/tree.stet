@@ -207,6 +207,21 @@ pub spec fn Tree.lineage(self, at: Size) -> [Size] {
   @lineage(parent) + [at]
 }
 
+// A node's lineage is what its path says it is.
+pub proof fn lineage_follows_path(tree: Tree, at: Size) {
+  require at < tree.nodes.size
+  claim every above in tree.lineage(at) { is_within(tree.nodes[at].path, tree.nodes[above].path) }
+  claim every size in 1..=tree.nodes[at].path.size {
+    if is_cut(tree.nodes[at].path, size) {
+      any above in tree.lineage(at) { tree.nodes[above].path == tree.nodes[at].path[..size] }
+    }
+  }
+
+  decreases at
+
+  if tree.nodes[at].parent is some(parent) { lineage_follows_path(tree, parent) }
+}
+
 pub spec fn Tree.is_protected(self, at: Size) -> Bool {
   any above in @lineage(at) { @nodes[above].is_marked }
 }

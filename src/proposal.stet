@@ -1,0 +1,155 @@
+// Goes from the three inputs to the proposed list. Its claims are the rules of NOTES.md, in terms
+// of the paths and the lines themselves.
+part proofs/proposal
+
+import ./exclusions { Pattern, is_list_of }
+import ./matching { Fnmatch }
+import ./paths { Entry, is_cut, is_within }
+import ./plan { Plan, Verdict }
+import ./tree { Tree, lineage_follows_path, may_be_folder, names }
+
+// The inputs, and how fnmatch answers.
+spec data Job {
+  patterns: List<Pattern>,
+  listing: List<Entry>,
+  protected: List<Entry>,
+  fnmatch: Fnmatch,
+}
+
+// Whether a pattern matches a path, or any folder above it.
+spec fn Job.excludes(self, pattern: Pattern, path: [u8]) -> Bool {
+  opaque
+  any size in 1..=path.size { is_cut(path, size) and @matches(pattern, path[..size]) }
+}
+
+spec fn Job.matches(self, pattern: Pattern, path: [u8]) -> Bool {
+  opaque
+  @fnmatch.matches(pattern, path, may_be_folder(path, @listing, @protected))
+}
+
+// Whether a pattern excludes a protected path, or a listed or protected one below it.
+spec fn Job.is_dangerous(self, pattern: Pattern) -> Bool {
+  opaque
+  (any entry in @protected { @excludes(pattern, entry.path) })
+    or any entry in @listing { @is_protected(entry.path) and @excludes(pattern, entry.path) }
+}
+
+spec fn Job.is_protected(self, path: [u8]) -> Bool {
+  any entry in @protected { is_within(path, entry.path) }
+}
+
+spec fn Job.skips(self, list: [Pattern], path: [u8]) -> Bool {
+  any pattern in list { @excludes(pattern, path) }
+}
+
+// Rule 1.
+spec fn Job.saves_protected(self, list: [Pattern]) -> Bool {
+  (every entry in @protected { not @skips(list, entry.path) }) and every entry in @listing {
+    if @is_protected(entry.path) { not @skips(list, entry.path) }
+  }
+}
+
+// Rule 2.
+spec fn Job.keeps_fates(self, list: [Pattern]) -> Bool {
+  every entry in @listing {
+    @skips(list, entry.path) == any pattern in @patterns {
+      @excludes(pattern, entry.path) and not @is_dangerous(pattern)
+    }
+  }
+}
+
+// Rule 3.
+spec fn Job.announces_changes(self, list: [Pattern], tree: Tree, now_saved: [Size]) -> Bool {
+  (every at in now_saved {
+    at < tree.nodes.size and names(@listing, tree.nodes[at].path)
+  })
+    and every entry in @listing {
+      (any at in now_saved { tree.nodes.get(at) is some(node) and node.path == entry.path })
+        == (@skips(@patterns, entry.path) != @skips(list, entry.path))
+    }
+}
+
+// Rule 4.
+spec fn Job.sets_aside_fairly(self, list: [Pattern], verdicts: [Verdict]) -> Bool {
+  verdicts.size == @patterns.size and every at, pattern in @patterns {
+    (verdicts[at] is :dangerous) == @is_dangerous(pattern)
+      and (list.has(pattern)
+        or @is_dangerous(pattern)
+        or any entry in @listing { @excludes(pattern, entry.path) })
+  }
+}
+
+// Rule 5.
+spec fn Job.explains_drops(self, list: [Pattern], verdicts: [Verdict]) -> Bool {
+  every at, pattern in @patterns {
+    if verdicts.get(at) is some(:dropped(others)) {
+      (every other in others { other < @patterns.size and list.has(@patterns[other]) })
+        and every entry in @listing {
+          if @excludes(pattern, entry.path) {
+            any other in others {
+              @patterns.get(other) is some(by) and @excludes(by, entry.path)
+            }
+          }
+        }
+    }
+  }
+}
+
+spec fn Job.is_done_by(self, proposal: Proposal) -> Bool {
+  @saves_protected(proposal.lines)
+    and @keeps_fates(proposal.lines)
+    and @announces_changes(proposal.lines, proposal.tree, proposal.plan.now_saved)
+    and @sets_aside_fairly(proposal.lines, proposal.plan.verdicts)
+    and @explains_drops(proposal.lines, proposal.plan.verdicts)
+}
+
+pub data Proposal {
+  tree: Tree,
+  plan: Plan,
+  list: List<u8>,                   // the proposed list, as it's to be saved
+  lines: ProofOnly<List<Pattern>>,  // the patterns in `list`
+}
+
+pub fn Proposal.new(
+  patterns: [Pattern],
+  take listing: List<Entry>,
+  take protected: List<Entry>,
+) -> Proposal {
+  claim succeeds == matching.has_only_plain_answers()
+  claim if succeeds { is_list_of(result.list, result.lines) }
+  claim if succeeds {
+    result.lines == result.plan.proposed().map(at => patterns[at])
+  }
+
+  claim every fnmatch: Fnmatch {
+    if succeeds and fnmatch.agrees() {
+      Job { patterns, listing: old listing, protected: old protected, fnmatch }.is_done_by(result)
+    }
+  }
+
+  tree = Tree.new(listing, protected)
+  matches = matching.matches(patterns, tree.nodes)
+  plan = Plan.new(tree, matches, patterns.size)
+  proposed = plan.proposed()
+  spec lines = proposed.map(at => patterns[at])
+  prove every fnmatch: Fnmatch {
+    if fnmatch.explains(matches, patterns, tree.nodes) {
+      Job { patterns, listing, protected, fnmatch }.is_mirrored(tree, matches)
+    }
+  } by {
+    tree_mirrors_job(Job { patterns, listing, protected, fnmatch }, tree, matches)
+  }
+
+  prove are_staying(lines, patterns, plan.verdicts)
+  prove every fnmatch: Fnmatch {
+    if fnmatch.explains(matches, patterns, tree.nodes) {
+      Job { patterns, listing, protected, fnmatch }.has_same_fates(
+        tree, matches, plan.verdicts, lines,
+      )
+    }
+  } by {
+    same_fates(Job { patterns, listing, protected, fnmatch }, tree, matches, plan.verdicts, lines)
+  }
+
+  Proposal { list: exclusions.render(patterns, proposed), lines: proof_only(lines), tree, plan }
+}
