@@ -48,6 +48,10 @@ fn read_file(file: cli.File) -> List<u8> {
 }
 
 fn read_patterns(file: cli.File) -> List<Pattern> {
+  claim if succeeds {
+    any read_file(from) returned list { from == file and exclusions.is_list_of(list, result) }
+  }
+
   list = read_file(file)
   exclusions.parse(list) catch e {
     fail Failure {
@@ -57,6 +61,10 @@ fn read_patterns(file: cli.File) -> List<Pattern> {
 }
 
 fn read_paths(file: cli.File, separator: Separator) -> List<Entry> {
+  claim if succeeds {
+    any read_file(from) returned list { from == file and paths.is_list_of(list, separator, result) }
+  }
+
   list = read_file(file)
   paths.parse(list, separator) catch e {
     fail Failure { message: "{file.text()}: {separator.noun} {e.number}: {e.problem.message}" }
@@ -80,6 +88,8 @@ fn is_an_input(out: cli.File, options: Options) -> Bool {
 }
 
 fn save_list(out: cli.File, list: [u8], options: Options) {
+  claim if succeeds { io.save_or_print returned _ }
+
   {
     if is_an_input(out, options) {
       fail Failure {
@@ -98,6 +108,30 @@ fn run(options: Options) -> Bool {
   // Nothing is proposed unless the matching succeeded.
   claim before save_list(_, _, _) { matching.matches returned _ }
   claim before io.write_stdout(_) { matching.matches returned _ }
+
+  // The proposal is made from the three files, each in its own role.
+  claim before Proposal.new(patterns, listing, protected) {
+    read_patterns(options.exclusions) returned patterns
+      and read_paths(options.listing, if options.null { :zero } else { :newline }) returned listing
+      and read_paths(options.protected, :newline) returned protected
+  }
+
+  // What's saved and what's printed both come from that proposal, and neither is left out.
+  claim Proposal.new.calls.size <= 1
+  claim before save_list(_, list, _) {
+    any Proposal.new returned made { list == made.list }
+  }
+
+  claim before Report.text(findings) {
+    any Proposal.new(patterns, _, _) returned made {
+      findings.patterns == patterns and findings.tree == made.tree and findings.plan == made.plan
+    }
+  }
+
+  claim if succeeds {
+    (options.out is none or save_list returned _)
+      and any Report.text returned text { io.write_stdout(text.bytes) returned _ }
+  }
 
   patterns = read_patterns(options.exclusions)
   proposal = Proposal.new(

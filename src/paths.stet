@@ -41,7 +41,12 @@ spec fn written_paths(records: [[u8]], separator: Separator) -> [[u8]] {
   if written.size == 0 { before } else { before + [written] }
 }
 
-pub spec fn content(line: [u8]) -> [u8] {
+// Whether a file is these paths, in this order, and no others.
+pub spec fn is_list_of(list: [u8], separator: Separator, entries: [Entry]) -> Bool {
+  stand_for(entries, written_paths(list.parts(separator.byte), separator))
+}
+
+spec fn content(line: [u8]) -> [u8] {
   unmarked = if line.size >= 3 and line[..3] == [0xef, 0xbb, 0xbf] { line[3..] } else { line }
   if unmarked.last() == '\r' { unmarked[..unmarked.size - 1] } else { unmarked }
 }
@@ -71,10 +76,9 @@ pub fn line_content(line: [u8]) -> [u8] {
 }
 
 pub fn parse(list: [u8], separator: Separator) -> List<Entry> {
-  // No path is lost, and none is made up.
-  spec records = list.parts(separator.byte)
-  claim if succeeds { stand_for(result, written_paths(records, separator)) }
+  claim if succeeds { is_list_of(list, separator, result) }
 
+  spec records = list.parts(separator.byte)
   var entries = List<Entry>(), number = 0
   for record in list.split(separator.byte) {
     invariant 0 <= number <= records.size and _rest.remaining() == records[number..]
