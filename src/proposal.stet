@@ -113,7 +113,7 @@ pub data Proposal {
 pub fn Proposal.new(
   patterns: [Pattern],
   take listing: List<Entry>,
-  take protected: List<Entry>,
+  protected: [Entry],
 ) -> Proposal {
   claim succeeds == matching.has_only_plain_answers()
   claim if succeeds { is_list_of(result.list, result.lines) }
@@ -123,32 +123,40 @@ pub fn Proposal.new(
 
   claim every fnmatch: Fnmatch {
     if succeeds and fnmatch.agrees() {
-      Job { patterns, listing: old listing, protected: old protected, fnmatch }.is_done_by(result)
+      Job { patterns, listing: old listing, protected, fnmatch }.is_done_by(result)
     }
   }
 
   tree = Tree.new(listing, protected)
+  _ = take listing  // The tree has its own copy of each path, and there may be millions.
+
   matches = matching.matches(patterns, tree.nodes)
   plan = Plan.new(tree, matches, patterns.size)
   proposed = plan.proposed()
   spec lines = proposed.map(at => patterns[at])
   prove every fnmatch: Fnmatch {
     if fnmatch.explains(matches, patterns, tree.nodes) {
-      Job { patterns, listing, protected, fnmatch }.is_mirrored(tree, matches)
+      Job { patterns, listing: old listing, protected, fnmatch }.is_mirrored(tree, matches)
     }
   } by {
-    tree_mirrors_job(Job { patterns, listing, protected, fnmatch }, tree, matches)
+    tree_mirrors_job(Job { patterns, listing: old listing, protected, fnmatch }, tree, matches)
   }
 
   prove are_staying(lines, patterns, plan.verdicts)
   prove every fnmatch: Fnmatch {
     if fnmatch.explains(matches, patterns, tree.nodes) {
-      Job { patterns, listing, protected, fnmatch }.has_same_fates(
+      Job { patterns, listing: old listing, protected, fnmatch }.has_same_fates(
         tree, matches, plan.verdicts, lines,
       )
     }
   } by {
-    same_fates(Job { patterns, listing, protected, fnmatch }, tree, matches, plan.verdicts, lines)
+    same_fates(
+      Job { patterns, listing: old listing, protected, fnmatch },
+      tree,
+      matches,
+      plan.verdicts,
+      lines,
+    )
   }
 
   Proposal { list: exclusions.render(patterns, proposed), lines: proof_only(lines), tree, plan }
