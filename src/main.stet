@@ -133,6 +133,10 @@ fn run(options: Options) -> Bool {
       and any Report.text returned text { io.write_stdout(text.bytes) returned _ }
   }
 
+  claim if succeeds {
+    any Report.text(findings) returned _ { result == findings.needs_attention() }
+  }
+
   patterns = read_patterns(options.exclusions)
   proposal = Proposal.new(
     patterns,
@@ -153,6 +157,11 @@ fn run(options: Options) -> Bool {
 }
 
 fn main() -> u8 {
+  claim if run failed _ { result == 2 }
+  claim every run(_) returned is_at_risk {
+    result == if is_at_risk { 1 } else { 0 }
+  }
+
   options = cli.read<Options>("prune-exclusions") catch e { return cli.report(e) }
   needs_attention = run(options) catch failure {
     return io.report(2, "prune-exclusions: {system.unquoted_line(failure.message)}")

@@ -111,9 +111,11 @@ test "a full disk is an error, with no report and no part of a list" {
 test "whichever call the disk fails, the inputs are unchanged, and the list is old or right" {
   Fs.files = disk_with("/a\n/b\n", "/a\n/b\n", "/b\n")
   Fs.files["new"] = "earlier\n"
-  Fs.failing_calls = [each(0..60)]
+  failing = each(0..=60)
+  Fs.failing_calls = [failing]
   Env.arguments = inputs + ["-o", "new"]
   exit_code = main()
+  expect failing < 60 or not Fs.failing_calls.is_empty()  // Or else some calls aren't tried.
   for name, contents in disk_with("/a\n/b\n", "/a\n/b\n", "/b\n") {
     expect Fs.files[name] == contents
   }

@@ -33,6 +33,10 @@ pub fn Report.text(self) -> Text {
 
 // Whether something precious was at risk, or may still be.
 pub fn Report.needs_attention(self) -> Bool {
+  claim result
+    == (@plan.verdicts.has(:dangerous)
+      or any node in @tree.nodes { node.is_marked and node.presence is :absent })
+
   @plan.verdicts.has(:dangerous) or not @missing_lines().is_empty()
 }
 
@@ -134,6 +138,8 @@ fn Report.now_saved_lines(self) -> Text {
 // a line of the report. A backslash before an x is written that way too, so no two names look
 // alike.
 pub fn printable(name: [u8]) -> Text {
+  claim not result.bytes.has('\n')
+
   var text = "", at = 0
   while at < name.size {
     if name.decode_char(at) is some((char, size))

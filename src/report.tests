@@ -1,3 +1,4 @@
+import codec
 import ./helpers { tree_of }
 import ./matching
 
@@ -72,3 +73,27 @@ test "a long list of catches is cut, and the changed files never are" {
 expect printable("café \\*") == `café \*`
 expect printable("a\nb\x1b\u{202e}") == `a\x0ab\x1b\xe2\x80\xae`
 expect printable([0xff, '\\', 'x', 'f', 'f']) == `\xff\x5cxff`
+
+table Fragment | bytes: [u8] {
+  backslash    | `\`
+  x            | "x"
+  digits       | "0a"
+  line_break   | "\n"
+  lead_byte    | [0xc3]
+  trail_byte   | [0xa9]
+}
+
+fn unescaped(text: Str) -> List<u8> {
+  parts = text.split_text(`\x`).list()
+  concat([parts[0]]) + parts[1..].flat_map(part => {
+    concat([codec.from_hex(part[..2]) else panic("an escape has two digits"), part[2..]])
+  })
+}
+
+test "a name can be read back from the report, so no two look alike" (
+  fragments: List<Fragment>,
+  rest: List<u8>,
+) {
+  name = fragments.flat_map(fragment => copy fragment.bytes) + rest
+  expect unescaped(printable(name)) == name
+}
