@@ -46,6 +46,11 @@ expect_text err 'no such file or folder'
 printf '/home/c.o\0' | expect_exit 1 "$PROGRAM" -0 list /dev/stdin protected
 expect_text out 'catches /home/c.o'
 
+# The user's settings don't change what matches. POSIXLY_CORRECT would make ^ a plain character.
+printf 'caf[^e]\n' > accented
+printf '/home/café\n' | expect_exit 1 env LANG=C LC_ALL=C POSIXLY_CORRECT=1 "$PROGRAM" accented /dev/stdin protected
+expect_text out 'catches /home/café'
+
 expect_exit 2 "$PROGRAM" list missing protected
 expect_text err 'no such file or folder'
 
