@@ -45,10 +45,7 @@ pub fn render(patterns: [Pattern], positions: [Size]) -> List<u8> {
   claim is_list_of(result, positions.map(at => patterns[at]))
 
   var list = List<u8>()
-  for done, at in positions {
-    invariant list.size == 0 or list.last() == '\n'
-    invariant lines_of(list) == positions[..done].map(each => patterns[each].line)
-
+  for at in positions {
     proof one_more_line(list, patterns[at].line)
     list.extend(patterns[at].line)
     list.push('\n')
@@ -61,11 +58,7 @@ proof fn one_more_line(list: [u8], line: [u8]) {
   require list.size == 0 or list.last() == '\n', not line.has('\n')
   claim lines_of(list + line + ['\n']) == lines_of(list) + [line]
 
-  parts_one(line, '\n')
-  if list.size > 0 {
-    parts_join(list[..list.size - 1], '\n', line)
-    prove list[..list.size - 1] + ['\n'] + line == list + line
-  }
+  if list.size > 0 { parts_join(list[..list.size - 1], '\n', line) }
 }
 
 pub fn Pattern.text(self) -> [u8] { paths.line_content(@line).trim_end_chars(blanks) }

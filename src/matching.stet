@@ -93,14 +93,11 @@ pub fn matches(patterns: [Pattern], nodes: [Node]) -> List<List<Size>> {
             and fnmatch.matches(patterns[pattern], node.path, node.is_folder))
       }
     }
-  } by {
-    finds_what_matches(fnmatch, questions, patterns, pattern, node)
   }
 
   batches = nodes.chunks(max(1, answers_per_call / max(1, questions.size))).list()
   var all = List<List<Size>>()
   results = tasks.map(batches, max_tasks: max_calls, batch => match_batch(questions, batch))
-  prove batches.flat_map(batch => batch) == nodes
   prove every fnmatch: Fnmatch {
     if fnmatch.agrees() {
       every at, batch in batches { fnmatch.explains(results[at], patterns, batch) }

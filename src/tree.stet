@@ -140,7 +140,6 @@ fn Builder.add(edit self, entry: Entry, presence: Presence) -> Size {
 
   var at = @find_or_add("/", none, presence)
   for end in 2..entry.path.size + 1 {
-    invariant at < @nodes.size and @nodes.size >= (old @nodes).size
     invariant is_within(entry.path, @nodes[at].path) and @nodes[at].path.size < end
     invariant every size in @nodes[at].path.size + 1..end { not is_cut(entry.path, size) }
     invariant every path: List<u8> {

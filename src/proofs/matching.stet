@@ -36,15 +36,3 @@ spec fn are_for(questions: [Question], patterns: [Pattern]) -> Bool {
       }
     }
 }
-
-proof fn finds_what_matches(
-  fnmatch: Fnmatch,
-  questions: [Question],
-  patterns: [Pattern],
-  pattern: Size,
-  node: Node,
-) {
-  require are_for(questions, patterns)
-  claim fnmatch.finds_node(questions, pattern, node)
-    == (pattern < patterns.size and fnmatch.matches(patterns[pattern], node.path, node.is_folder))
-}

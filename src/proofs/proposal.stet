@@ -46,16 +46,13 @@ proof fn same_exclusion(job: Job, tree: Tree, matches: [List<Size>], pattern: Si
     == (pattern < job.patterns.size and job.excludes(job.patterns[pattern], tree.nodes[at].path))
 
   lineage_follows_path(tree, at)
-  prove every each, node in tree.nodes {
-    matches[each].has(pattern)
-      == (pattern < job.patterns.size and job.matches(job.patterns[pattern], node.path))
-  }
 }
 
 proof fn same_protection(job: Job, tree: Tree, at: Size) {
   require tree.is_of(job.listing, job.protected), at < tree.nodes.size
   claim tree.is_protected(at) == job.is_protected(tree.nodes[at].path)
 
+  // The nodes above this one are just the folders above its path.
   lineage_follows_path(tree, at)
 }
 
