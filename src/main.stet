@@ -157,6 +157,8 @@ fn run(options: Options) -> Bool {
 }
 
 fn main() -> u8 {
+  claim run called or cli.read<Options> failed _
+  claim before run(options) { cli.read<Options> returned options }
   claim if run failed _ { result == 2 }
   claim every run(_) returned is_at_risk {
     result == if is_at_risk { 1 } else { 0 }

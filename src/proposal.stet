@@ -42,14 +42,14 @@ spec fn Job.skips(self, list: [Pattern], path: [u8]) -> Bool {
   any pattern in list { @excludes(pattern, path) }
 }
 
-// Rule 1.
+// Rule 1: nothing protected is excluded.
 spec fn Job.saves_protected(self, list: [Pattern]) -> Bool {
   (every entry in @protected { not @skips(list, entry.path) }) and every entry in @listing {
     if @is_protected(entry.path) { not @skips(list, entry.path) }
   }
 }
 
-// Rule 2.
+// Rule 2: a file is still excluded exactly if a harmless pattern excluded it.
 spec fn Job.keeps_fates(self, list: [Pattern]) -> Bool {
   every entry in @listing {
     @skips(list, entry.path) == any pattern in @patterns {
@@ -58,7 +58,7 @@ spec fn Job.keeps_fates(self, list: [Pattern]) -> Bool {
   }
 }
 
-// Rule 3.
+// Rule 3: `now_saved` is the listed paths whose fate changes, and no others.
 spec fn Job.announces_changes(self, list: [Pattern], tree: Tree, now_saved: [Size]) -> Bool {
   (every at in now_saved {
     at < tree.nodes.size and names(@listing, tree.nodes[at].path)
@@ -69,7 +69,7 @@ spec fn Job.announces_changes(self, list: [Pattern], tree: Tree, now_saved: [Siz
     }
 }
 
-// Rule 4.
+// Rule 4: only dangerous patterns are set aside, and one that matches nothing stays.
 spec fn Job.sets_aside_fairly(self, list: [Pattern], verdicts: [Verdict]) -> Bool {
   verdicts.size == @patterns.size and every at, pattern in @patterns {
     (verdicts[at] is :dangerous) == @is_dangerous(pattern)
@@ -79,7 +79,7 @@ spec fn Job.sets_aside_fairly(self, list: [Pattern], verdicts: [Verdict]) -> Boo
   }
 }
 
-// Rule 5.
+// Rule 5: the patterns named beside a dropped one are in the list, and do all of its work.
 spec fn Job.explains_drops(self, list: [Pattern], verdicts: [Verdict]) -> Bool {
   every at, pattern in @patterns {
     if verdicts.get(at) is some(:dropped(others)) {
@@ -95,12 +95,26 @@ spec fn Job.explains_drops(self, list: [Pattern], verdicts: [Verdict]) -> Bool {
   }
 }
 
+// Each kept pattern excludes a listed path that no other kept one does.
+spec fn Job.has_no_spares(self, verdicts: [Verdict]) -> Bool {
+  every at, pattern in @patterns {
+    if verdicts.get(at) is some(:kept) {
+      any entry in @listing {
+        @excludes(pattern, entry.path) and every other, rival in @patterns {
+          if other != at and verdicts.get(other) is some(:kept) { not @excludes(rival, entry.path) }
+        }
+      }
+    }
+  }
+}
+
 spec fn Job.is_done_by(self, proposal: Proposal) -> Bool {
   @saves_protected(proposal.lines)
     and @keeps_fates(proposal.lines)
     and @announces_changes(proposal.lines, proposal.tree, proposal.plan.now_saved)
     and @sets_aside_fairly(proposal.lines, proposal.plan.verdicts)
     and @explains_drops(proposal.lines, proposal.plan.verdicts)
+    and @has_no_spares(proposal.plan.verdicts)
 }
 
 pub data Proposal {
@@ -115,7 +129,8 @@ pub fn Proposal.new(
   take listing: List<Entry>,
   protected: [Entry],
 ) -> Proposal {
-  claim succeeds == matching.has_only_plain_answers()
+  claim succeeds == matching.has_only_plain_answers()  // This is rule 6.
+  claim if succeeds { result.tree.is_of(old listing, protected) }
   claim if succeeds { is_list_of(result.list, result.lines) }
   claim if succeeds {
     result.lines == result.plan.proposed().map(at => patterns[at])
