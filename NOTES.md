@@ -4,7 +4,8 @@
 - **Which backup tool reads the list?** The spec leaves slashes to the builder. Patterns are read
   as GNU tar reads them, where `*` crosses slashes. That is the wider of the usual readings, so a
   mistake tends toward saving a file. With rsync or restic, a dropped pattern may have been needed,
-  and then more is backed up than before.
+  and then more is backed up than before. That can happen with tar too, where `cache/` and `./cache`
+  match nothing: here they do match, so another pattern may be dropped in their favor.
 - **May a protected path be a folder?** Taken as yes: it protects everything below it.
 - **What if a protected path isn't in the listing?** It may be misspelled, and then the real file
   has no protection. The path is still checked, the report names it, and the exit code is 1.
@@ -24,6 +25,7 @@
   the earliest line.
 - A pick that the other picks turn out to cover is dropped too, trying the last line first.
 - A listed folder has a fate to keep, like a file. A folder that's only implied by its contents doesn't.
+- `/` is a folder above every path, so a pattern that matches it, such as `?`, excludes everything.
 - A protected path that isn't in the listing is taken to be possibly a folder, so `name/` catches it.
 - Matching is by UTF-8 characters whatever the user's locale. It's by bytes where the pattern, or the
   part of the path that it's tried on, isn't UTF-8. Some versions of glibc also accept a match by bytes

@@ -71,22 +71,49 @@ million paths took 16 seconds and 300 MB on four cores.
 
 ## What's proved
 
-Given the tree of paths and which patterns match each path, the choice of patterns is proved:
+These hold from the paths and patterns in the three files to the bytes of the proposed list, provided
+that fnmatch always gives the same answer to the same question. src/proposal.stet states the rules.
 
-- No pattern that stays excludes a protected path, even through a folder above it.
+- No line of the proposed list excludes a protected path, or a listed path in a protected folder,
+  even through a folder above it.
 - A listed path is still excluded exactly if a harmless pattern excluded it before, and the paths
   picked for "Now saved" are exactly those whose fate changes.
 - A pattern is set aside exactly if it catches something protected. One that matches nothing stays.
 - The patterns picked to explain a dropped one are kept, and exclude every listed path that it did.
 - Each kept pattern excludes a listed path that no other kept one does. The list may still not be the
   shortest possible.
+- The proposed list is the lines that stay, unchanged and in their old order, and nothing else.
+- In a file that's accepted, no path or pattern is lost or made up. fnmatch is asked about each
+  pattern and each path or folder that it could match, and each answer is credited to the right pair.
+- Matching fails exactly if an answer from fnmatch is missing, or is neither match nor no match. Then
+  neither the report nor the list is written, and the exit code is 2.
+- The only file that's saved is the one named by `-o`, and only after the system has said that it
+  isn't any of the three inputs.
+- A run without an error has printed its report and saved any `-o` file. It exits with 1 exactly if a
+  pattern was set aside or a protected path is missing from the listing.
+- The report's way of writing a name never has a line break in it.
 
-It's also proved that a batch of fnmatch's answers is accepted only if each is match or no match, and
-that neither the report nor the list is written unless the matching succeeded.
+## Where the proofs stop
 
-## What's only tested
+- **What a line means.** The proofs take as given the globs that a line turns into, and whether it's
+  only for folders. That these follow the rules above, and agree with tar, is only tested.
+- **The C code.** That it asks fnmatch what it was given, in the right locale, and returns the answers
+  in order, is only tested. fnmatch itself is trusted. Its odd answers are tested with made-up ones.
+- **The report's text.** What it has to name is proved. Turning that into text, with the counts and
+  the "catches" lines, is only tested.
+- **The disk.** Reading a file's bytes, and writing the list's bytes to the `-o` file, are only tested.
+  The check against the inputs comes just before the save, so it can't see a link that's made between
+  the two. Nothing stops your shell from redirecting the report into an input.
+- **The rest.** The greedy order of the picks, and which files are refused, are only tested. So is that
+  a run ends without a panic or running out of memory. Indexes and sums that aren't proved to be in
+  range are checked at run time.
 
-Reading the files, building the tree, what fnmatch is asked and how its answers are tied to paths,
-the C code, the greedy order of the picks, the text of the report and of the proposed list, and the
-refusal to overwrite an input. Whole runs are compared with a slow model, and with real backups made
-by GNU tar. fnmatch itself is trusted.
+## How it's tested
+
+- Whole runs are compared with a slow model, which gives the exact report, list and exit code. It draws
+  each spelling of a path, comments, `-0`, and names that aren't ASCII or UTF-8, but no brackets or
+  backslashes.
+- Real backups by GNU tar are compared, with those names and with brackets and backslashes. That leaves
+  out `./cache` and `cache/`, which tar reads differently.
+- A run is repeated with the disk failing at each of its calls, and one prunes 500 patterns against
+  200,000 paths.
