@@ -46,6 +46,10 @@ expect_text err 'no such file or folder'
 printf '/home/c.o\0' | expect_exit 1 "$PROGRAM" -0 list /dev/stdin protected
 expect_text out 'catches /home/c.o'
 
+# A pipe can't be two of the inputs, since the second would find it empty.
+printf '/home/c.o\n' | expect_exit 2 "$PROGRAM" list /dev/stdin /dev/stdin
+expect_text err 'are the same pipe'
+
 # The user's settings don't change what matches. POSIXLY_CORRECT would make ^ a plain character.
 printf 'caf[^e]\n' > accented
 printf '/home/café\n' | expect_exit 1 env LANG=C LC_ALL=C POSIXLY_CORRECT=1 "$PROGRAM" accented /dev/stdin protected
