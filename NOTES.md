@@ -33,6 +33,7 @@
 - A lone backslash at the end of a pattern is a plain character, as in tar. If the pattern has a
   wildcard too, it matches nothing.
 - A line loses a leading byte-order mark and a final carriage return. A path read with `-0` doesn't.
+- An input may be a pipe, but it's an error to give one pipe as two inputs.
 - A zero byte in a line is an error, and so is a `-0` listing that doesn't end with one.
 - Blank lines and comments stay in the proposed list, and the report doesn't count them.
 - The report shows ten catches at most under a dangerous pattern. "Now saved" is never cut.

@@ -47,6 +47,20 @@ fn read_file(file: cli.File) -> List<u8> {
   io.reader(file.path()).read_all() catch e { fail Failure { message: "{e.unquoted()}" } }
 }
 
+// Reading a pipe uses it up, so a second input would find it empty, and might protect nothing.
+fn refuse_shared_pipe(first: cli.File, second: cli.File) {
+  is_shared = (io.stat(first.path())?.kind is some(:pipe | :socket)
+      and io.is_same_file(first.path(), second.path())) catch e {
+    fail Failure { message: "{e.unquoted()}" }
+  }
+
+  if is_shared {
+    fail Failure {
+      message: "{first.text()} and {second.text()} are the same pipe, which can only be read once",
+    }
+  }
+}
+
 fn read_patterns(file: cli.File) -> List<Pattern> {
   claim if succeeds {
     any read_file(from) returned list { from == file and exclusions.is_list_of(list, result) }
@@ -136,6 +150,10 @@ fn run(options: Options) -> Bool {
   claim if succeeds {
     any Report.text(findings) returned _ { result == findings.needs_attention() }
   }
+
+  refuse_shared_pipe(options.exclusions, options.listing)
+  refuse_shared_pipe(options.exclusions, options.protected)
+  refuse_shared_pipe(options.listing, options.protected)
 
   patterns = read_patterns(options.exclusions)
   proposal = Proposal.new(
