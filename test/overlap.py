@@ -27,3 +27,13 @@ def check(case, patterns, paths, protected, summary):
 # A nightly job has added the same line for two years.
 modules = [f"/home/ann/node_modules/package{n // 100}/{n}.js" for n in range(14_000)] + ["/etc"]
 check("one line, repeated", ["node_modules"] * 730, modules, "/etc", ": 0 set aside, 729 dropped.")
+
+# Thousands of patterns exclude a path, by its folder, its own name or both, and are dropped or set
+# aside. Each file also has a line to itself, so no two files have the same patterns.
+caches = [f"/srv/cache/{n}.tmp" for n in range(400)]
+logs = [f"/var/{n}.log" for n in range(400)]
+paths = caches + logs + ["/etc"]
+for spelling in ["cache", "*.tmp", "*cache*"]:
+    patterns = [spelling] * 12_000 + caches + logs
+    check(f"harmless {spelling}", patterns, paths, "/etc", ": 0 set aside, 12,399 dropped.")
+    check(f"dangerous {spelling}", patterns, paths, "/srv", ": 12,400 set aside, 0 dropped.")
