@@ -1,18 +1,20 @@
+fn sets(files: [List<Size>]) -> List<PatternSet> { files.map(file => PatternSet(file)) }
+
 expect choose([], 0) == []
-expect choose([[], []], 2) == []
+expect choose(sets([[], []]), 2) == []
 
 test "the pattern that excludes the most files is picked first" {
-  expect choose([[0, 2], [1, 2], [3]], 4) == [2, 3]
+  expect choose(sets([[0, 2], [1, 2], [3]]), 4) == [2, 3]
 }
 
-test "a tie goes to the earliest pattern" { expect choose([[2, 1], [1, 2]], 3) == [1] }
+test "a tie goes to the earliest pattern" { expect choose(sets([[2, 1], [1, 2]]), 3) == [1] }
 
 test "files that are already excluded don't count toward the next pick" {
-  expect choose([[0, 1], [0, 1], [0], [0], [1, 2], [2, 3]], 4) == [0, 2]
+  expect choose(sets([[0, 1], [0, 1], [0], [0], [1, 2], [2, 3]]), 4) == [0, 2]
 }
 
 test "a first pick that later picks cover is let go" {
-  files: List<List<Size>> = [[0, 1], [0, 1], [0, 2], [0, 2], [1], [2]]
+  files = sets([[0, 1], [0, 1], [0, 2], [0, 2], [1], [2]])
   expect pick_greedily(files, 3) == [0, 1, 2]
   expect choose(files, 3) == [1, 2]
 }
@@ -22,7 +24,7 @@ type FewPatterns = Int where 0 <= it < 5
 test "each pick excludes the most files that are left, and is the earliest that does" (
   drawn: List<List<FewPatterns>>,
 ) {
-  files: List<List<Size>> = drawn.map(file => Set.of(file.map(pattern => Size(pattern))).keys())
+  files = drawn.map(file => PatternSet(file.map(pattern => Size(pattern))))
   var left = files.filter(file => not file.is_empty())
   for pick in pick_greedily(files, 5) {
     gain = left.count(file => file.has(pick))

@@ -4,7 +4,8 @@ part proofs/matching
 import tasks
 import ./exclusions { Pattern }
 import ./libc { Libc }
-import ./tree { Node, union }
+import ./pattern_set { union }
+import ./tree { Node }
 
 // A call into C carries about this many questions, and this many calls run at once.
 const answers_per_call = 250_000
@@ -262,7 +263,8 @@ fn matched(questions: [Question], codes: [i32], is_folder: Bool) -> List<Size> {
   var patterns = List<Size>()
   for at, question in questions {
     if codes[at] == libc.match_code and (is_folder or not question.is_for_folders) {
-      patterns.push_unique(question.pattern)
+      // A pattern's questions are side by side, so only the last one found can be the same.
+      if patterns.last() != question.pattern { patterns.push(question.pattern) }
     }
   }
 

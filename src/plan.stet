@@ -1,5 +1,6 @@
 // Decides what becomes of each pattern, given which patterns match which paths.
 import ./cover
+import ./pattern_set { PatternSet }
 import ./tree { Tree }
 
 pub type Verdict =
@@ -14,7 +15,7 @@ pub fn Verdict.stays(self) -> Bool { self is :kept | :unmatched }
 pub data Plan {
   verdicts: List<Verdict>,      // one for each pattern
   now_saved: List<Size>,        // the listed nodes whose fate changes
-  excluders: List<List<Size>>,  // for each node, the old patterns that exclude it
+  excluders: List<PatternSet>,  // for each node, the old patterns that exclude it
   protection: List<Bool>,       // for each node, whether it's protected
 }
 
@@ -134,7 +135,7 @@ pub fn Plan.new(tree: Tree, matches: [List<Size>], pattern_count: Size) -> Plan 
   files = harmless_excluders(excluders, listed, is_dangerous)
   prove every at in 0..tree.nodes.size {
     every pattern: Size {
-      files[at].has(pattern)
+      files[at].items.has(pattern)
         == (is_listed(tree, at)
           and pattern < pattern_count
           and tree.excludes(matches, pattern, at)
@@ -196,34 +197,38 @@ pub fn Plan.proposed(self) -> List<Size> {
 // Returns what the new list has to cover: for each listed node, the harmless patterns that exclude
 // it.
 fn harmless_excluders(
-  excluders: [List<Size>],
+  excluders: [PatternSet],
   listed: [Bool],
   is_dangerous: [Bool],
-) -> List<List<Size>> {
+) -> List<PatternSet> {
   require listed.size == excluders.size
   claim result.size == excluders.size
   claim every at in 0..excluders.size {
     every pattern: Size {
-      result[at].has(pattern)
-        == (listed[at] and excluders[at].has(pattern) and is_dangerous.get(pattern) == false)
+      result[at].items.has(pattern)
+        == (listed[at] and excluders[at].items.has(pattern) and is_dangerous.get(pattern) == false)
     }
   }
 
-  List.filled_by(
-    excluders.size,
-    at => excluders[at].filter(pattern => listed[at] and not is_dangerous[pattern]),
-  )
+  is_harmless = is_dangerous.map(dangerous => not dangerous)
+  nothing = PatternSet([])
+  List.filled_by(excluders.size, at => if listed[at] {
+    excluders[at].only(is_harmless)
+  } else {
+    nothing
+  })
 }
 
-spec fn is_only_kept(file: [Size], verdicts: [Verdict], pattern: Size) -> Bool {
-  file.has(pattern)
-    and every other in file { other == pattern or verdicts.get(other) is not some(:kept) }
+spec fn is_only_kept(file: PatternSet, verdicts: [Verdict], pattern: Size) -> Bool {
+  file.items.has(pattern) and every other in file.items.value {
+    other == pattern or verdicts.get(other) is not some(:kept)
+  }
 }
 
-fn judge(files: [List<Size>], is_dangerous: [Bool], is_used: [Bool]) -> List<Verdict> {
+fn judge(files: [PatternSet], is_dangerous: [Bool], is_used: [Bool]) -> List<Verdict> {
   require is_used.size == is_dangerous.size
   proved require every file in files {
-    every pattern in file {
+    every pattern in file.items.value {
       pattern < is_used.size and is_used[pattern] and not is_dangerous[pattern]
     }
   }
@@ -235,7 +240,7 @@ fn judge(files: [List<Size>], is_dangerous: [Bool], is_used: [Bool]) -> List<Ver
   }
 
   claim every file in files {
-    file.is_empty() or any pattern in file { result[pattern] is :kept }
+    file.is_empty() or any pattern in file.items.value { result[pattern] is :kept }
   }
 
   claim every pattern, verdict in result {
@@ -247,13 +252,22 @@ fn judge(files: [List<Size>], is_dangerous: [Bool], is_used: [Bool]) -> List<Ver
   claim every pattern, verdict in result {
     if verdict is :dropped(others) {
       (every other in others { result.get(other) is some(:kept) }) and every file in files {
-        if file.has(pattern) { cover.is_covered(file, others) }
+        if file.items.has(pattern) { cover.is_covered(file, others) }
       }
     }
   }
 
   pattern_count = is_dangerous.size
   kept = cover.choose(files, pattern_count)
+  is_kept = List.filled_by(pattern_count, pattern => kept.has(pattern))
+  survivors = files.map(file => file.only(is_kept))
+  prove every at, file in files {
+    every pattern: Size {
+      survivors[at].items.has(pattern) == (file.items.has(pattern) and kept.has(pattern))
+    }
+  }
+
+  prove every at, file in files { file.is_empty() or not survivors[at].is_empty() }
 
   var verdicts = List<Verdict>()
   for next in 0..pattern_count {
@@ -267,7 +281,7 @@ fn judge(files: [List<Size>], is_dangerous: [Bool], is_used: [Bool]) -> List<Ver
     invariant every pattern, verdict in verdicts {
       if verdict is :dropped(others) {
         (every other in others { kept.has(other) }) and every file in files {
-          if file.has(pattern) { cover.is_covered(file, others) }
+          if file.items.has(pattern) { cover.is_covered(file, others) }
         }
       }
     }
@@ -277,10 +291,10 @@ fn judge(files: [List<Size>], is_dangerous: [Bool], is_used: [Bool]) -> List<Ver
         :dangerous
       } else if not is_used[next] {
         :unmatched
-      } else if kept.has(next) {
+      } else if is_kept[next] {
         :kept
       } else {
-        :dropped(replacements(files, kept, next, pattern_count))
+        :dropped(replacements(files, survivors, next, pattern_count))
       }
     )
   }
@@ -289,34 +303,52 @@ fn judge(files: [List<Size>], is_dangerous: [Bool], is_used: [Bool]) -> List<Ver
 }
 
 // Says for each pattern whether it excludes any of the selected nodes.
-fn excludes_any(excluders: [List<Size>], selected: [Bool], pattern_count: Size) -> List<Bool> {
+fn excludes_any(excluders: [PatternSet], selected: [Bool], pattern_count: Size) -> List<Bool> {
   require selected.size == excluders.size
   claim result.size == pattern_count
   claim every pattern in 0..pattern_count {
-    result[pattern] == any at in 0..excluders.size { selected[at] and excluders[at].has(pattern) }
+    result[pattern]
+      == any at in 0..excluders.size { selected[at] and excluders[at].items.has(pattern) }
   }
 
   var found = List.filled(pattern_count, false)
   for at, patterns in excluders {
     if not selected[at] { continue }
-    for each in patterns { found[each] = true }
+    for each in patterns.items.value { found[each] = true }
   }
 
   found
 }
 
 // Returns a few of the kept patterns that together exclude all the files that `dropped` does.
+// `survivors` has, for each file, the kept patterns that exclude it.
 fn replacements(
-  files: [List<Size>],
-  kept: [Size],
+  files: [PatternSet],
+  survivors: [PatternSet],
   dropped: Size,
   pattern_count: Size,
 ) -> List<Size> {
-  claim every pattern in result { kept.has(pattern) }
-  claim every file in files {
-    if file.has(dropped) and cover.is_covered(file, kept) { cover.is_covered(file, result) }
+  proved require survivors.size == files.size and every at, file in files {
+    every pattern in survivors[at].items.value { file.items.has(pattern) }
   }
 
-  own = files.filter(file => file.has(dropped))
-  cover.choose(own.map(file => file.filter(pattern => kept.has(pattern))), pattern_count)
+  claim every pattern in result {
+    any file in survivors { file.items.has(pattern) }
+  }
+
+  claim every at, file in files {
+    if file.items.has(dropped) and not survivors[at].is_empty() { cover.is_covered(file, result) }
+  }
+
+  var own = List<PatternSet>()
+  for at, file in files {
+    invariant every each in own { survivors.has(each) }
+    invariant every done in 0..at {
+      if files[done].items.has(dropped) { own.has(survivors[done]) }
+    }
+
+    if file.has(dropped) { own.push(survivors[at]) }
+  }
+
+  cover.choose(own, pattern_count)
 }

@@ -73,7 +73,7 @@ fn Report.excluded_counts(self) -> List<Int> {
   var counts = List.filled(@patterns.size, 0)
   for at, node in @tree.nodes {
     if node.presence is not :listed { continue }
-    for pattern in @plan.excluders[at] { counts[pattern] += 1 }
+    for pattern in @plan.excluders[at].items.value { counts[pattern] += 1 }
   }
 
   counts
@@ -125,7 +125,7 @@ fn Report.missing_lines(self) -> Text {
 fn Report.now_saved_lines(self) -> Text {
   var lines = ""
   for at in @plan.now_saved {
-    numbers = @plan.excluders[at].sorted().map(pattern => "{pattern + 1}")
+    numbers = @plan.excluders[at].items.map(pattern => "{pattern + 1}")
     noun = if numbers.size == 1 { "line" } else { "lines" }
     mark = if @plan.protection[at] { "protected, " } else { "" }
     lines += "  {printable(@tree.nodes[at].path)}  ({mark}was excluded by {noun} {numbers.join(", ")})\n"

@@ -1,6 +1,7 @@
 // The machine's files, the protected paths, and every folder above them. Whatever is said of a
 // folder, that it's protected or that it's excluded, holds for everything below it.
 import ./paths { Entry, is_cut, is_within }
+import ./pattern_set { PatternSet }
 
 pub type Presence =
   | listed
@@ -246,26 +247,20 @@ pub fn Tree.protection(self) -> List<Bool> {
 }
 
 // Returns, for each node, the patterns that match it or a folder above it.
-pub fn Tree.excluders(self, matches: [List<Size>]) -> List<List<Size>> {
+pub fn Tree.excluders(self, matches: [List<Size>]) -> List<PatternSet> {
   require matches.size == @nodes.size
   claim result.size == @nodes.size
   claim every at in 0..@nodes.size {
-    every pattern: Size { result[at].has(pattern) == @excludes(matches, pattern, at) }
+    every pattern: Size {
+      result[at].items.has(pattern) == @excludes(matches, pattern, at)
+    }
   }
 
-  var excluders = List<List<Size>>()
+  var excluders = List<PatternSet>()
   for at, node in @nodes {
-    inherited: [Size] = if node.parent is some(parent) { excluders[parent] } else { [] }
-    excluders.push(union(inherited, matches[at]))
+    inherited = if node.parent is some(parent) { excluders[parent] } else { PatternSet([]) }
+    excluders.push(inherited.plus(matches[at]))
   }
 
   excluders
-}
-
-pub fn union(first: [Size], second: [Size]) -> List<Size> {
-  claim every pattern: Size {
-    result.has(pattern) == (first.has(pattern) or second.has(pattern))
-  }
-
-  first + second.filter(pattern => not first.has(pattern))
 }

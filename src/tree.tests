@@ -28,5 +28,6 @@ test "protection reaches down, and not up or to a longer name" {
 }
 
 test "a pattern that matches a folder excludes what's in it, and counts once" {
-  expect tree_of("/a/b\n/c").excluders([[], [1], [0, 1], []]) == [[], [1], [1, 0], []]
+  excluders = tree_of("/a/b\n/c").excluders([[], [1], [0, 1], []])
+  expect excluders.map(set => copy set.items.value) == [[], [1], [0, 1], []]
 }
