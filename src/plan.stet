@@ -150,6 +150,16 @@ pub fn Plan.new(tree: Tree, matches: [List<Size>], pattern_count: Size) -> Plan 
     }
   }
 
+  prove every pattern, verdict in verdicts {
+    if verdict is :dropped(others) {
+      every at in 0..tree.nodes.size {
+        if is_listed(tree, at) and tree.excludes(matches, pattern, at) {
+          files[at].items.has(pattern) and any other in others { files[at].items.has(other) }
+        }
+      }
+    }
+  }
+
   prove every at in 0..tree.nodes.size {
     old_list_excludes(tree, matches, at) == not excluders[at].is_empty()
   }
