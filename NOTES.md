@@ -4,8 +4,22 @@
 - **Which backup tool reads the list?** The spec leaves slashes to the builder. Patterns are read
   as GNU tar reads them, where `*` crosses slashes. That is the wider of the usual readings, so a
   mistake tends toward saving a file. With rsync or restic, a dropped pattern may have been needed,
-  and then more is backed up than before. That can happen with tar too, where `cache/` and `./cache`
-  match nothing: here they do match, so another pattern may be dropped in their favor.
+  and then more is backed up than before. That can happen with tar too, where `cache/`, `./cache`
+  and a line after a byte-order mark match nothing. Here they do match, so of `/var/cache/` and then
+  `/var/cache`, the one that works in tar is dropped, and the report shows no change. If it's tar, they
+  could be read its way, and would then be kept for review.
+- **Which locale does the backup run in?** Taken as C.UTF-8. In en_US.UTF-8, tar's `[а-я].doc` excludes
+  `я.doc` and `[a-z].doc` excludes `é.doc`. Here neither matches, so a pattern with a range can stay
+  in the list and catch a protected file. The locale could be an option.
+- **Does the backup start at `/`?** Taken as yes, which is the safe side. tar then excludes everything
+  for a pattern that matches `/`, such as `?`. If it starts lower down, such a pattern may be set aside
+  for nothing, and "Now saved" names files that were always saved.
+- **Should inputs that look incomplete need attention?** They're taken at their word. With an empty
+  protected list, or a protected folder that's listed without its contents, the exit code can be 0.
+- **Should a final carriage return be part of a listed name?** Taken as no, for lists made on Windows.
+  So without `-0`, `Icon?` isn't seen to catch a Mac's `Icon\r`, even in a protected folder.
+- **May `-o` name the place where the report goes?** It isn't refused. `-o /dev/stdout` prints the list
+  and then the report, and `-o new > new` loses the report. The report could go to standard error then.
 - **May a protected path be a folder?** Taken as yes: it protects everything below it.
 - **What if a protected path isn't in the listing?** It may be misspelled, and then the real file
   has no protection. The path is still checked, the report names it, and the exit code is 1.

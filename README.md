@@ -52,11 +52,15 @@ it ends with a slash or has something listed below it. This lists a tree, with a
 
     find /srv -xdev -type d -printf '%p/\0' -o -print0 > listing
 
+The listing has to have all that the backup sees, since a file that it leaves out isn't checked, even
+in a protected folder. `-xdev` leaves out other disks, so use it only if the backup does too. Without
+`-0`, a name can't have a line break or end with a carriage return.
+
 **The protected list** has a path on each line, with no wildcards or comments. A folder protects all
 that's in it. In both files, `a/b`, `./a/b` and `/a/b` are the same path, and `..` is refused.
 
 **The exclusions** have a pattern on each line, read as GNU `tar --exclude-from` reads them when it's
-given absolute paths:
+given absolute paths in the C.UTF-8 locale:
 
 - A pattern matches a whole path, or the part after any slash. So `cache` matches at any depth, and
   `/cache` only at the top.
@@ -64,10 +68,13 @@ given absolute paths:
 - A pattern that matches a folder excludes everything below it.
 - Blanks at the end of a line are ignored. No line negates another, and one that starts with `#` is a
   comment only as long as it matches nothing.
-- Unlike in tar, `./cache` means `/cache`, and `cache/` matches folders of that name.
+- Unlike in tar, `./cache` means `/cache`, `cache/` matches folders of that name, and a byte-order mark
+  is ignored. So if tar reads your list, check any pattern that's "covered by" such a line.
+- In another locale, a range such as `[a-z]` or `[а-я]` can match more letters than it does here. So if
+  tar reads your list, run it with `LC_ALL=C.UTF-8`, or it may exclude a protected file.
 
-Time grows with patterns × paths, and with how many patterns exclude each path. 500 patterns and a
-million paths took 16 seconds and 300 MB on four cores.
+Time grows with patterns × paths, and memory with the paths and how many patterns match each. 500
+patterns and a million paths took under 20 seconds and about 300 MB on four cores.
 
 ## What's proved
 
@@ -95,15 +102,15 @@ that fnmatch always gives the same answer to the same question. src/proposal.ste
 
 ## Where the proofs stop
 
-- **What a line means.** The proofs take as given the globs that a line turns into, and whether it's
-  only for folders. That these follow the rules above, and agree with tar, is only tested.
+- **What a line means.** "Excludes" is this program's reading of a line, which your backup tool may not
+  share. That it follows the rules above, and agrees with tar, is only tested.
 - **The C code.** That it asks fnmatch what it was given, in the right locale, and returns the answers
   in order, is only tested. fnmatch itself is trusted. Its odd answers are tested with made-up ones.
 - **The report's text.** What it has to name is proved. Turning that into text, with the counts and
   the "catches" lines, is only tested.
 - **The disk.** Reading a file's bytes, and writing the list's bytes to the `-o` file, are only tested.
   The check against the inputs comes just before the save, so it can't see a link that's made between
-  the two. Nothing stops your shell from redirecting the report into an input.
+  the two. Nothing stops your shell from redirecting the report into an input or the `-o` file.
 - **The rest.** The greedy order of the picks, and which files are refused, are only tested. So is that
   a run ends without a panic or running out of memory. Indexes and sums that aren't proved to be in
   range are checked at run time.
@@ -116,4 +123,5 @@ that fnmatch always gives the same answer to the same question. src/proposal.ste
 - Real backups by GNU tar are compared, with those names and with brackets and backslashes. That leaves
   out `./cache` and `cache/`, which tar reads differently.
 - A run is repeated with the disk failing at each of its calls, and one prunes 500 patterns against
-  200,000 paths.
+  200,000 paths. Lists where thousands of patterns overlap are run against a time limit.
+- A file, a pipe and a socket are each given as two or three of the inputs.
