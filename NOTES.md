@@ -1,28 +1,7 @@
 # Notes
 
 ## Open questions about the spec
-- **Which backup tool reads the list?** The spec leaves slashes to the builder. Patterns are read
-  as GNU tar reads them, where `*` crosses slashes. That is the wider of the usual readings, so a
-  mistake tends toward saving a file. With rsync or restic, a dropped pattern may have been needed,
-  and then more is backed up than before. That can happen with tar too, where `cache/`, `./cache`
-  and a line after a byte-order mark match nothing. Here they do match, so of `/var/cache/` and then
-  `/var/cache`, the one that works in tar is dropped, and the report shows no change. If it's tar, they
-  could be read its way, and would then be kept for review.
-- **Which locale does the backup run in?** Taken as C.UTF-8. In en_US.UTF-8, tar's `[а-я].doc` excludes
-  `я.doc` and `[a-z].doc` excludes `é.doc`. Here neither matches, so a pattern with a range can stay
-  in the list and catch a protected file. The locale could be an option.
-- **Does the backup start at `/`?** Taken as yes, which is the safe side. tar then excludes everything
-  for a pattern that matches `/`, such as `?`. If it starts lower down, such a pattern may be set aside
-  for nothing, and "Now saved" names files that were always saved.
-- **Should inputs that look incomplete need attention?** They're taken at their word. With an empty
-  protected list, or a protected folder that's listed without its contents, the exit code can be 0.
-- **Should a final carriage return be part of a listed name?** Taken as no, for lists made on Windows.
-  So without `-0`, `Icon?` isn't seen to catch a Mac's `Icon\r`, even in a protected folder.
-- **May `-o` name the place where the report goes?** It isn't refused. `-o /dev/stdout` prints the list
-  and then the report, and `-o new > new` loses the report. The report could go to standard error then.
-- **May a protected path be a folder?** Taken as yes: it protects everything below it.
-- **What if a protected path isn't in the listing?** It may be misspelled, and then the real file
-  has no protection. The path is still checked, the report names it, and the exit code is 1.
+None.
 
 ## Rules that must always hold
 1. The proposed list never excludes a protected file, not even by excluding a folder above it.
@@ -39,7 +18,6 @@
   the earliest line.
 - A pick that the other picks turn out to cover is dropped too, trying the last line first.
 - A listed folder has a fate to keep, like a file. A folder that's only implied by its contents doesn't.
-- `/` is a folder above every path, so a pattern that matches it, such as `?`, excludes everything.
 - A protected path that isn't in the listing is taken to be possibly a folder, so `name/` catches it.
 - Matching is by UTF-8 characters whatever the user's locale. It's by bytes where the pattern, or the
   part of the path that it's tried on, isn't UTF-8. Some versions of glibc also accept a match by bytes

@@ -54,24 +54,27 @@ it ends with a slash or has something listed below it. This lists a tree, with a
 
 The listing has to have all that the backup sees, since a file that it leaves out isn't checked, even
 in a protected folder. `-xdev` leaves out other disks, so use it only if the backup does too. Without
-`-0`, a name can't have a line break or end with a carriage return.
+`-0`, a name can't have a line break, and loses a final carriage return, so `Icon?` isn't seen to
+catch a Mac's `Icon\r`.
 
 **The protected list** has a path on each line, with no wildcards or comments. A folder protects all
-that's in it. In both files, `a/b`, `./a/b` and `/a/b` are the same path, and `..` is refused.
+that's in it. A path that isn't in the listing may be misspelled, so it's checked and also reported.
+In both files, `a/b`, `./a/b` and `/a/b` are the same path, and `..` is refused.
 
 **The exclusions** have a pattern on each line, read as GNU `tar --exclude-from` reads them when it's
-given absolute paths in the C.UTF-8 locale:
+given absolute paths, from `/` down, in the C.UTF-8 locale. The report doesn't hold for other tools.
 
 - A pattern matches a whole path, or the part after any slash. So `cache` matches at any depth, and
   `/cache` only at the top.
 - `*`, `?` and `[…]` match slashes and leading dots too. Case matters.
-- A pattern that matches a folder excludes everything below it.
+- A pattern that matches a folder excludes everything below it. So one that matches `/`, such as `?`,
+  excludes everything, which isn't so for a backup that starts lower down.
 - Blanks at the end of a line are ignored. No line negates another, and one that starts with `#` is a
   comment only as long as it matches nothing.
 - Unlike in tar, `./cache` means `/cache`, `cache/` matches folders of that name, and a byte-order mark
   is ignored. So if tar reads your list, check any pattern that's "covered by" such a line.
-- In another locale, a range such as `[a-z]` or `[а-я]` can match more letters than it does here. So if
-  tar reads your list, run it with `LC_ALL=C.UTF-8`, or it may exclude a protected file.
+- In another locale, a range such as `[a-z]` or `[а-я]` can match more letters than it does here. So run
+  tar with `LC_ALL=C.UTF-8`, or it may exclude a protected file.
 
 Time grows with patterns × paths, and memory with the paths and how many patterns match each. 500
 patterns and a million paths took under 20 seconds and about 300 MB on four cores.
