@@ -135,6 +135,94 @@ test "a report that can't be printed is an error" {
   expect main() == 2 and Log.lines[0].starts_with("prune-exclusions: the report is incomplete")
 }
 
+test "a line that works in tar isn't dropped for one that doesn't" {
+  Fs.files = disk_with(
+    "*.pyc\n__pycache__/\n__pycache__\n",
+    "/src/m.py\n/src/__pycache__/\n/src/__pycache__/m.pyc\n",
+    "/src/m.py\n",
+  )
+
+  Env.arguments = inputs + ["-o", "new"]
+  expect main() == 0 and Fs.files["new"] == "__pycache__/\n__pycache__\n".bytes
+  expect Stdout.out.utf8_lossy() == """
+    The proposed list has 2 of 3 patterns: 0 set aside, 1 dropped.
+    It changes the fate of 0 of 3 listed paths.
+
+    Dropped, because kept patterns exclude the same paths:
+      line 1: *.pyc  (1 path)
+        covered by line 3: __pycache__
+
+    Kept:
+      line 3: __pycache__  (2 paths)
+
+    Kept for review, because they match nothing today:
+      line 2: __pycache__/
+        has no effect in tar: it ends with a slash
+
+    """
+}
+
+test "a line with no effect in tar is kept for review, with the first reason that fits" {
+  Fs.files = disk_with(
+    "\u{feff}*.log\n# was /var/tmp/\n./var/cache/\n/var/cache\n./var/log\n/var/log/*\n/var/tmp/ \n",
+    "/etc/passwd\n/var/cache/a.deb\n/var/log/x.log\n/var/tmp/t\n",
+    "/etc\n",
+  )
+
+  Env.arguments = inputs
+  expect main() == 0
+  expect Stdout.out.utf8_lossy() == """
+    The proposed list has 6 of 6 patterns: 0 set aside, 0 dropped.
+    It changes the fate of 0 of 4 listed paths.
+
+    Kept:
+      line 4: /var/cache  (1 path)
+      line 6: /var/log/*  (1 path)
+
+    Kept for review, because they match nothing today:
+      line 1: *.log
+        has no effect in tar: it starts with a byte-order mark
+      line 3: ./var/cache/
+        has no effect in tar: it starts with ./
+      line 5: ./var/log
+        has no effect in tar: it starts with ./
+      line 7: /var/tmp/
+        has no effect in tar: it ends with a slash
+
+    """
+}
+
+test "it's set aside if it would catch a protected path once mended, and that changes no fate" {
+  Fs.files = disk_with(
+    "mail/\n*.db\n./srv\n",
+    "/home/ann/mail/1.eml\n/home/ann/mail/index.db\n/home/bob/mail/2.eml\n/srv/x.db\n",
+    "/home/ann/mail\n",
+  )
+
+  Env.arguments = inputs
+  expect main() == 1
+  expect Stdout.out.utf8_lossy() == """
+    The proposed list has 1 of 3 patterns: 2 set aside, 0 dropped.
+    It changes the fate of 2 of 4 listed paths.
+
+    Set aside, because they catch protected paths:
+      line 1: mail/  (0 paths)
+        has no effect in tar: it ends with a slash
+        catches /home/ann/mail
+      line 2: *.db  (2 paths)
+        catches /home/ann/mail/index.db
+
+    Kept for review, because they match nothing today:
+      line 3: ./srv
+        has no effect in tar: it starts with ./
+
+    Now saved, because only dangerous patterns excluded them:
+      /home/ann/mail/index.db  (protected, was excluded by line 2)
+      /srv/x.db  (was excluded by line 2)
+
+    """
+}
+
 // Returns the lines under a title of the report, without their first indent.
 fn section_lines(report: Str, title: Str) -> List<Text> {
   section = report.split_text("\n\n").first_where(each => each.starts_with(title)) else return []
