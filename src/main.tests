@@ -281,7 +281,8 @@ test "the list and the report agree with the model" (
 
   unmatched = harmless.filter(line => machine.skipped([line]).is_empty())
   expect proposed.filter(line => unmatched.has(line)) == unmatched
-  expect section_lines(report, "Kept for review").map(text => named_line(list, text))
+  for_review = section_lines(report, "Kept for review").filter(line => line.starts_with("line"))
+  expect for_review.map(text => named_line(list, text))
     == unmatched.filter(line => not line.is_comment())
 
   explanations = section_lines(report, "Dropped")

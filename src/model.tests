@@ -55,6 +55,7 @@ pub table Piece | bytes: [u8] {
   accented      | "é"
   not_utf8      | [0xff]
   hash          | "#"
+  dot           | "."
   dot_slash     | "./"
 }
 
@@ -64,19 +65,35 @@ pub table Margin | text: Str {
   windows        | "\r"
 }
 
-pub data DrawnLine { pieces: (Piece?, Piece?, Piece?, Piece?), margin: Margin }
+pub table Start   | text: Str {
+  plain           | ""
+  byte_order_mark | "\u{feff}"
+}
 
-pub data Line { pattern: List<u8>, margin: Margin }
+pub data DrawnLine { start: Start, pieces: (Piece?, Piece?, Piece?, Piece?), margin: Margin }
+
+pub data Line { start: Start, pattern: List<u8>, margin: Margin }
 
 pub fn DrawnLine.line(self) -> Line {
   pieces = [@pieces.0, @pieces.1, @pieces.2, @pieces.3].filter_map(piece => piece)
-  Line { pattern: pieces.flat_map(piece => copy piece.bytes), margin: @margin }
+  Line { start: @start, pattern: pieces.flat_map(piece => copy piece.bytes), margin: @margin }
 }
 
 pub fn Line.is_comment(self) -> Bool { @pattern.first() is none | some('#') }
 
+// Why tar does nothing with the line, if that's so.
+fn Line.reason(self) -> Text? {
+  if @start is :byte_order_mark { return "it starts with a byte-order mark" }
+  if @pattern == ".".bytes or @pattern.starts_with("./") { return "it starts with ./" }
+  if @pattern.strip_suffix("/") is some(before) and before.any(byte => byte != '*') {
+    return "it ends with a slash"
+  }
+
+  none
+}
+
 pub fn list_file(lines: [Line]) -> List<u8> {
-  lines.flat_map(line => concat([line.pattern, line.margin.text, "\n"]))
+  lines.flat_map(line => concat([line.start.text, line.pattern, line.margin.text, "\n"]))
 }
 
 fn wildcard_match(glob: [Char], text: [Char]) -> Bool {
@@ -138,6 +155,7 @@ fn Machine.glob_matches(self, glob: [u8], text: [u8]) -> Bool {
 
 fn Machine.matches(self, line: Line, path: [Name]) -> Bool {
   (pattern, text) = (line.pattern, spelled(path))
+  if pattern == ".".bytes { return path.is_empty() }
   if pattern.ends_with("/") and not @is_folder(path) { return false }
 
   var glob = if pattern.starts_with("./") { pattern[1..] } else { pattern[..] }
@@ -149,8 +167,13 @@ fn Machine.matches(self, line: Line, path: [Name]) -> Bool {
   false
 }
 
-fn Machine.excludes(self, line: Line, path: [Name]) -> Bool {
+// Whether the line excludes the path, or would once it's mended.
+fn Machine.catches(self, line: Line, path: [Name]) -> Bool {
   way_to(path).any(above => @matches(line, above))
+}
+
+fn Machine.excludes(self, line: Line, path: [Name]) -> Bool {
+  line.reason() is none and @catches(line, path)
 }
 
 fn Machine.is_protected(self, path: [Name]) -> Bool {
@@ -158,7 +181,7 @@ fn Machine.is_protected(self, path: [Name]) -> Bool {
 }
 
 pub fn Machine.is_dangerous(self, line: Line) -> Bool {
-  (@listed + @protected).any(path => @is_protected(path) and @excludes(line, path))
+  (@listed + @protected).any(path => @is_protected(path) and @catches(line, path))
 }
 
 pub fn Machine.skipped(self, list: [Line]) -> List<Place> {
@@ -194,7 +217,7 @@ fn Machine.known(self) -> List<Place> {
 }
 
 fn Machine.catch_lines(self, line: Line) -> Text {
-  caught = @known().filter(path => @is_protected(path) and @excludes(line, path))
+  caught = @known().filter(path => @is_protected(path) and @catches(line, path))
   tops = caught.filter(path => not caught.any(above => above != path and path.starts_with(above)))
   lines = tops.first_items(10).map(path => {
     way = way_to(path)
@@ -218,7 +241,11 @@ fn positions(list: [Line]) -> List<Size> { List.filled_by(list.size, at => Size(
 fn label(list: [Line], at: Size) -> Text { "line {at + 1}: {shown(list[at].pattern)}" }
 
 fn Machine.heading(self, list: [Line], at: Size) -> Text {
-  "  {label(list, at)}  ({@skipped([list[at]]).size.with_noun("path")})\n"
+  "  {label(list, at)}  ({@skipped([list[at]]).size.with_noun("path")})\n" + note(list[at])
+}
+
+fn note(line: Line) -> Text {
+  if line.reason() is some(reason) { "    has no effect in tar: {reason}\n" } else { "" }
 }
 
 fn section(title: Str, lines: [Text]) -> Text {
@@ -262,7 +289,7 @@ pub fn Machine.outcome(self, list: [Line]) -> Outcome {
     + section("Kept", kept.map(at => @heading(list, at)))
     + section(
       "Kept for review, because they match nothing today",
-      for_review.map(at => "  {label(list, at)}\n"),
+      for_review.map(at => "  {label(list, at)}\n" + note(list[at])),
     )
     + section(
       "Now saved, because only dangerous patterns excluded them",

@@ -17,9 +17,9 @@ if not shutil.which("tar") or b"GNU tar" not in subprocess.check_output(["tar", 
 BYTES = {"encoding": "utf-8", "errors": "surrogateescape"}
 FOLDERS = ["home", "cache", ".cache", "café", "my docs", "caf\udce9"]
 FILES = ["core", "x.o", "y.log", ".z.swp", "#draft#", "é.o", "s*r", "\udce9.o"]
-# A final slash is left out, since tar doesn't take it to mean a folder.
 PIECES = FOLDERS + FILES + ["*", "*.o", "*.log", "caf?", "?.o", "[xé].*", ".*.swp", "#*#", r"s\*r", "none"]
 PIECES += ["*[é].o", "??.o"]
+BYTE_ORDER_MARK = "\ufeff"
 
 
 def write_lines(name, lines):
@@ -28,11 +28,23 @@ def write_lines(name, lines):
 
 
 def backup(top, patterns):
-    """Returns the paths that tar saves."""
+    """Returns the paths from top down that tar saves, in a backup that starts at /."""
     write_lines("for-tar", patterns)
-    command = ["tar", "-cvPf", "/dev/null", "--quoting-style=literal", "-X", "for-tar", top]
-    names = subprocess.check_output(command, env={**os.environ, "LC_ALL": "C.UTF-8"})
-    return {name.rstrip("/") for name in names.decode(**BYTES).splitlines()}
+    command = ["tar", "-cvPf", "/dev/null", "--quoting-style=literal", "-X", "for-tar"]
+    command += ["--no-recursion", "/", "--recursion", top]
+    output = subprocess.check_output(command, env={**os.environ, "LC_ALL": "C.UTF-8"})
+    names = output.decode(**BYTES).splitlines()
+    return {name.rstrip("/") for name in names[1:]} if names[:1] == ["/"] else set()
+
+
+def is_dangerous(top, line, protected):
+    """Whether tar leaves out a protected path for this line, as it stands or once it's mended."""
+    mended = re.sub(r"^\.(/|$)", "/", line.removeprefix(BYTE_ORDER_MARK).rstrip())
+    at_risk = protected
+    if mended.endswith("/"):
+        mended = mended.rstrip("/") or "/"
+        at_risk = {path if os.path.isdir(path.encode(**BYTES)) else os.path.dirname(path) for path in protected}
+    return not protected <= backup(top, [line]) or (mended != line and not at_risk <= backup(top, [mended]))
 
 
 def make_tree(rng, top):
@@ -60,7 +72,7 @@ def check(top, old, named):
     with open("new", **BYTES) as file:
         saved = backup(top, file.read().split("\n"))
 
-    harmless = [pattern for pattern in old if protected <= backup(top, [pattern])]
+    harmless = [pattern for pattern in old if not is_dangerous(top, pattern, protected)]
     case = (top, old, named)
     assert run.returncode == (0 if harmless == old else 1), case
     assert protected <= saved, case
@@ -83,6 +95,15 @@ for seed in range(60):
     ]
     check(top, old, named)
 
+    # The same list, among other spellings of its lines.
+    respelled = [
+        rng.choice(["", "", BYTE_ORDER_MARK])
+        + rng.choice([line, line, "./" + line.lstrip("/")])
+        + rng.choice(["", "", "/", "//", "/ "])
+        for line in old
+    ]
+    check(top, rng.sample(old + respelled, 20), named)
+
 # Every short pattern of the characters that tar or fnmatch treats specially, against such names.
 top = os.path.abspath("odd")
 os.mkdir(top)
@@ -91,3 +112,14 @@ for name in names:
     open(os.path.join(top, name), "w").close()
 for ending in itertools.product(["", "\\", "[", "*", " ", "\v", "\f"], repeat=2):
     check(top, ["q" + "".join(ending)], [top])
+
+# Every short line that might match / itself, next to a line that's set aside.
+top = os.path.abspath("plain")
+os.mkdir(top)
+for name in ["kept", "other", BYTE_ORDER_MARK + "marked"]:
+    open(os.path.join(top, name), "w").close()
+for line in sorted({"".join(line) for line in itertools.product(["", "/", "*", "\\", "."], repeat=3)}):
+    check(top, [line, "kept"], [top + "/kept"])
+
+# tar takes a byte-order mark as part of the pattern, and a name can start with one too.
+check(top, [BYTE_ORDER_MARK + "marked", "kept"], [top])
