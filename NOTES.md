@@ -1,14 +1,18 @@
 # Notes
 
 ## Open questions about the spec
-None.
+- **May `\/` and `*\/` count as `/` and `*/`?** They end with a slash, so by the owner's rule they'd
+  have no effect. But tar matches `/` with them and saves nothing, so rule 1 wins and they do count.
+- **What if a file's name starts with a byte-order mark?** A line that starts with one does exclude
+  such a file in tar. For rule 1, the line is set aside if that file is protected. It still counts 0
+  paths, as the owner asked, so "Now saved" can be wrong about that file.
 
 ## Rules that must always hold
 1. The proposed list never excludes a protected file, not even by excluding a folder above it.
 2. Every other file keeps its old fate, unless only dangerous patterns excluded it.
-3. The report names every file whose fate changed, and no other.
-4. A pattern is set aside only if it catches something protected, and one that matches nothing
-   today stays in the list.
+3. The report names every file whose fate in tar changed, and no other, however the lines are spelled.
+4. A pattern is set aside exactly if it catches something protected, or would once it's mended.
+   Otherwise one that matches nothing today, or has no effect in tar, stays in the list.
 5. Each dropped pattern is shown with surviving patterns that exclude everything it did.
 6. If fnmatch answers anything but match or no match, I get an error and no list.
 7. My three input files are never changed.
@@ -24,10 +28,12 @@ None.
   anywhere, so that `caf??` matches `café`, as it then does in tar.
 - A lone backslash at the end of a pattern is a plain character, as in tar. If the pattern has a
   wildcard too, it matches nothing.
-- A line loses a leading byte-order mark and a final carriage return. A path read with `-0` doesn't.
+- A line of paths loses a leading byte-order mark and a final carriage return. A path read with `-0`
+  doesn't. The report shows a pattern without its mark.
 - An input may be a pipe, but it's an error to give one pipe as two inputs.
 - A zero byte in a line is an error, and so is a `-0` listing that doesn't end with one.
-- Blank lines and comments stay in the proposed list, and the report doesn't count them.
+- Blank lines and comments stay in the proposed list, and the report doesn't count them, even after
+  a byte-order mark or with a final slash.
 - The report shows ten catches at most under a dangerous pattern. "Now saved" is never cut.
 - The report writes control characters, bytes that aren't UTF-8, and a backslash before an x as `\xNN`.
 - The proposed list is written even when the exit code is 1.

@@ -71,8 +71,10 @@ given absolute paths, from `/` down, in the C.UTF-8 locale. The report doesn't h
   excludes everything, which isn't so for a backup that starts lower down.
 - Blanks at the end of a line are ignored. No line negates another, and one that starts with `#` is a
   comment only as long as it matches nothing.
-- Unlike in tar, `./cache` means `/cache`, `cache/` matches folders of that name, and a byte-order mark
-  is ignored. So if tar reads your list, check any pattern that's "covered by" such a line.
+- A line has no effect in tar if it starts with a byte-order mark, starts with `./` or is just `.`, or
+  ends with a slash. (After nothing but stars, a slash matches `/` itself.) Such a line excludes
+  nothing, so it's kept for review, with the reason. But you may mend it, so it's set aside if it would
+  then catch a protected path: `./cache` is checked as `/cache`, and `cache/` as folders of that name.
 - In another locale, a range such as `[a-z]` or `[а-я]` can match more letters than it does here. So run
   tar with `LC_ALL=C.UTF-8`, or it may exclude a protected file.
 
@@ -85,10 +87,11 @@ These hold from the paths and patterns in the three files to the bytes of the pr
 that fnmatch always gives the same answer to the same question. src/proposal.stet states the rules.
 
 - No line of the proposed list excludes a protected path, or a listed path in a protected folder,
-  even through a folder above it.
+  even through a folder above it, or would once it's mended.
 - A listed path is still excluded exactly if a harmless pattern excluded it before, and the paths
   picked for "Now saved" are exactly those whose fate changes.
-- A pattern is set aside exactly if it catches something protected. One that matches nothing stays.
+- A pattern is set aside exactly if it catches something protected. Otherwise one that matches
+  nothing, or has no effect in tar, stays. A line with no effect counts toward no path's fate.
 - The patterns picked to explain a dropped one are kept, and exclude every listed path that it did.
 - Each kept pattern excludes a listed path that no other kept one does. The list may still not be the
   shortest possible.
@@ -105,8 +108,8 @@ that fnmatch always gives the same answer to the same question. src/proposal.ste
 
 ## Where the proofs stop
 
-- **What a line means.** "Excludes" is this program's reading of a line, which your backup tool may not
-  share. That it follows the rules above, and agrees with tar, is only tested.
+- **What a line means.** "Excludes" is this program's reading of a line, and so is which lines have no
+  effect. That it follows the rules above, and agrees with tar, is only tested.
 - **The C code.** That it asks fnmatch what it was given, in the right locale, and returns the answers
   in order, is only tested. fnmatch itself is trusted. Its odd answers are tested with made-up ones.
 - **The report's text.** What it has to name is proved. Turning that into text, with the counts and
@@ -123,8 +126,8 @@ that fnmatch always gives the same answer to the same question. src/proposal.ste
 - Whole runs are compared with a slow model, which gives the exact report, list and exit code. It draws
   each spelling of a path, comments, `-0`, and names that aren't ASCII or UTF-8, but no brackets or
   backslashes.
-- Real backups by GNU tar are compared, with those names and with brackets and backslashes. That leaves
-  out `./cache` and `cache/`, which tar reads differently.
+- Real backups by GNU tar are compared, with those names, with brackets and backslashes, and with each
+  spelling of a line that has no effect.
 - A run is repeated with the disk failing at each of its calls, and one prunes 500 patterns against
   200,000 paths. Lists where thousands of patterns overlap are run against a time limit.
 - A file, a pipe and a socket are each given as two or three of the inputs.

@@ -67,15 +67,45 @@ pub fn Pattern.is_blank_or_comment(self) -> Bool { @text().is_empty() or @text()
 
 pub fn Pattern.is_for_folders(self) -> Bool { @text().ends_with("/") }
 
-// The pattern matches a path if fnmatch, with no flags, says that one of these does.
+// Why a line has no effect in tar.
+pub table Flaw    | reason: Str {
+  byte_order_mark | "it starts with a byte-order mark"
+  dot_slash       | "it starts with ./"
+  final_slash     | "it ends with a slash"
+}
+
+pub fn Pattern.flaw(self) -> Flaw? {
+  if @line.starts_with(paths.byte_order_mark) { return :byte_order_mark }
+  if starts_with_dot_slash(@text()) { return :dot_slash }
+  if @is_for_folders() and not is_just_the_top(@text()) { return :final_slash }
+  none
+}
+
+fn starts_with_dot_slash(text: [u8]) -> Bool { text == "." or text.starts_with("./") }
+
+// The one path that ends with a slash is /, which a slash after nothing but stars matches. tar
+// takes an escaped slash as a slash.
+fn is_just_the_top(text: [u8]) -> Bool {
+  rest = text.trim_start_chars("*")
+  rest == "/" or rest == `\/`
+}
+
+// The pattern matches a path if fnmatch, with no flags, says that one of these does. A line with a
+// flaw is read as it would be once it's mended.
 pub fn Pattern.globs(self) -> List<List<u8>> {
-  var glob = @text()
-  if glob.is_empty() { return [] }
+  if @flaw() is not some(:byte_order_mark) { return globs_for(@text()) }
+
+  // To tar the mark is part of the pattern, which could then catch a name that has one too.
+  globs_for(@text()) + globs_for(@line.trim_end_chars(blanks))
+}
+
+fn globs_for(text: [u8]) -> List<List<u8>> {
+  if text.is_empty() { return [] }
 
   // Paths have lost their leading dot and their final slash, so the pattern does too.
-  if glob == "." or glob.starts_with("./") { glob = glob[1..] }
+  var glob = if starts_with_dot_slash(text) { text[1..] } else { text }
   while glob.ends_with("/") { glob = glob[..glob.size - 1] }
-  if glob.is_empty() { return [['/']] }
+  if glob.is_empty() or is_just_the_top(text) { return [['/']] }
 
   // fnmatch matches nothing with a lone backslash at the end. tar takes it as a plain character,
   // unless the pattern has a wildcard.

@@ -19,7 +19,7 @@ test "a pattern matches at any depth, unless it starts at the top" {
 }
 
 test "blanks count at the start of a line, and not at its end" {
-  expect globs(each("/a \t", "/a\x0b\x0c", "/a\r", "\u{feff}/a")) == ["/a"]
+  expect globs(each("/a \t", "/a\x0b\x0c", "/a\r")) == ["/a"]
   expect globs(" a") == [" a", "*/ a"]
   expect globs(each("", " ", "\r")) == []
 }
@@ -33,4 +33,21 @@ test "a lone backslash at the end is a plain character, unless there's a wildcar
   expect globs(each(`/a\`, `/a\\`)) == [`/a\\`]
   expect globs(`/\*\`) == [`/\*\\`]
   expect globs(`/a*\`) == [`/a*\`]
+}
+
+test "a line with a byte-order mark is tried both without it and with it" {
+  expect globs("\u{feff}/a ") == ["/a", "\u{feff}/a", "*/\u{feff}/a"]
+}
+
+test "a line's flaw is the first that fits, once its final blanks are gone" {
+  expect Pattern { line: each("\u{feff}a", "\u{feff}./a/", "\u{feff}/") }.flaw() == :byte_order_mark
+  expect Pattern { line: each("./a", "./a/", "./", ".", ". \r") }.flaw() == :dot_slash
+  expect Pattern { line: each("a/", "a/ \r", "//", "/*/", "*//", "?/", `a\/`) }.flaw()
+    == :final_slash
+  expect Pattern { line: each("a", ".a", "../a", " ./a", "a/.", "a/*", "") }.flaw() is none
+}
+
+test "a slash after nothing but stars matches the top" {
+  line = each("/", "*/", "**/ ", `\/`, `*\/`)
+  expect Pattern { line: line.bytes }.flaw() is none and globs(line) == ["/"]
 }

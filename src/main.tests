@@ -86,10 +86,9 @@ test "so is no answer, and the list from an earlier run is left as it was" {
 }
 
 test "the proposed list is the old one, less the lines that were dropped or set aside" {
-  Fs.files =
-    disk_with("# Junk\r\n/tmp/*\n/tmp/ \r\n\n*.db\n/mnt", "/tmp/\n/tmp/a\n/b.db\n", "/b.db")
+  Fs.files = disk_with("# Junk\r\n/tmp/*\n/tmp \r\n\n*.db\n/mnt", "/tmp/\n/tmp/a\n/b.db\n", "/b.db")
   Env.arguments = inputs + ["--out", "new"]
-  expect main() == 1 and Fs.files["new"] == "# Junk\r\n/tmp/ \r\n\n/mnt\n".bytes
+  expect main() == 1 and Fs.files["new"] == "# Junk\r\n/tmp \r\n\n/mnt\n".bytes
 }
 
 test "an input is never overwritten" {

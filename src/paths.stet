@@ -65,7 +65,7 @@ pub table Problem | message: Str {
 
 pub data InvalidPath { number: Int, problem: Problem }
 
-const byte_order_mark: [u8] = "\u{feff}".bytes
+pub const byte_order_mark: [u8] = "\u{feff}".bytes
 
 // Removes what a Windows editor adds to a line.
 pub fn line_content(line: [u8]) -> [u8] {

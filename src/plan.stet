@@ -7,7 +7,7 @@ pub type Verdict =
   | kept                     // the shorter list needs it
   | unmatched                // it excludes nothing today, and stays for review
   | dropped(by: List<Size>)  // these kept patterns exclude all that it does
-  | dangerous                // it excludes something protected, and is set aside
+  | dangerous                // it catches something protected, and is set aside
 
 // Whether the pattern is in the proposed list.
 pub fn Verdict.stays(self) -> Bool { self is :kept | :unmatched }
@@ -16,6 +16,7 @@ pub data Plan {
   verdicts: List<Verdict>,      // one for each pattern
   now_saved: List<Size>,        // the listed nodes whose fate changes
   excluders: List<PatternSet>,  // for each node, the old patterns that exclude it
+  catchers: List<PatternSet>,   // those, and the ones that would if they were mended
   protection: List<Bool>,       // for each node, whether it's protected
 }
 
@@ -61,8 +62,14 @@ spec fn depends_on(
   }
 }
 
-// `matches` has, for each of the tree's nodes, the patterns that match its own path.
-pub fn Plan.new(tree: Tree, matches: [List<Size>], pattern_count: Size) -> Plan {
+// `matches` has, for each of the tree's nodes, the patterns that match its own path in tar, and
+// decides the files' fates. `if_mended` also has those that would, and decides what's dangerous.
+pub fn Plan.new(
+  tree: Tree,
+  matches: [List<Size>],
+  if_mended: [List<Size>],
+  pattern_count: Size,
+) -> Plan {
   require every found in matches {
     every pattern in found { pattern < pattern_count }
   }
@@ -71,14 +78,14 @@ pub fn Plan.new(tree: Tree, matches: [List<Size>], pattern_count: Size) -> Plan 
 
   // No pattern that stays matches a protected path, or any folder above one.
   claim every pattern, verdict in result.verdicts {
-    if verdict.stays() { not catches_protected(tree, matches, pattern) }
+    if verdict.stays() { not catches_protected(tree, if_mended, pattern) }
   }
 
   // A listed file is still excluded exactly if a harmless pattern excluded it before.
   claim every at in 0..tree.nodes.size {
     if is_listed(tree, at) {
       new_list_excludes(tree, matches, result.verdicts, at) == any pattern in 0..pattern_count {
-        tree.excludes(matches, pattern, at) and not catches_protected(tree, matches, pattern)
+        tree.excludes(matches, pattern, at) and not catches_protected(tree, if_mended, pattern)
       }
     }
   }
@@ -92,12 +99,12 @@ pub fn Plan.new(tree: Tree, matches: [List<Size>], pattern_count: Size) -> Plan 
   }
 
   claim every pattern, verdict in result.verdicts {
-    (verdict is :dangerous) == catches_protected(tree, matches, pattern)
+    (verdict is :dangerous) == catches_protected(tree, if_mended, pattern)
   }
 
   claim every pattern, verdict in result.verdicts {
     (verdict is :unmatched)
-      == not (catches_protected(tree, matches, pattern) or catches_listed(tree, matches, pattern))
+      == not (catches_protected(tree, if_mended, pattern) or catches_listed(tree, matches, pattern))
   }
 
   // The patterns that are named beside a dropped one are kept, and do all of its work.
@@ -120,12 +127,13 @@ pub fn Plan.new(tree: Tree, matches: [List<Size>], pattern_count: Size) -> Plan 
   }
 
   excluders = tree.excluders(matches)
+  catchers = tree.excluders(if_mended)
   protection = tree.protection()
   listed = tree.nodes.map(node => node.presence is :listed)
-  is_dangerous = excludes_any(excluders, protection, pattern_count)
+  is_dangerous = excludes_any(catchers, protection, pattern_count)
   is_used = excludes_any(excluders, listed, pattern_count)
   prove every pattern in 0..pattern_count {
-    is_dangerous[pattern] == catches_protected(tree, matches, pattern)
+    is_dangerous[pattern] == catches_protected(tree, if_mended, pattern)
   }
 
   prove every pattern in 0..pattern_count {
@@ -185,7 +193,7 @@ pub fn Plan.new(tree: Tree, matches: [List<Size>], pattern_count: Size) -> Plan 
     if listed[at] and files[at].is_empty() and not excluders[at].is_empty() { now_saved.push(at) }
   }
 
-  Plan { verdicts, now_saved, excluders, protection }
+  Plan { verdicts, now_saved, excluders, catchers, protection }
 }
 
 // Returns the positions of the proposed list's patterns, in order.

@@ -1,10 +1,7 @@
-import ./exclusions
-import ./matching
-import ./helpers { tree_of }
+import ./helpers { proposal_for }
 
 fn plan_for(list: Str, listing: Str, protected: Str = "") -> Plan {
-  (patterns, tree) = (exclusions.parse(list), tree_of(listing, protected))
-  Plan.new(tree, matching.matches(patterns, tree.nodes), patterns.size)
+  proposal_for(list, listing, protected).plan
 }
 
 test "a pattern is dropped if one other does its work, or several together" {

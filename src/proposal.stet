@@ -16,10 +16,16 @@ spec data Job {
   fnmatch: Fnmatch,
 }
 
-// Whether a pattern matches a path, or any folder above it.
-spec fn Job.excludes(self, pattern: Pattern, path: [u8]) -> Bool {
+// Whether a pattern matches a path, or any folder above it, or would once it's mended.
+spec fn Job.catches(self, pattern: Pattern, path: [u8]) -> Bool {
   opaque
   any size in 1..=path.size { is_cut(path, size) and @matches(pattern, path[..size]) }
+}
+
+// A line with a flaw excludes nothing.
+spec fn Job.excludes(self, pattern: Pattern, path: [u8]) -> Bool {
+  opaque
+  pattern.flaw() is none and @catches(pattern, path)
 }
 
 spec fn Job.matches(self, pattern: Pattern, path: [u8]) -> Bool {
@@ -27,11 +33,11 @@ spec fn Job.matches(self, pattern: Pattern, path: [u8]) -> Bool {
   @fnmatch.matches(pattern, path, may_be_folder(path, @listing, @protected))
 }
 
-// Whether a pattern excludes a protected path, or a listed or protected one below it.
+// Whether a pattern catches a protected path, or a listed or protected one below it.
 spec fn Job.is_dangerous(self, pattern: Pattern) -> Bool {
   opaque
-  (any entry in @protected { @excludes(pattern, entry.path) })
-    or any entry in @listing { @is_protected(entry.path) and @excludes(pattern, entry.path) }
+  (any entry in @protected { @catches(pattern, entry.path) })
+    or any entry in @listing { @is_protected(entry.path) and @catches(pattern, entry.path) }
 }
 
 spec fn Job.is_protected(self, path: [u8]) -> Bool {
@@ -42,10 +48,12 @@ spec fn Job.skips(self, list: [Pattern], path: [u8]) -> Bool {
   any pattern in list { @excludes(pattern, path) }
 }
 
-// Rule 1: nothing protected is excluded.
+// Rule 1: nothing protected is excluded, or would be if a line were mended.
 spec fn Job.saves_protected(self, list: [Pattern]) -> Bool {
-  (every entry in @protected { not @skips(list, entry.path) }) and every entry in @listing {
-    if @is_protected(entry.path) { not @skips(list, entry.path) }
+  every pattern in list {
+    (every entry in @protected { not @catches(pattern, entry.path) }) and every entry in @listing {
+      if @is_protected(entry.path) { not @catches(pattern, entry.path) }
+    }
   }
 }
 
@@ -145,21 +153,29 @@ pub fn Proposal.new(
   tree = Tree.new(listing, protected)
   _ = take listing  // The tree has its own copy of each path, and there may be millions.
 
-  matches = matching.matches(patterns, tree.nodes)
-  plan = Plan.new(tree, matches, patterns.size)
+  if_mended = matching.matches(patterns, tree.nodes)
+  matches = without_flawed(if_mended, patterns)
+  plan = Plan.new(tree, matches, if_mended, patterns.size)
   proposed = plan.proposed()
   spec lines = proposed.map(at => patterns[at])
   prove every fnmatch: Fnmatch {
-    if fnmatch.explains(matches, patterns, tree.nodes) {
-      Job { patterns, listing: old listing, protected, fnmatch }.is_mirrored(tree, matches)
+    if fnmatch.explains(if_mended, patterns, tree.nodes) {
+      Job { patterns, listing: old listing, protected, fnmatch }.is_mirrored(
+        tree, matches, if_mended,
+      )
     }
   } by {
-    tree_mirrors_job(Job { patterns, listing: old listing, protected, fnmatch }, tree, matches)
+    tree_mirrors_job(
+      Job { patterns, listing: old listing, protected, fnmatch },
+      tree,
+      matches,
+      if_mended,
+    )
   }
 
   prove are_staying(lines, patterns, plan.verdicts)
   prove every fnmatch: Fnmatch {
-    if fnmatch.explains(matches, patterns, tree.nodes) {
+    if fnmatch.explains(if_mended, patterns, tree.nodes) {
       Job { patterns, listing: old listing, protected, fnmatch }.has_same_fates(
         tree, matches, plan.verdicts, lines,
       )
@@ -169,10 +185,19 @@ pub fn Proposal.new(
       Job { patterns, listing: old listing, protected, fnmatch },
       tree,
       matches,
+      if_mended,
       plan.verdicts,
       lines,
     )
   }
 
   Proposal { list: exclusions.render(patterns, proposed), lines: proof_only(lines), tree, plan }
+}
+
+// Returns, for each node, just the matches that have an effect in tar.
+fn without_flawed(matches: [List<Size>], patterns: [Pattern]) -> List<List<Size>> {
+  claim are_unflawed(result, matches, patterns)
+
+  has_effect = patterns.map(pattern => pattern.flaw() is none)
+  matches.map(found => found.filter(pattern => has_effect[pattern]))
 }

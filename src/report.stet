@@ -12,13 +12,13 @@ pub fn Report.text(self) -> Text {
   counts = @excluded_counts()
   var set_aside = "", dropped = "", kept = "", unmatched = ""
   for at, verdict in @plan.verdicts {
-    heading = "  {@label(at)}  ({counts[at].with_noun("path")})\n"
+    heading = "  {@label(at)}  ({counts[at].with_noun("path")})\n{@flaw_line(at)}"
     match verdict {
       :dangerous => set_aside += heading + @catches(at)
       :dropped(others) =>
         dropped += heading + others.map(other => "    covered by {@label(other)}\n").join("")
       :kept => kept += heading
-      :unmatched => if not @is_comment(at) { unmatched += "  {@label(at)}\n" }
+      :unmatched => if not @is_comment(at) { unmatched += "  {@label(at)}\n{@flaw_line(at)}" }
     }
   }
 
@@ -46,6 +46,11 @@ fn section(title: Str, lines: Str) -> Text {
 
 fn Report.label(self, pattern: Size) -> Text {
   "line {pattern + 1}: {printable(@patterns[pattern].text())}"
+}
+
+fn Report.flaw_line(self, pattern: Size) -> Text {
+  flaw = @patterns[pattern].flaw() else return ""
+  "    has no effect in tar: {flaw.reason}\n"
 }
 
 // A line that starts with # and matches something is reported like any other pattern.
@@ -80,10 +85,10 @@ fn Report.excluded_counts(self) -> List<Int> {
 }
 
 fn Report.is_caught(self, at: Size, pattern: Size) -> Bool {
-  @plan.protection[at] and @plan.excluders[at].has(pattern)
+  @plan.protection[at] and @plan.catchers[at].has(pattern)
 }
 
-// Names the protected paths that a pattern excludes. A folder stands for all that's in it.
+// Names the protected paths that a pattern catches. A folder stands for all that's in it.
 fn Report.catches(self, pattern: Size) -> Text {
   var lines = "", count = 0
   for at, node in @tree.nodes {
@@ -93,7 +98,7 @@ fn Report.catches(self, pattern: Size) -> Text {
     if count > max_catches { continue }
 
     var top = at
-    while @tree.nodes[top].parent is some(above) and @plan.excluders[above].has(pattern) {
+    while @tree.nodes[top].parent is some(above) and @plan.catchers[above].has(pattern) {
       top = above
     }
 

@@ -1,11 +1,9 @@
 import codec
-import ./helpers { tree_of }
-import ./matching
+import ./helpers { proposal_for }
 
 fn report_on(list: Str, listing: Str, protected: Str = "") -> Text {
-  (patterns, tree) = (exclusions.parse(list), tree_of(listing, protected))
-  plan = Plan.new(tree, matching.matches(patterns, tree.nodes), patterns.size)
-  Report { patterns, tree, plan }.text()
+  proposal = proposal_for(list, listing, protected)
+  Report { patterns: exclusions.parse(list), tree: proposal.tree, plan: proposal.plan }.text()
 }
 
 test "each section says what happened, and why" {
@@ -58,6 +56,12 @@ test "empty sections are left out" {
 test "a line that only looks like a comment is exposed" {
   expect report_on("#*#", "/#draft#", "/#draft#")
     .contains("line 1: #*#  (1 path)\n    catches /#draft#\n")
+}
+
+test "a comment with a flaw is only reported if it would catch something" {
+  comment = each("\u{feff}#*", "#*/")
+  expect report_on("{comment}\n\u{feff}", "/#a/b\n/c", "/c") == report_on("", "/#a/b\n/c", "/c")
+  expect report_on(comment, "/#a/b", "/#a/b").contains("  (0 paths)\n    has no effect in tar: ")
 }
 
 test "a caught folder is named once, and not for each file in it" {

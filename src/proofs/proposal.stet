@@ -1,7 +1,19 @@
 // Shows that what plan.stet proves of nodes and matches is also true of paths and patterns.
 part of proposal
 
-spec fn Job.is_mirrored(self, tree: Tree, matches: [List<Size>]) -> Bool {
+// Whether `matches` is `if_mended` without the patterns that have a flaw.
+spec fn are_unflawed(matches: [List<Size>], if_mended: [List<Size>], patterns: [Pattern]) -> Bool {
+  matches.size == if_mended.size and every at, found in matches {
+    every pattern: Size {
+      found.has(pattern)
+        == (if_mended[at].has(pattern)
+          and pattern < patterns.size
+          and patterns[pattern].flaw() is none)
+    }
+  }
+}
+
+spec fn Job.is_mirrored(self, tree: Tree, matches: [List<Size>], if_mended: [List<Size>]) -> Bool {
   (every at, node in tree.nodes {
     every pattern: Size {
       tree.excludes(matches, pattern, at)
@@ -10,15 +22,16 @@ spec fn Job.is_mirrored(self, tree: Tree, matches: [List<Size>]) -> Bool {
   })
     and every at: Size {
       if @patterns.get(at) is some(pattern) {
-        plan.catches_protected(tree, matches, at) == @is_dangerous(pattern)
+        plan.catches_protected(tree, if_mended, at) == @is_dangerous(pattern)
       }
     }
 }
 
-proof fn tree_mirrors_job(job: Job, tree: Tree, matches: [List<Size>]) {
+proof fn tree_mirrors_job(job: Job, tree: Tree, matches: [List<Size>], if_mended: [List<Size>]) {
   require tree.is_of(job.listing, job.protected),
-    job.fnmatch.explains(matches, job.patterns, tree.nodes)
-  claim job.is_mirrored(tree, matches)
+    job.fnmatch.explains(if_mended, job.patterns, tree.nodes),
+    are_unflawed(matches, if_mended, job.patterns)
+  claim job.is_mirrored(tree, matches, if_mended)
 
   prove every at, node in tree.nodes {
     every pattern: Size {
@@ -26,24 +39,24 @@ proof fn tree_mirrors_job(job: Job, tree: Tree, matches: [List<Size>]) {
         == (pattern < job.patterns.size and job.excludes(job.patterns[pattern], node.path))
     }
   } by {
-    same_exclusion(job, tree, matches, pattern, at)
+    same_catch(job, tree, if_mended, pattern, at)
   }
 
   prove every at: Size {
     if at < job.patterns.size {
-      plan.catches_protected(tree, matches, at) == job.is_dangerous(job.patterns[at])
+      plan.catches_protected(tree, if_mended, at) == job.is_dangerous(job.patterns[at])
     }
   } by {
-    same_danger(job, tree, matches, at)
+    same_danger(job, tree, if_mended, at)
   }
 }
 
-proof fn same_exclusion(job: Job, tree: Tree, matches: [List<Size>], pattern: Size, at: Size) {
+proof fn same_catch(job: Job, tree: Tree, matches: [List<Size>], pattern: Size, at: Size) {
   require tree.is_of(job.listing, job.protected),
     job.fnmatch.explains(matches, job.patterns, tree.nodes)
   require at < tree.nodes.size
   claim tree.excludes(matches, pattern, at)
-    == (pattern < job.patterns.size and job.excludes(job.patterns[pattern], tree.nodes[at].path))
+    == (pattern < job.patterns.size and job.catches(job.patterns[pattern], tree.nodes[at].path))
 
   lineage_follows_path(tree, at)
 }
@@ -59,7 +72,7 @@ proof fn same_protection(job: Job, tree: Tree, at: Size) {
 // What holds for a folder holds for everything in it.
 proof fn passes_down(job: Job, pattern: Pattern, folder: [u8], path: [u8]) {
   require is_within(path, folder)
-  claim if job.excludes(pattern, folder) { job.excludes(pattern, path) }
+  claim if job.catches(pattern, folder) { job.catches(pattern, path) }
   claim if job.is_protected(folder) { job.is_protected(path) }
 }
 
@@ -72,14 +85,14 @@ proof fn same_danger(job: Job, tree: Tree, matches: [List<Size>], pattern: Size)
   line = job.patterns[pattern]
   prove every at, node in tree.nodes {
     tree.is_protected(at) == job.is_protected(node.path)
-      and tree.excludes(matches, pattern, at) == job.excludes(line, node.path)
+      and tree.excludes(matches, pattern, at) == job.catches(line, node.path)
   } by {
     same_protection(job, tree, at)
-    same_exclusion(job, tree, matches, pattern, at)
+    same_catch(job, tree, matches, pattern, at)
   }
 
   prove every node in tree.nodes {
-    if job.is_protected(node.path) and job.excludes(line, node.path) { job.is_dangerous(line) }
+    if job.is_protected(node.path) and job.catches(line, node.path) { job.is_dangerous(line) }
   } by {
     if job.listing.first_where(entry => is_within(entry.path, node.path)) is some(entry) {
       passes_down(job, line, node.path, entry.path)
@@ -117,10 +130,11 @@ proof fn same_fates(
   job: Job,
   tree: Tree,
   matches: [List<Size>],
+  if_mended: [List<Size>],
   verdicts: [Verdict],
   lines: [Pattern],
 ) {
-  require job.is_mirrored(tree, matches),
+  require job.is_mirrored(tree, matches, if_mended),
     are_staying(lines, job.patterns, verdicts),
     job.patterns.size <= 1 << 48
   claim job.has_same_fates(tree, matches, verdicts, lines)
