@@ -222,6 +222,76 @@ test "it's set aside if it would catch a protected path once mended, and that ch
     """
 }
 
+test "a protected list with no path in it needs attention, and the list is still pruned" {
+  Fs.files = disk_with(
+    "\u{feff}# old list\n*.doc\n/docs/*.doc\n",
+    "/docs/q.doc\n/docs/r.txt\n",
+    each("\n", "", "\u{feff}\r\n"),
+  )
+
+  Env.arguments = inputs + ["-o", "new"]
+  expect main() == 1 and Fs.files["new"] == "\u{feff}# old list\n*.doc\n".bytes
+  expect Stdout.out.utf8_lossy() == """
+    The proposed list has 1 of 2 patterns: 0 set aside, 1 dropped.
+    It changes the fate of 0 of 2 listed paths.
+    Nothing is protected, so no pattern was checked for danger.
+
+    Dropped, because kept patterns exclude the same paths:
+      line 3: /docs/*.doc  (1 path)
+        covered by line 2: *.doc
+
+    Kept:
+      line 2: *.doc  (1 path)
+
+    """
+}
+
+test "so does a protected folder that's listed with nothing inside" {
+  Fs.files = disk_with("*.db\n", "/srv/x.db\n/home/\n", "/home\n")
+  Env.arguments = inputs + ["-o", "new"]
+  expect main() == 1 and Fs.files["new"] == "*.db\n".bytes
+}
+
+test "such folders are named once each, in the listing's order" {
+  Fs.files = disk_with(
+    "*.db\n",
+    "/srv/\n/srv/x.db\n/mnt/photos\n/home/\n/etc/\n/etc/empty/\n/etc/passwd\n",
+    "/home\n/etc\n/mnt/photos/\n/root\n/home/\n",
+  )
+
+  Env.arguments = inputs
+  expect main() == 1
+  expect Stdout.out.utf8_lossy() == """
+    The proposed list has 1 of 1 pattern: 0 set aside, 0 dropped.
+    It changes the fate of 0 of 7 listed paths.
+
+    Protected, but not in the listing (check the spelling):
+      /root
+
+    Protected, but listed with nothing inside (check the listing):
+      /mnt/photos
+      /home
+
+    Kept:
+      line 1: *.db  (1 path)
+
+    """
+}
+
+test "a protected file, or an empty folder inside a protected one, needs no attention" {
+  Fs.files = disk_with("*.o\n", "/etc/\n/etc/empty/\n/vault.key\n/src/a.o\n", "/etc\n/vault.key\n")
+  Env.arguments = inputs + ["-o", "/dev/null"]
+  expect main() == 0
+  expect Stdout.out.utf8_lossy() == """
+    The proposed list has 1 of 1 pattern: 0 set aside, 0 dropped.
+    It changes the fate of 0 of 4 listed paths.
+
+    Kept:
+      line 1: *.o  (1 path)
+
+    """
+}
+
 // Returns the lines under a title of the report, without their first indent.
 fn section_lines(report: Str, title: Str) -> List<Text> {
   section = report.split_text("\n\n").first_where(each => each.starts_with(title)) else return []
