@@ -9,6 +9,7 @@ import ./matching
 import ./paths { Entry, Separator }
 import ./proposal { Proposal }
 import ./report { Report }
+import ./tree
 
 // Shortens a list of backup exclusions, and exposes the patterns that catch protected files.
 data Options {
@@ -149,6 +150,13 @@ fn run(options: Options) -> Bool {
 
   claim if succeeds {
     any Report.text(findings) returned _ { result == findings.needs_attention() }
+  }
+
+  // All is well only if no pattern is dangerous, and that was found by checking real files.
+  claim if succeeds {
+    any Proposal.new(_, listing, protected) returned made {
+      result == (made.plan.verdicts.has(:dangerous) or not tree.are_complete(listing, protected))
+    }
   }
 
   refuse_shared_pipe(options.exclusions, options.listing)

@@ -122,7 +122,7 @@ pub fn shown_path(path: [Name]) -> Text { shown(spelled(path)) }
 pub data Machine {
   listed: List<Place>,
   protected: List<Place>,
-  slashed: List<Place>,      // the paths that were written with a final slash
+  slashed: List<Place>,      // the top, and the paths that were written with a final slash
   always_tries_bytes: Bool,  // whether this version of glibc lets ?? match é
 }
 
@@ -134,15 +134,15 @@ pub fn Machine.new(listing: [DrawnPath], ending: Ending, protected: [DrawnPath])
   Machine {
     listed: places(listing, ending),
     protected: places(protected, :newline),
-    slashed: places(listing.filter(path => path.has_final_slash), ending)
+    slashed: [Place()]
+      + places(listing.filter(path => path.has_final_slash), ending)
       + places(protected.filter(path => path.has_final_slash), :newline),
     always_tries_bytes: Libc.fnmatch([copy "??".bytes], [copy "é".bytes]) == :ok([0]),
   }
 }
 
 fn Machine.is_folder(self, path: [Name]) -> Bool {
-  path.is_empty()
-    or @slashed.has(path)
+  @slashed.has(path)
     or not @listed.has(path)
     or (@listed + @protected).any(other => other != path and other.starts_with(path))
 }
@@ -269,11 +269,22 @@ pub fn Machine.outcome(self, list: [Line]) -> Outcome {
     @protected.has(path) and not @listed.any(listed => listed.starts_with(path))
   })
 
+  hollow = @listed.filter(path => {
+    @protected.has(path)
+      and @slashed.has(path)
+      and not @listed.any(other => other != path and other.starts_with(path))
+  })
+
   staying = kept.size + for_review.size
   total = staying + dangerous.size + dropped.size
   report = "The proposed list has {staying} of {total.with_noun("pattern")}: "
     + "{dangerous.size} set aside, {dropped.size} dropped.\n"
     + "It changes the fate of {saved.size} of {@listed.size.with_noun("listed path")}.\n"
+    + (if @protected.is_empty() {
+      "Nothing is protected, so no pattern was checked for danger.\n"
+    } else {
+      ""
+    })
     + section(
       "Set aside, because they catch protected paths",
       dangerous.map(at => @heading(list, at) + @catch_lines(list[at])),
@@ -281,6 +292,10 @@ pub fn Machine.outcome(self, list: [Line]) -> Outcome {
     + section(
       "Protected, but not in the listing (check the spelling)",
       missing.map(path => "  {shown_path(path)}\n"),
+    )
+    + section(
+      "Protected, but listed with nothing inside (check the listing)",
+      hollow.map(path => "  {shown_path(path)}\n"),
     )
     + section("Dropped, because kept patterns exclude the same paths", dropped.map(at => {
       others = @cover(list, kept, @skipped([list[at]]))
@@ -296,8 +311,9 @@ pub fn Machine.outcome(self, list: [Line]) -> Outcome {
       saved.map(path => @saved_line(list, path)),
     )
 
+  is_checked = not @protected.is_empty() and missing.is_empty() and hollow.is_empty()
   Outcome {
-    exit_code: if dangerous.is_empty() and missing.is_empty() { 0 } else { 1 },
+    exit_code: if is_checked and dangerous.is_empty() { 0 } else { 1 },
     report,
     proposed: list_file((kept + unmatched).sorted().map(at => list[at])),
   }

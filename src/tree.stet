@@ -58,6 +58,25 @@ pub spec fn may_be_folder(path: [u8], listing: [Entry], protected: [Entry]) -> B
     or any entry in protected { shows_folder(entry, path) }
 }
 
+spec fn is_slashed(entries: [Entry], path: [u8]) -> Bool {
+  any entry in entries { entry.path == path and entry.is_folder }
+}
+
+spec fn has_inside(entries: [Entry], path: [u8]) -> Bool {
+  any entry in entries { is_within(entry.path, path) and entry.path != path }
+}
+
+// Whether the lists give the patterns something to be checked against: a path is protected, the
+// listing has each protected path, and it has something in each that's written as a folder.
+pub spec fn are_complete(listing: [Entry], protected: [Entry]) -> Bool {
+  protected.size > 0 and every entry in protected {
+    has_inside(listing, entry.path)
+      or (names(listing, entry.path)
+        and not is_slashed(listing, entry.path)
+        and not is_slashed(protected, entry.path))
+  }
+}
+
 spec fn describes(node: Node, listing: [Entry], protected: [Entry]) -> Bool {
   (leads_to(node.path, listing) or leads_to(node.path, protected))
     and (node.presence is :listed) == names(listing, node.path)
