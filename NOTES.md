@@ -16,6 +16,8 @@
 5. Each dropped pattern is shown with surviving patterns that exclude everything it did.
 6. If fnmatch answers anything but match or no match, I get an error and no list.
 7. My three input files are never changed.
+8. Exit 0 means that something is protected, and that the listing has each protected path, and
+   something inside each protected folder.
 
 ## Other rules
 - Each greedy pick is the pattern that excludes the most listed paths that are left. A tie goes to
@@ -23,6 +25,8 @@
 - A pick that the other picks turn out to cover is dropped too, trying the last line first.
 - A listed folder has a fate to keep, like a file. A folder that's only implied by its contents doesn't.
 - A protected path that isn't in the listing is taken to be possibly a folder, so `name/` catches it.
+- A protected folder with nothing inside is named once, in the listing's order. `.` counts as `/`, so
+  as ending with a slash.
 - Matching is by UTF-8 characters whatever the user's locale. It's by bytes where the pattern, or the
   part of the path that it's tried on, isn't UTF-8. Some versions of glibc also accept a match by bytes
   anywhere, so that `caf??` matches `café`, as it then does in tar.

@@ -9,8 +9,12 @@ folder. It runs on Linux with glibc and its C.UTF-8 locale.
     prune-exclusions EXCLUSIONS LISTING PROTECTED [-o FILE] [-0]
 
 It prints a report. With `-o` it also writes the proposed list, which is the old one less some
-lines. It exits with 0 if all is well, 1 if a pattern was set aside or a protected path isn't in the
-listing, and 2 on an error.
+lines. It exits with 0 if all is well, 2 on an error, and 1 if the report needs attention, because:
+
+- a pattern was set aside,
+- the protected list has no path in it,
+- a protected path isn't in the listing, or
+- a protected path is listed with nothing below it, and ends with a slash in either file.
 
 ## An example
 
@@ -53,9 +57,10 @@ it ends with a slash or has something listed below it. This lists a tree, with a
     find /srv -xdev -type d -printf '%p/\0' -o -print0 > listing
 
 The listing has to have all that the backup sees, since a file that it leaves out isn't checked, even
-in a protected folder. `-xdev` leaves out other disks, so use it only if the backup does too. Without
-`-0`, a name can't have a line break, and loses a final carriage return, so `Icon?` isn't seen to
-catch a Mac's `Icon\r`.
+in a protected folder. `-xdev` leaves out other disks, so use it only if the backup does too. Such
+a disk is listed as an empty folder, which is reported only if the protected list names that folder.
+Without `-0`, a name can't have a line break, and loses a final carriage return, so `Icon?` isn't seen
+to catch a Mac's `Icon\r`.
 
 **The protected list** has a path on each line, with no wildcards or comments. A folder protects all
 that's in it. A path that isn't in the listing may be misspelled, so it's checked and also reported.
@@ -102,8 +107,8 @@ that fnmatch always gives the same answer to the same question. src/proposal.ste
   neither the report nor the list is written, and the exit code is 2.
 - The only file that's saved is the one named by `-o`, and only after the system has said that it
   isn't any of the three inputs.
-- A run without an error has printed its report and saved any `-o` file. It exits with 1 exactly if a
-  pattern was set aside or a protected path is missing from the listing.
+- A run without an error has printed its report and saved any `-o` file. It exits with 1 exactly in
+  the four cases at the top of this page, and otherwise with 0.
 - The report's way of writing a name never has a line break in it.
 
 ## Where the proofs stop
@@ -112,8 +117,8 @@ that fnmatch always gives the same answer to the same question. src/proposal.ste
   effect. That it follows the rules above, and agrees with tar, is only tested.
 - **The C code.** That it asks fnmatch what it was given, in the right locale, and returns the answers
   in order, is only tested. fnmatch itself is trusted. Its odd answers are tested with made-up ones.
-- **The report's text.** What it has to name is proved. Turning that into text, with the counts and
-  the "catches" lines, is only tested.
+- **The report's text.** What it has to name is proved. Turning that into text, with the counts, the
+  order and the "catches" lines, is only tested.
 - **The disk.** Reading a file's bytes, and writing the list's bytes to the `-o` file, are only tested.
   The check against the inputs comes just before the save, so it can't see a link that's made between
   the two. Nothing stops your shell from redirecting the report into an input or the `-o` file.

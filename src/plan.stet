@@ -50,7 +50,7 @@ pub spec fn new_list_excludes(
 }
 
 // Whether a node is listed, and `pattern` is the only kept one that excludes it.
-spec fn depends_on(
+pub spec fn depends_on(
   tree: Tree,
   matches: [List<Size>],
   verdicts: [Verdict],
@@ -59,6 +59,29 @@ spec fn depends_on(
 ) -> Bool {
   is_listed(tree, at) and tree.excludes(matches, pattern, at) and every other, verdict in verdicts {
     if verdict is :kept and other != pattern { not tree.excludes(matches, other, at) }
+  }
+}
+
+// The patterns that are named beside a dropped one are kept, and do all of its work.
+pub spec fn explains_drops(tree: Tree, matches: [List<Size>], verdicts: [Verdict]) -> Bool {
+  every pattern, verdict in verdicts {
+    if verdict is :dropped(others) {
+      (every other in others { verdicts.get(other) is some(:kept) })
+        and every at in 0..tree.nodes.size {
+          if is_listed(tree, at) and tree.excludes(matches, pattern, at) {
+            any other in others { tree.excludes(matches, other, at) }
+          }
+        }
+    }
+  }
+}
+
+// The list can't lose another pattern: each kept one has a file that no other excludes.
+pub spec fn has_no_spares(tree: Tree, matches: [List<Size>], verdicts: [Verdict]) -> Bool {
+  every pattern, verdict in verdicts {
+    if verdict is :kept {
+      any at in 0..tree.nodes.size { depends_on(tree, matches, verdicts, at, pattern) }
+    }
   }
 }
 
@@ -107,24 +130,8 @@ pub fn Plan.new(
       == not (catches_protected(tree, if_mended, pattern) or catches_listed(tree, matches, pattern))
   }
 
-  // The patterns that are named beside a dropped one are kept, and do all of its work.
-  claim every pattern, verdict in result.verdicts {
-    if verdict is :dropped(others) {
-      (every other in others { result.verdicts.get(other) is some(:kept) })
-        and every at in 0..tree.nodes.size {
-          if is_listed(tree, at) and tree.excludes(matches, pattern, at) {
-            any other in others { tree.excludes(matches, other, at) }
-          }
-        }
-    }
-  }
-
-  // The list can't lose another pattern: each kept one has a file that no other excludes.
-  claim every pattern, verdict in result.verdicts {
-    if verdict is :kept {
-      any at in 0..tree.nodes.size { depends_on(tree, matches, result.verdicts, at, pattern) }
-    }
-  }
+  claim explains_drops(tree, matches, result.verdicts)
+  claim has_no_spares(tree, matches, result.verdicts)
 
   excluders = tree.excluders(matches)
   catchers = tree.excluders(if_mended)

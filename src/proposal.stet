@@ -6,7 +6,7 @@ import ./exclusions { Pattern, is_list_of }
 import ./matching { Fnmatch }
 import ./paths { Entry, is_cut, is_within }
 import ./plan { Plan, Verdict }
-import ./tree { Tree, lineage_follows_path, may_be_folder, names }
+import ./tree { Tree, are_complete, lineage_follows_path, may_be_folder, names, same_completeness }
 
 // The inputs, and how fnmatch answers.
 spec data Job {
@@ -89,6 +89,7 @@ spec fn Job.sets_aside_fairly(self, list: [Pattern], verdicts: [Verdict]) -> Boo
 
 // Rule 5: the patterns named beside a dropped one are in the list, and do all of its work.
 spec fn Job.explains_drops(self, list: [Pattern], verdicts: [Verdict]) -> Bool {
+  opaque
   every at, pattern in @patterns {
     if verdicts.get(at) is some(:dropped(others)) {
       (every other in others { other < @patterns.size and list.has(@patterns[other]) })
@@ -105,15 +106,22 @@ spec fn Job.explains_drops(self, list: [Pattern], verdicts: [Verdict]) -> Bool {
 
 // Each kept pattern excludes a listed path that no other kept one does.
 spec fn Job.has_no_spares(self, verdicts: [Verdict]) -> Bool {
-  every at, pattern in @patterns {
+  opaque
+  every at in 0..@patterns.size {
     if verdicts.get(at) is some(:kept) {
-      any entry in @listing {
-        @excludes(pattern, entry.path) and every other, rival in @patterns {
-          if other != at and verdicts.get(other) is some(:kept) { not @excludes(rival, entry.path) }
-        }
-      }
+      any entry in @listing { @depends_on(verdicts, entry.path, at) }
     }
   }
+}
+
+// Whether the pattern at a position excludes a path, and no other kept one does.
+spec fn Job.depends_on(self, verdicts: [Verdict], path: [u8], at: Size) -> Bool {
+  opaque
+  @patterns.get(at) is some(pattern)
+    and @excludes(pattern, path)
+    and every other, rival in @patterns {
+      if other != at and verdicts.get(other) is some(:kept) { not @excludes(rival, path) }
+    }
 }
 
 spec fn Job.is_done_by(self, proposal: Proposal) -> Bool {
@@ -139,6 +147,10 @@ pub fn Proposal.new(
 ) -> Proposal {
   claim succeeds == matching.has_only_plain_answers()  // This is rule 6.
   claim if succeeds { result.tree.is_of(old listing, protected) }
+  claim if succeeds {
+    result.tree.is_complete() == are_complete(old listing, protected)
+  }
+
   claim if succeeds { is_list_of(result.list, result.lines) }
   claim if succeeds {
     result.lines == result.plan.proposed().map(at => patterns[at])
@@ -151,6 +163,7 @@ pub fn Proposal.new(
   }
 
   tree = Tree.new(listing, protected)
+  proof same_completeness(tree, listing, protected)
   _ = take listing  // The tree has its own copy of each path, and there may be millions.
 
   if_mended = matching.matches(patterns, tree.nodes)
@@ -189,6 +202,24 @@ pub fn Proposal.new(
       plan.verdicts,
       lines,
     )
+  }
+
+  prove every fnmatch: Fnmatch {
+    job = Job { patterns, listing: old listing, protected, fnmatch }
+    if fnmatch.explains(if_mended, patterns, tree.nodes) {
+      job.explains_drops(lines, plan.verdicts) and job.has_no_spares(plan.verdicts)
+    }
+  } by {
+    if fnmatch.explains(if_mended, patterns, tree.nodes) {
+      same_cover(
+        Job { patterns, listing: old listing, protected, fnmatch },
+        tree,
+        matches,
+        if_mended,
+        plan.verdicts,
+        lines,
+      )
+    }
   }
 
   Proposal { list: exclusions.render(patterns, proposed), lines: proof_only(lines), tree, plan }

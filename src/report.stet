@@ -6,6 +6,8 @@ import ./tree { Tree }
 // How many catches are shown under a dangerous pattern. The list of changed files is never cut.
 const max_catches = 10
 
+const nothing_protected = "Nothing is protected, so no pattern was checked for danger.\n"
+
 pub data Report { patterns: read List<Pattern>, tree: read Tree, plan: read Plan }
 
 pub fn Report.text(self) -> Text {
@@ -23,8 +25,10 @@ pub fn Report.text(self) -> Text {
   }
 
   @summary()
+    + (if @protects_nothing() { nothing_protected } else { "" })
     + section("Set aside, because they catch protected paths", set_aside)
     + section("Protected, but not in the listing (check the spelling)", @missing_lines())
+    + section("Protected, but listed with nothing inside (check the listing)", @hollow_lines())
     + section("Dropped, because kept patterns exclude the same paths", dropped)
     + section("Kept", kept)
     + section("Kept for review, because they match nothing today", unmatched)
@@ -33,12 +37,15 @@ pub fn Report.text(self) -> Text {
 
 // Whether something precious was at risk, or may still be.
 pub fn Report.needs_attention(self) -> Bool {
-  claim result
-    == (@plan.verdicts.has(:dangerous)
-      or any node in @tree.nodes { node.is_marked and node.presence is :absent })
+  claim result == (@plan.verdicts.has(:dangerous) or not @tree.is_complete())
 
-  @plan.verdicts.has(:dangerous) or not @missing_lines().is_empty()
+  @plan.verdicts.has(:dangerous)
+    or @protects_nothing()
+    or not @missing_lines().is_empty()
+    or not @tree.hollow_folders().is_empty()
 }
+
+fn Report.protects_nothing(self) -> Bool { not @tree.nodes.any(node => node.is_marked) }
 
 fn section(title: Str, lines: Str) -> Text {
   if lines.is_empty() { "" } else { "\n{title}:\n{lines}" }
@@ -125,6 +132,10 @@ fn Report.missing_lines(self) -> Text {
   }
 
   lines
+}
+
+fn Report.hollow_lines(self) -> Text {
+  @tree.hollow_folders().map(at => "  {printable(@tree.nodes[at].path)}\n").join("")
 }
 
 fn Report.now_saved_lines(self) -> Text {

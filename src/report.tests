@@ -49,6 +49,7 @@ test "empty sections are left out" {
   expect report_on("", "") == """
     The proposed list has 0 of 0 patterns: 0 set aside, 0 dropped.
     It changes the fate of 0 of 0 listed paths.
+    Nothing is protected, so no pattern was checked for danger.
 
     """
 }

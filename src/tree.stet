@@ -1,5 +1,7 @@
 // The machine's files, the protected paths, and every folder above them. Whatever is said of a
 // folder, that it's protected or that it's excluded, holds for everything below it.
+part proofs/tree
+
 import ./paths { Entry, is_cut, is_within }
 import ./pattern_set { PatternSet }
 
@@ -13,7 +15,8 @@ pub data Node {
   parent: Size?,
   presence: Presence,
   is_folder: Bool,
-  is_marked: Bool = false,  // whether the protected list names this very path
+  is_marked: Bool = false,        // whether the protected list names this very path
+  has_final_slash: Bool = false,  // whether either list writes it with one
 }
 
 // Whether `folder` is above `path`, with no other folder between them.
@@ -69,6 +72,7 @@ spec fn has_inside(entries: [Entry], path: [u8]) -> Bool {
 // Whether the lists give the patterns something to be checked against: a path is protected, the
 // listing has each protected path, and it has something in each that's written as a folder.
 pub spec fn are_complete(listing: [Entry], protected: [Entry]) -> Bool {
+  opaque
   protected.size > 0 and every entry in protected {
     has_inside(listing, entry.path)
       or (names(listing, entry.path)
@@ -82,6 +86,7 @@ spec fn describes(node: Node, listing: [Entry], protected: [Entry]) -> Bool {
     and (node.presence is :listed) == names(listing, node.path)
     and (node.presence is :absent) == not leads_to(node.path, listing)
     and node.is_marked == names(protected, node.path)
+    and node.has_final_slash == (is_slashed(listing, node.path) or is_slashed(protected, node.path))
     and node.is_folder == may_be_folder(node.path, listing, protected)
 }
 
@@ -109,6 +114,7 @@ pub fn Tree.new(listing: [Entry], protected: [Entry]) -> Tree {
 
     at = builder.add(entry, :implied)
     builder.nodes[at].presence = :listed
+    if entry.is_folder { builder.nodes[at].has_final_slash = true }
   }
 
   for done, entry in protected {
@@ -116,6 +122,7 @@ pub fn Tree.new(listing: [Entry], protected: [Entry]) -> Tree {
 
     at = builder.add(entry, :absent)
     builder.nodes[at].is_marked = true
+    if entry.is_folder { builder.nodes[at].has_final_slash = true }
 
     // Nothing says that it's a file, so a pattern for folders might catch it.
     if builder.nodes[at].presence is :absent { builder.nodes[at].is_folder = true }
@@ -149,11 +156,13 @@ fn Builder.add(edit self, entry: Entry, presence: Presence) -> Size {
       node.path == was.path
         and node.presence == was.presence
         and node.is_marked == was.is_marked
+        and node.has_final_slash == was.has_final_slash
         and node.is_folder == (was.is_folder or shows_folder(entry, node.path))
     } else {
       not (old @positions).has(node.path)
         and node.presence == presence
         and not node.is_marked
+        and not node.has_final_slash
         and node.is_folder == shows_folder(entry, node.path)
     }
   }
@@ -173,11 +182,13 @@ fn Builder.add(edit self, entry: Entry, presence: Presence) -> Size {
         node.path == was.path
           and node.presence == was.presence
           and node.is_marked == was.is_marked
+          and node.has_final_slash == was.has_final_slash
           and node.is_folder == (was.is_folder or is_above)
       } else {
         not (old @positions).has(node.path)
           and node.presence == presence
           and not node.is_marked
+          and not node.has_final_slash
           and node.is_folder == is_above
       }
     }
@@ -263,6 +274,58 @@ pub fn Tree.protection(self) -> List<Bool> {
   }
 
   protection
+}
+
+// Whether the listing shows anything just below a node.
+spec fn Tree.has_contents(self, at: Size) -> Bool {
+  any node in @nodes { node.parent == at and node.presence is not :absent }
+}
+
+// Whether a node is a protected folder that's listed with nothing inside.
+spec fn Tree.is_hollow(self, at: Size) -> Bool {
+  @nodes.get(at) is some(node)
+    and node.is_marked
+    and node.presence is :listed
+    and node.has_final_slash
+    and not @has_contents(at)
+}
+
+// Returns the protected folders that are listed with nothing inside, in the listing's order.
+pub fn Tree.hollow_folders(self) -> List<Size> {
+  claim every at: Size { result.has(at) == @is_hollow(at) }
+
+  var has_contents = List.filled(@nodes.size, false)
+  for done, node in @nodes {
+    invariant has_contents.size == @nodes.size and every at in 0..@nodes.size {
+      has_contents[at] == any below in 0..done {
+        @nodes[below].parent == at and @nodes[below].presence is not :absent
+      }
+    }
+
+    if node.presence is not :absent and node.parent is some(parent) { has_contents[parent] = true }
+  }
+
+  var folders = List<Size>()
+  for at, node in @nodes {
+    invariant every done: Size { folders.has(done) == (done < at and @is_hollow(done)) }
+
+    if node.is_marked
+        and node.presence is :listed
+        and node.has_final_slash
+        and not has_contents[at] {
+      folders.push(at)
+    }
+  }
+
+  folders
+}
+
+// Something is protected, and no protected path is missing or hollow.
+pub spec fn Tree.is_complete(self) -> Bool {
+  opaque
+  (any node in @nodes { node.is_marked }) and every at, node in @nodes {
+    not (node.is_marked and node.presence is :absent) and not @is_hollow(at)
+  }
 }
 
 // Returns, for each node, the patterns that match it or a folder above it.

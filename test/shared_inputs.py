@@ -63,4 +63,6 @@ for inputs in itertools.product(["file", "fifo", "link"], repeat=3):
 # Separate pipes are fine, and so is /dev/null, which is as empty the first time as the second.
 pipes = [filled_pipe() for _ in range(3)]
 assert run([f"/dev/fd/{pipe}" for pipe in pipes], pass_fds=pipes) == COMPLETE
-assert run(["/dev/null"] * 3)[0] == 0
+open("empty", "w").close()
+assert run(["/dev/null"] * 3) == run(["empty"] * 3)
+assert run(["/dev/null"] * 3)[0] == 1

@@ -139,3 +139,29 @@ proof fn same_fates(
     job.patterns.size <= 1 << 48
   claim job.has_same_fates(tree, matches, verdicts, lines)
 }
+
+proof fn same_cover(
+  job: Job,
+  tree: Tree,
+  matches: [List<Size>],
+  if_mended: [List<Size>],
+  verdicts: [Verdict],
+  lines: [Pattern],
+) {
+  require tree.is_of(job.listing, job.protected),
+    job.is_mirrored(tree, matches, if_mended),
+    are_staying(lines, job.patterns, verdicts),
+    plan.explains_drops(tree, matches, verdicts),
+    plan.has_no_spares(tree, matches, verdicts),
+    job.patterns.size <= 1 << 48
+  claim job.explains_drops(lines, verdicts)
+  claim job.has_no_spares(verdicts)
+
+  prove every at, node in tree.nodes {
+    every pattern in 0..job.patterns.size {
+      if plan.depends_on(tree, matches, verdicts, at, pattern) {
+        job.depends_on(verdicts, node.path, pattern)
+      }
+    }
+  }
+}
