@@ -42,6 +42,13 @@ printf '/home\n' | cmp - protected
 expect_exit 2 "$PROGRAM" list listing protected -o missing/new
 expect_text err 'no such file or folder'
 
+# The list can't go where the report does, which is the file out.
+for name in out /dev/stdout; do
+  expect_exit 2 "$PROGRAM" list listing protected -o "$name"
+  expect_text err report
+  cmp /dev/null out
+done
+
 # The listing can come from a pipe.
 printf '/home/c.o\0' | expect_exit 1 "$PROGRAM" -0 list /dev/stdin protected
 expect_text out 'catches /home/c.o'
