@@ -29,7 +29,7 @@ Options is cli.Cli {
 }
 
 // The only change that's ever made to a file is one save, to --out, once that has been found not to
-// be any of the inputs.
+// be any of the inputs, or the place where the report goes.
 claim never uses files except [files.read, io.save_or_print]
 
 claim before io.save_or_print(target, _) {
@@ -39,8 +39,11 @@ claim before io.save_or_print(target, _) {
       and io.is_same_file(out.path(), options.exclusions.path()) returned false
       and io.is_same_file(out.path(), options.listing.path()) returned false
       and io.is_same_file(out.path(), options.protected.path()) returned false
+      and io.is_same_file(out.path(), standard_output()) returned false
   }
 }
+
+fn standard_output() -> Path { "/dev/stdout" }
 
 type Failure { message: Text }
 
