@@ -18,6 +18,7 @@
 7. My three input files are never changed.
 8. Exit 0 means that something is protected, and that the listing has each protected path, and
    something inside each protected folder.
+9. Exit 0 means that I got the whole report. The list is never written where the report goes.
 
 ## Other rules
 - Each greedy pick is the pattern that excludes the most listed paths that are left. A tie goes to
@@ -41,3 +42,5 @@
 - The report shows ten catches at most under a dangerous pattern. "Now saved" is never cut.
 - The report writes control characters, bytes that aren't UTF-8, and a backslash before an x as `\xNN`.
 - The proposed list is written even when the exit code is 1.
+- Any name that leads to /dev/null is allowed for `-o`, so `-o /dev/stdout > /dev/null` is too.
+- `-o /dev/tty` is refused whenever the report goes to a terminal.

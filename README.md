@@ -9,7 +9,10 @@ folder. It runs on Linux with glibc and its C.UTF-8 locale.
     prune-exclusions EXCLUSIONS LISTING PROTECTED [-o FILE] [-0]
 
 It prints a report. With `-o` it also writes the proposed list, which is the old one less some
-lines. It exits with 0 if all is well, 2 on an error, and 1 if the report needs attention, because:
+lines. `-o` can't name an input or the place where the report goes, though `/dev/null` is always
+allowed.
+
+It exits with 0 if all is well, 2 on an error, and 1 if the report needs attention, because:
 
 - a pattern was set aside,
 - the protected list has no path in it,
@@ -106,9 +109,9 @@ that fnmatch always gives the same answer to the same question. src/proposal.ste
 - Matching fails exactly if an answer from fnmatch is missing, or is neither match nor no match. Then
   neither the report nor the list is written, and the exit code is 2.
 - The only file that's saved is the one named by `-o`, and only after the system has said that it
-  isn't any of the three inputs.
-- A run without an error has printed its report and saved any `-o` file. It exits with 1 exactly in
-  the four cases at the top of this page, and otherwise with 0.
+  isn't any of the three inputs, or the same file as /dev/stdout.
+- A run without an error has printed its report and saved any `-o` file but /dev/null. It exits with
+  1 exactly in the four cases at the top of this page, and otherwise with 0.
 - The report's way of writing a name never has a line break in it.
 
 ## Where the proofs stop
@@ -120,8 +123,10 @@ that fnmatch always gives the same answer to the same question. src/proposal.ste
 - **The report's text.** What it has to name is proved. Turning that into text, with the counts, the
   order and the "catches" lines, is only tested.
 - **The disk.** Reading a file's bytes, and writing the list's bytes to the `-o` file, are only tested.
-  The check against the inputs comes just before the save, so it can't see a link that's made between
-  the two. Nothing stops your shell from redirecting the report into an input or the `-o` file.
+  So is that /dev/stdout and /dev/tty stand for the report's place. The checks come just before the
+  save, so they can't see a link that's made between the two. Nor can they see past a pipe, as in
+  `-o new | tee new`. Nothing stops your shell from redirecting the report into an input, and `> new`
+  empties that file before the run is refused.
 - **The rest.** The greedy order of the picks, and which files are refused, are only tested. So is that
   a run ends without a panic or running out of memory. Indexes and sums that aren't proved to be in
   range are checked at run time.
@@ -136,3 +141,4 @@ that fnmatch always gives the same answer to the same question. src/proposal.ste
 - A run is repeated with the disk failing at each of its calls, and one prunes 500 patterns against
   200,000 paths. Lists where thousands of patterns overlap are run against a time limit.
 - A file, a pipe and a socket are each given as two or three of the inputs.
+- The report is sent to a file, a pipe, a socket and a terminal, with `-o` as each name for that place.

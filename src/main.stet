@@ -43,7 +43,9 @@ claim before io.save_or_print(target, _) {
   }
 }
 
+// These are functions because a claim can't write out a path.
 fn standard_output() -> Path { "/dev/stdout" }
+fn null_device() -> Path { "/dev/null" }
 
 type Failure { message: Text }
 
@@ -105,10 +107,27 @@ fn is_an_input(out: cli.File, options: Options) -> Bool {
     or io.is_same_file(out.path(), options.protected.path())
 }
 
+// /dev/tty is another name for the user's terminal, though the system counts it as its own file.
+fn leads_to_report(out: cli.File) -> Bool {
+  io.is_same_file(out.path(), standard_output())
+    or (io.is_same_file(out.path(), "/dev/tty") and Terminal.is_terminal(:output))
+}
+
 fn save_list(out: cli.File, list: [u8], options: Options) {
-  claim if succeeds { io.save_or_print returned _ }
+  claim if succeeds {
+    io.save_or_print returned _ or io.is_same_file(out.path(), null_device()) returned true
+  }
 
   {
+    // Nothing is kept there, so it's no matter if it's also an input, or where the report goes.
+    if io.is_same_file(out.path(), null_device()) { return }
+
+    if leads_to_report(out) {
+      fail Failure {
+        message: "{out.text()} is where the report goes, so choose another file for --out",
+      }
+    }
+
     if is_an_input(out, options) {
       fail Failure {
         message: "{out.text()} is one of the inputs, so choose another file for --out",

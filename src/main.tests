@@ -98,6 +98,15 @@ test "an input is never overwritten" {
   expect Fs.files == disk_with("/a\n/a\n", "/a\n/b\n", "/b\n")
 }
 
+test "nor is the report's place, and the message says so even if it's an input too" {
+  Fs.files = disk_with("*.o\n", "/a.o\n/b.c\n", "/b.c\n")
+  Fs.files["/dev/stdout"] = []
+  before = Fs.files
+  Env.arguments = [each("list", "/dev/stdout"), "listing", "protected", "-o", "/dev/stdout"]
+  expect main() == 2 and Stdout.out == "" and Fs.files == before
+  expect Log.lines[0].contains("is where the report goes")
+}
+
 test "a full disk is an error, with no report and no part of a list" {
   Fs.files = disk_with("/a\n/b\n", "/a\n", "")
   Fs.files["new"] = "earlier\n"
