@@ -1,16 +1,15 @@
 # Notes
 
 ## Open questions about the spec
-- **May `\/` and `*\/` count as `/` and `*/`?** They end with a slash, so by the owner's rule they'd
-  have no effect. But tar matches `/` with them and saves nothing, so rule 1 wins and they do count.
-- **What if a file's name starts with a byte-order mark?** A line that starts with one does exclude
-  such a file in tar. For rule 1, the line is set aside if that file is protected. It still counts 0
-  paths, as the owner asked, so "Now saved" can be wrong about that file.
+- **May `--narrow` pass over an offer that excludes more than its old line did?** `/caf?/*.o` offers
+  `/café/*.o`. A name that isn't UTF-8 is matched by bytes, so only the new line excludes
+  `/café/\xff.o`. Rule 10 wins: such an offer is never picked, and what only it would exclude is saved.
 
 ## Rules that must always hold
 1. The proposed list never excludes a protected file, not even by excluding a folder above it.
 2. Every other file keeps its old fate, unless only dangerous patterns excluded it.
-3. The report names every file whose fate in tar changed, and no other, however the lines are spelled.
+3. The report names every file whose fate in tar changed, and no other, however the lines are spelled,
+   and with `--narrow` too. README.md gives the one limit, a name that starts with a byte-order mark.
 4. A pattern is set aside exactly if it catches something protected, or would once it's mended.
    Otherwise one that matches nothing today, or has no effect in tar, stays in the list.
 5. Each dropped pattern is shown with surviving patterns that exclude everything it did.
@@ -19,6 +18,9 @@
 8. Exit 0 means that something is protected, and that the listing has each protected path, and
    something inside each protected folder.
 9. Exit 0 means that I got the whole report. The list is never written where the report goes.
+10. A new line never excludes anything protected, even a file that isn't listed yet, nor any listed
+    path that its old line didn't exclude.
+11. `--narrow` doesn't change which of my own lines are kept, dropped or set aside, or the exit code.
 
 ## Other rules
 - Each greedy pick is the pattern that excludes the most listed paths that are left. A tie goes to
@@ -44,3 +46,20 @@
 - The proposed list is written even when the exit code is 1.
 - Any name that leads to /dev/null is allowed for `-o`, so `-o /dev/stdout > /dev/null` is too.
 - `-o /dev/tty` is refused whenever the report goes to a terminal.
+
+## Other rules, with `--narrow`
+- A path is *clear* if it's neither protected nor above a protected path. A *branch* is a clear path,
+  listed or implied by the listing, whose parent isn't clear.
+- Each set-aside line that has an effect in tar makes offers for each branch with no line break in its
+  path. If it excludes the branch itself, it offers just the branch's path.
+- Otherwise it's taken without final blanks, and with `*/` in front unless it starts with `/` or `*`.
+  Wherever the text up to and including a slash or a star matches the branch's path plus a slash, it
+  offers that path, a slash, and the text after the slash, or from the star on. A slash or a star that's
+  escaped or in brackets doesn't count. A `[` that's never closed is a plain character.
+- In a new line, the branch's path has a backslash before each `\`, `*`, `?` and `[`. A final blank goes
+  in brackets. A carriage return is a blank, and not a line break.
+- Offers are picked as my own lines are, to cover the listed paths that no kept line excludes. They go
+  in order of their old line, then of where the listing first shows their branch, then shortest first.
+- The picks stand where their old line stood, each ending with a plain newline.
+- The report names every pick under its old line, with all the listed paths that it excludes counted,
+  and says on its third line how many there are, if any. Its first line counts only my own patterns.

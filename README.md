@@ -80,9 +80,12 @@ given absolute paths, from `/` down, in the C.UTF-8 locale. The report doesn't h
 - Blanks at the end of a line are ignored. No line negates another, and one that starts with `#` is a
   comment only as long as it matches nothing.
 - A line has no effect in tar if it starts with a byte-order mark, starts with `./` or is just `.`, or
-  ends with a slash. (After nothing but stars, a slash matches `/` itself.) Such a line excludes
+  ends with a slash. (After nothing but stars, `/` or `\/` matches `/` itself.) Such a line excludes
   nothing, so it's kept for review, with the reason. But you may mend it, so it's set aside if it would
   then catch a protected path: `./cache` is checked as `/cache`, and `cache/` as folders of that name.
+- In tar, a line that starts with a byte-order mark does exclude a file whose name starts with one. The
+  line is set aside if that file is protected, but it counts 0 paths, so "Now saved" can be wrong about
+  such a name.
 - In another locale, a range such as `[a-z]` or `[а-я]` can match more letters than it does here. So run
   tar with `LC_ALL=C.UTF-8`, or it may exclude a protected file.
 

@@ -122,6 +122,6 @@ for line in sorted({"".join(line) for line in itertools.product(["", "/", "*", "
     check(top, [line, "kept"], [top + "/kept"])
 
 # tar takes a byte-order mark as part of the pattern, and a name can start with one too. The file has
-# to be saved, though such a line plays no part in "Now saved". NOTES.md asks the owner about that.
+# to be saved, though such a line plays no part in "Now saved". README.md gives that limit.
 marked = BYTE_ORDER_MARK + "marked"
 check(top, [marked, "kept"], [top], unannounced={f"{top}/{marked}"})
