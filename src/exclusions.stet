@@ -6,6 +6,12 @@ import ./paths
 pub type Pattern { pub readonly line: List<u8> }
   claim not @line.has('\n')
 
+pub fn Pattern.new(take line: List<u8>) -> Pattern {
+  require not line.has('\n')
+
+  Pattern { line }
+}
+
 // A file's lines, without their line breaks. The last line needn't have one.
 pub spec fn lines_of(list: [u8]) -> [[u8]] {
   if list.size == 0 { return [] }
@@ -18,7 +24,7 @@ pub spec fn is_list_of(list: [u8], patterns: [Pattern]) -> Bool {
 }
 
 // What tar trims from the end of a line. `trim_end` would leave a vertical tab.
-const blanks = ascii_set(" \t\r\x0b\x0c")
+pub const blanks = ascii_set(" \t\r\x0b\x0c")
 
 pub data ZeroByte { line_number: Int }
 
