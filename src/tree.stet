@@ -346,3 +346,64 @@ pub fn Tree.excluders(self, matches: [List<Size>]) -> List<PatternSet> {
 
   excluders
 }
+
+// A path is clear if it's neither protected nor above a protected path. A branch starts at a clear
+// path whose parent isn't, so nothing in it is protected, whether it's listed or not.
+pub data Branch {
+  top: Size,
+  nodes: List<Size>,  // the folders above the top, the top, and all that's below it, in order
+}
+
+// Returns the branches, in the listing's order.
+pub fn Tree.branches(self) -> List<Branch> {
+  is_clear = @clearness()
+  var branches = List<Branch>(), owners = List<Size?>()
+  for at, node in @nodes {
+    if not is_clear[at] {
+      owners.push(none)
+    } else if node.parent is some(parent) and owners[parent] is some(owner) {
+      owners.push(owner)
+      branches[owner].nodes.push(at)
+    } else {
+      owners.push(branches.size)
+      branches.push(Branch { top: at, nodes: @way_to(at) })
+    }
+  }
+
+  branches
+}
+
+// Says for each node whether it's clear.
+fn Tree.clearness(self) -> List<Bool> {
+  var is_clear = @protection().map(is_protected => not is_protected)
+  for at, node in @nodes {
+    if not node.is_marked { continue }
+    for above in @way_to(at) { is_clear[above] = false }
+  }
+
+  is_clear
+}
+
+// Returns the folders above a node, from the top down, and then the node.
+fn Tree.way_to(self, at: Size) -> List<Size> {
+  var way: List<Size> = [at], highest = at
+  while @nodes[highest].parent is some(parent) {
+    way.push(parent)
+    highest = parent
+  }
+
+  way.reverse()
+  way
+}
+
+// Returns a tree of just these nodes. Each one's parent has to come before it.
+pub fn Tree.only(self, positions: [Size]) -> Tree {
+  var nodes = List<Node>(), moved = Map<Size, Size>()
+  for at in positions {
+    parent = @nodes[at].parent.map(above => moved[above])
+    moved[at] = nodes.size
+    nodes.push(Node { ..@nodes[at], parent })
+  }
+
+  Tree { nodes }
+}
