@@ -9,11 +9,17 @@ import ./tree { Node }
 
 // A call into C carries about this many questions, and this many calls run at once.
 const answers_per_call = 250_000
-const max_calls = 8
+pub const max_calls = 8
 
 pub type MatchError = odd_answer(OddAnswer) | wrong_count | library_failed(Text) | interrupted
 
 pub data OddAnswer { code: i32, pattern: Size, path: List<u8> }
+
+// Makes an error name the line that a glob or a new line came from, which is in `origins`.
+pub fn MatchError.traced_to(take self, origins: [Size]) -> MatchError {
+  :odd_answer(odd) = self else return self
+  :odd_answer(OddAnswer { ..odd, pattern: origins[odd.pattern] })
+}
 
 // One of a pattern's globs.
 data Question { glob: List<u8>, pattern: Size, is_for_folders: Bool }
@@ -117,6 +123,18 @@ pub fn matches(patterns: [Pattern], nodes: [Node]) -> List<List<Size>> {
   }
 
   all
+}
+
+// Returns the positions of the globs that match the whole of a text.
+pub fn globs_matching(globs: [List<u8>], text: [u8]) -> List<Size> {
+  claim succeeds == has_only_plain_answers()
+
+  if globs.is_empty() { return [] }
+  questions = List.filled_by(globs.size, at => {
+    Question { glob: globs[at], pattern: at, is_for_folders: false }
+  })
+
+  ask(questions, [Subject { text, is_folder: false }])[0]
 }
 
 fn questions_for(patterns: [Pattern]) -> List<Question> {

@@ -1,5 +1,6 @@
 // Decides what becomes of each pattern, given which patterns match which paths.
 import ./cover
+import ./exclusions { Pattern }
 import ./pattern_set { PatternSet }
 import ./tree { Tree }
 
@@ -12,12 +13,20 @@ pub type Verdict =
 // Whether the pattern is in the proposed list.
 pub fn Verdict.stays(self) -> Bool { self is :kept | :unmatched }
 
+// A new line that does some of the work of one that was set aside.
+pub data Pick {
+  origin: Size,  // the position of the old line
+  pattern: Pattern,
+  excluded: List<Size>,  // the listed nodes that it excludes
+}
+
 pub data Plan {
   verdicts: List<Verdict>,      // one for each pattern
   now_saved: List<Size>,        // the listed nodes whose fate changes
   excluders: List<PatternSet>,  // for each node, the old patterns that exclude it
   catchers: List<PatternSet>,   // those, and the ones that would if they were mended
   protection: List<Bool>,       // for each node, whether it's protected
+  picks: List<Pick> = [],       // the new lines, by branch
 }
 
 pub spec fn is_listed(tree: Tree, at: Size) -> Bool {
