@@ -46,14 +46,13 @@ pub fn parse(list: [u8]) -> List<Pattern> {
 }
 
 // Returns a list with just these lines, each as it was written.
-pub fn render(patterns: [Pattern], positions: [Size]) -> List<u8> {
-  require every at in positions { at < patterns.size }
-  claim is_list_of(result, positions.map(at => patterns[at]))
+pub fn render(patterns: [Pattern]) -> List<u8> {
+  claim is_list_of(result, patterns)
 
   var list = List<u8>()
-  for at in positions {
-    proof one_more_line(list, patterns[at].line)
-    list.extend(patterns[at].line)
+  for pattern in patterns {
+    proof one_more_line(list, pattern.line)
+    list.extend(pattern.line)
     list.push('\n')
   }
 

@@ -1,4 +1,4 @@
-// prune-exclusions EXCLUSIONS LISTING PROTECTED [-o FILE] [-0]
+// prune-exclusions EXCLUSIONS LISTING PROTECTED [-o FILE] [-0] [--narrow]
 //
 // Reads the three files, has fnmatch match the patterns, and prints what it proposes.
 import cli
@@ -18,6 +18,7 @@ data Options {
   protected: cli.File,   // the files and folders that must always be saved
   out: cli.File?,        // where to write the proposed list
   null: Bool,            // the listing's paths end with zero bytes, as from find -print0
+  narrow: Bool,          // replace each dangerous pattern with narrower lines
 }
 
 Options is cli.Cli {
@@ -147,10 +148,11 @@ fn run(options: Options) -> Bool {
   claim before io.write_stdout(_) { matching.matches returned _ }
 
   // The proposal is made from the three files, each in its own role.
-  claim before Proposal.new(patterns, listing, protected) {
+  claim before Proposal.new(patterns, listing, protected, narrows) {
     read_patterns(options.exclusions) returned patterns
       and read_paths(options.listing, if options.null { :zero } else { :newline }) returned listing
       and read_paths(options.protected, :newline) returned protected
+      and narrows == options.narrow
   }
 
   // What's saved and what's printed both come from that proposal, and neither is left out.
@@ -160,7 +162,7 @@ fn run(options: Options) -> Bool {
   }
 
   claim before Report.text(findings) {
-    any Proposal.new(patterns, _, _) returned made {
+    any Proposal.new(patterns, _, _, _) returned made {
       findings.patterns == patterns and findings.tree == made.tree and findings.plan == made.plan
     }
   }
@@ -176,7 +178,7 @@ fn run(options: Options) -> Bool {
 
   // All is well only if no pattern is dangerous, and that was found by checking real files.
   claim if succeeds {
-    any Proposal.new(_, listing, protected) returned made {
+    any Proposal.new(_, listing, protected, _) returned made {
       result == (made.plan.verdicts.has(:dangerous) or not tree.are_complete(listing, protected))
     }
   }
@@ -190,6 +192,7 @@ fn run(options: Options) -> Bool {
     patterns,
     read_paths(options.listing, if options.null { :zero } else { :newline }),
     read_paths(options.protected, :newline),
+    options.narrow,
   ) catch matching.MatchError(e) {
     fail Failure { message: explain(e) }
   }

@@ -212,20 +212,23 @@ pub fn Plan.new(
   Plan { verdicts, now_saved, excluders, catchers, protection }
 }
 
-// Returns the positions of the proposed list's patterns, in order.
-pub fn Plan.proposed(self) -> List<Size> {
-  claim every pattern: Size {
-    result.has(pattern) == (@verdicts.get(pattern) is some(:kept | :unmatched))
-  }
+// Returns the new lines that replace an old one, in order.
+pub fn Plan.picks_for(self, origin: Size) -> List<Pick> {
+  @picks.filter(pick => pick.origin == origin)
+}
 
-  claim every at in 1..result.size { result[at - 1] < result[at] }
-
-  var positions = List<Size>()
+// Returns the proposed list: the patterns that stay, with the picks where their old lines stood.
+pub fn Plan.proposed(self, patterns: [Pattern]) -> List<Pattern> {
+  var lines = List<Pattern>()
   for at, verdict in @verdicts {
-    if verdict.stays() { positions.push(at) }
+    match verdict {
+      :kept | :unmatched => lines.push(patterns[at])
+      :dangerous => lines.append(@picks_for(at).map(pick => pick.pattern))
+      :dropped(_) => {}
+    }
   }
 
-  positions
+  lines
 }
 
 // Returns what the new list has to cover: for each listed node, the harmless patterns that exclude

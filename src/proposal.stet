@@ -4,6 +4,7 @@ part proofs/proposal
 
 import ./exclusions { Pattern, is_list_of }
 import ./matching { Fnmatch }
+import ./narrowing
 import ./paths { Entry, is_cut, is_within }
 import ./plan { Plan, Verdict }
 import ./tree { Tree, are_complete, lineage_follows_path, may_be_folder, names, same_completeness }
@@ -144,6 +145,7 @@ pub fn Proposal.new(
   patterns: [Pattern],
   take listing: List<Entry>,
   protected: [Entry],
+  narrows: Bool = false,
 ) -> Proposal {
   claim succeeds == matching.has_only_plain_answers()  // This is rule 6.
   claim if succeeds { result.tree.is_of(old listing, protected) }
@@ -152,9 +154,7 @@ pub fn Proposal.new(
   }
 
   claim if succeeds { is_list_of(result.list, result.lines) }
-  claim if succeeds {
-    result.lines == result.plan.proposed().map(at => patterns[at])
-  }
+  claim if succeeds { result.lines == result.plan.proposed(patterns) }
 
   claim every fnmatch: Fnmatch {
     if succeeds and fnmatch.agrees() {
@@ -168,9 +168,9 @@ pub fn Proposal.new(
 
   if_mended = matching.matches(patterns, tree.nodes)
   matches = without_flawed(if_mended, patterns)
-  plan = Plan.new(tree, matches, if_mended, patterns.size)
-  proposed = plan.proposed()
-  spec lines = proposed.map(at => patterns[at])
+  var plan = Plan.new(tree, matches, if_mended, patterns.size)
+  if narrows { narrowing.narrow(edit plan, patterns, tree) }
+  lines = plan.proposed(patterns)
   prove every fnmatch: Fnmatch {
     if fnmatch.explains(if_mended, patterns, tree.nodes) {
       Job { patterns, listing: old listing, protected, fnmatch }.is_mirrored(
@@ -222,7 +222,7 @@ pub fn Proposal.new(
     }
   }
 
-  Proposal { list: exclusions.render(patterns, proposed), lines: proof_only(lines), tree, plan }
+  Proposal { list: exclusions.render(lines), lines: proof_only(lines), tree, plan }
 }
 
 // Returns, for each node, just the matches that have an effect in tar.

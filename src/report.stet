@@ -16,7 +16,7 @@ pub fn Report.text(self) -> Text {
   for at, verdict in @plan.verdicts {
     heading = "  {@label(at)}  ({counts[at].with_noun("path")})\n{@flaw_line(at)}"
     match verdict {
-      :dangerous => set_aside += heading + @catches(at)
+      :dangerous => set_aside += heading + @catches(at) + @pick_lines(at)
       :dropped(others) =>
         dropped += heading + others.map(other => "    covered by {@label(other)}\n").join("")
       :kept => kept += heading
@@ -78,6 +78,11 @@ fn Report.summary(self) -> Text {
   "The proposed list has {staying.with_commas()} of {verdicts.size.with_noun("pattern")}: "
     + "{dangerous.with_commas()} set aside, {dropped.with_commas()} dropped.\n"
     + "It changes the fate of {@plan.now_saved.size.with_commas()} of {listed.with_noun("listed path")}.\n"
+    + if @plan.picks.is_empty() {
+      ""
+    } else {
+      "It also has {@plan.picks.size.with_noun("new line")}.\n"
+    }
 }
 
 // Returns how many listed paths each pattern excludes.
@@ -120,6 +125,16 @@ fn Report.catches(self, pattern: Size) -> Text {
 
   if count > max_catches {
     lines += "    and {(count - max_catches).with_commas()} more\n"
+  }
+
+  lines
+}
+
+fn Report.pick_lines(self, pattern: Size) -> Text {
+  var lines = ""
+  for pick in @plan.picks_for(pattern) {
+    count = pick.excluded.size.with_noun("path")
+    lines += "    replaced by {printable(pick.pattern.text())}  ({count})\n"
   }
 
   lines
