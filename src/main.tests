@@ -579,15 +579,14 @@ fn lines_in(file: [u8], list: [Line]) -> List<Line> {
   })
 }
 
-test "the list and the report agree with the model" (
-  drawn_list: List<DrawnLine>,
-  listing: List<DrawnPath>,
+// Runs the program on drawn inputs, and expects just what the model gives.
+fn compare_with_model(
+  list: [Line],
+  listing: [DrawnPath],
   ending: Ending,
-  drawn_protected: (DrawnPath?, DrawnPath?),
+  protected: [DrawnPath],
+  narrows: Bool,
 ) {
-  list = drawn_list.map(drawn => drawn.line())
-  protected = [drawn_protected.0, drawn_protected.1].filter_map(path => path)
-  machine = Machine.new(listing, ending, protected)
   Fs.files = disk_with(
     model.list_file(list),
     model.file_of(listing, ending),
@@ -596,9 +595,23 @@ test "the list and the report agree with the model" (
 
   Env.arguments = inputs + ["-o", "new"]
   if ending is :zero { Env.arguments.push("-0") }
+  if narrows { Env.arguments.push("--narrow") }
   exit_code = main()
+  expect Outcome { exit_code, report: Stdout.out.utf8_lossy(), proposed: Fs.files["new"] }
+    == Machine.new(listing, ending, protected).outcome(list, narrows)
+}
+
+test "the list and the report agree with the model" (
+  drawn_list: List<DrawnLine>,
+  listing: List<DrawnPath>,
+  ending: Ending,
+  drawn_protected: (DrawnPath?, DrawnPath?),
+) {
+  list = drawn_list.map(drawn => drawn.line())
+  protected = [drawn_protected.0, drawn_protected.1].filter_map(path => path)
+  compare_with_model(list, listing, ending, protected, narrows: false)
+  machine = Machine.new(listing, ending, protected)
   report = Stdout.out.utf8_lossy()
-  expect Outcome { exit_code, report, proposed: Fs.files["new"] } == machine.outcome(list)
 
   // The rest is what the spec asks of any answer, however the patterns were chosen.
   proposed = lines_in(Fs.files["new"], list)
@@ -632,4 +645,29 @@ test "the list and the report agree with the model" (
     expect named[1..].all(line => proposed.has(line))
     expect Set.of(machine.skipped(named[1..])).has_all(Set.of(machine.skipped(named[..1])))
   }
+}
+
+test "so they do with --narrow" (
+  drawn_list: List<DrawnLine>,
+  listing: List<DrawnPath>,
+  ending: Ending,
+  drawn_protected: (DrawnPath?, DrawnPath?),
+) {
+  protected = [drawn_protected.0, drawn_protected.1].filter_map(path => path)
+  compare_with_model(
+    drawn_list.map(drawn => drawn.line()),
+    listing,
+    ending,
+    protected,
+    narrows: true,
+  )
+}
+
+test "and where several dangerous lines compete for the same branches" (
+  drawn_list: [model.BroadLine; 4],
+  listing: [DrawnPath; 16],
+  ending: Ending,
+) {
+  list = drawn_list.map(drawn => drawn.line())
+  compare_with_model(list, listing, ending, listing[..3], narrows: true)
 }

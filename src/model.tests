@@ -79,6 +79,22 @@ pub fn DrawnLine.line(self) -> Line {
   Line { start: @start, pattern: pieces.flat_map(piece => copy piece.bytes), margin: @margin }
 }
 
+pub table Joint | text: Str {
+  nothing       | ""
+  slash         | "/"
+  star          | "*"
+  any_folder    | "/*/"
+}
+
+// A line that's likely to match, and so to be set aside, which few DrawnLines are.
+pub data BroadLine { joints: [Joint; 3], first: Name, second: Name? }
+
+pub fn BroadLine.line(self) -> Line {
+  [before, between, after] = @joints
+  pattern = concat([before.text, @first.bytes, between.text, @second?.bytes else [], after.text])
+  Line { start: :plain, pattern: pattern.replace("\n", "?"), margin: :bare }
+}
+
 pub fn Line.is_comment(self) -> Bool { @pattern.first() is none | some('#') }
 
 // Why tar does nothing with the line, if that's so.
@@ -216,6 +232,65 @@ fn Machine.known(self) -> List<Place> {
   Set.of((@listed + @protected).flat_map(path => way_to(path))).keys()
 }
 
+fn Machine.is_clear(self, path: [Name]) -> Bool {
+  not @is_protected(path) and not @protected.any(named => named.starts_with(path))
+}
+
+fn Machine.branches(self) -> List<Place> {
+  @known().filter(path => {
+    not path.is_empty() and @is_clear(path) and not @is_clear(path[..path.size - 1])
+  })
+}
+
+// The new lines that a set-aside one offers for a branch. No drawn name needs an escape.
+fn Machine.offers(self, line: Line, branch: [Name]) -> List<List<u8>> {
+  if line.reason() is not none or branch.has(:two_lines) { return [] }
+  if @excludes(line, branch) { return [spelled(branch)] }
+
+  is_tied = line.pattern.starts_with("/") or line.pattern.starts_with("*")
+  text = concat([if is_tied { "" } else { "*/" }, line.pattern])
+  folder = concat([spelled(branch), "/"])
+  var offered = List<List<u8>>()
+  for at, byte in text {
+    if not @glob_matches(text[..at + 1], folder) { continue }
+    if byte == '/' { offered.push(concat([folder, text[at + 1..]])) }
+    if byte == '*' { offered.push(concat([folder, text[at..]])) }
+  }
+
+  offered.sorted_by(offer => offer.size)
+}
+
+data NewLine { origin: Size, line: Line }
+
+// Picks from the offers for all the branches at once, and tries each on the whole listing.
+fn Machine.picks(self, list: [Line], dangerous: [Size], still_skipped: [Place]) -> List<NewLine> {
+  var offered = List<NewLine>()
+  for origin in dangerous {
+    for pattern in @branches().flat_map(branch => @offers(list[origin], branch)) {
+      line = Line { start: :plain, pattern, margin: :bare }
+      if @skipped([line]).all(path => @excludes(list[origin], path)) {
+        offered.push(NewLine { origin, line })
+      }
+    }
+  }
+
+  lines = offered.map(offer => offer.line)
+  wanted = @skipped(lines).filter(path => not still_skipped.has(path))
+  @cover(lines, positions(lines), wanted).map(at => offered[at])
+}
+
+fn replacing(picks: [NewLine], origin: Size) -> List<Line> {
+  picks.filter(pick => pick.origin == origin).map(pick => pick.line)
+}
+
+fn Machine.pick_lines(self, lines: [Line]) -> Text {
+  lines
+    .map(line => {
+      "    replaced by {shown(line.pattern)}  ({@skipped([line]).size.with_noun("path")})\n"
+    })
+    .join("")
+}
+
 fn Machine.catch_lines(self, line: Line) -> Text {
   caught = @known().filter(path => @is_protected(path) and @catches(line, path))
   tops = caught.filter(path => not caught.any(above => above != path and path.starts_with(above)))
@@ -255,7 +330,7 @@ fn section(title: Str, lines: [Text]) -> Text {
 pub data Outcome { exit_code: u8, report: Text, proposed: List<u8> }
 
 // All that a run should give.
-pub fn Machine.outcome(self, list: [Line]) -> Outcome {
+pub fn Machine.outcome(self, list: [Line], narrows: Bool) -> Outcome {
   dangerous = positions(list).filter(at => @is_dangerous(list[at]))
   harmless = positions(list).filter(at => not dangerous.has(at))
   unmatched = harmless.filter(at => @skipped([list[at]]).is_empty())
@@ -264,7 +339,13 @@ pub fn Machine.outcome(self, list: [Line]) -> Outcome {
   dropped = harmless.filter(at => not kept.has(at) and not unmatched.has(at))
   for_review = unmatched.filter(at => not list[at].is_comment())
   skipped = @skipped(list)
-  saved = @known().filter(path => skipped.has(path) and not still_skipped.has(path))
+  picks = if narrows { @picks(list, dangerous, still_skipped) } else { List<NewLine>() }
+  proposed = positions(list).flat_map(at => {
+    if kept.has(at) or unmatched.has(at) { copy list[at..at + 1] } else { replacing(picks, at) }
+  })
+
+  now_skipped = @skipped(proposed)
+  saved = @known().filter(path => skipped.has(path) != now_skipped.has(path))
   missing = @known().filter(path => {
     @protected.has(path) and not @listed.any(listed => listed.starts_with(path))
   })
@@ -280,15 +361,15 @@ pub fn Machine.outcome(self, list: [Line]) -> Outcome {
   report = "The proposed list has {staying} of {total.with_noun("pattern")}: "
     + "{dangerous.size} set aside, {dropped.size} dropped.\n"
     + "It changes the fate of {saved.size} of {@listed.size.with_noun("listed path")}.\n"
+    + (if picks.is_empty() { "" } else { "It also has {picks.size.with_noun("new line")}.\n" })
     + (if @protected.is_empty() {
       "Nothing is protected, so no pattern was checked for danger.\n"
     } else {
       ""
     })
-    + section(
-      "Set aside, because they catch protected paths",
-      dangerous.map(at => @heading(list, at) + @catch_lines(list[at])),
-    )
+    + section("Set aside, because they catch protected paths", dangerous.map(at => {
+      @heading(list, at) + @catch_lines(list[at]) + @pick_lines(replacing(picks, at))
+    }))
     + section(
       "Protected, but not in the listing (check the spelling)",
       missing.map(path => "  {shown_path(path)}\n"),
@@ -315,6 +396,6 @@ pub fn Machine.outcome(self, list: [Line]) -> Outcome {
   Outcome {
     exit_code: if is_checked and dangerous.is_empty() { 0 } else { 1 },
     report,
-    proposed: list_file((kept + unmatched).sorted().map(at => list[at])),
+    proposed: list_file(proposed),
   }
 }
