@@ -22,9 +22,14 @@ PIECES += ["*[é].o", "??.o"]
 BYTE_ORDER_MARK = "\ufeff"
 
 
-def write_lines(name, lines):
+def write_lines(name, lines, ending="\n"):
     with open(name, "w", **BYTES) as file:
-        file.writelines(line + "\n" for line in lines)
+        file.writelines(line + ending for line in lines)
+
+
+def read_lines(name):
+    with open(name, newline="", **BYTES) as file:
+        return file.read().split("\n")[:-1]
 
 
 def backup(top, patterns):
@@ -33,7 +38,7 @@ def backup(top, patterns):
     command = ["tar", "-cvPf", "/dev/null", "--quoting-style=literal", "-X", "for-tar"]
     command += ["--no-recursion", "/", "--recursion", top]
     output = subprocess.check_output(command, env={**os.environ, "LC_ALL": "C.UTF-8"})
-    names = output.decode(**BYTES).splitlines()
+    names = output.decode(**BYTES).split("\n")[:-1]
     return {name.rstrip("/") for name in names[1:]} if names[:1] == ["/"] else set()
 
 
@@ -54,23 +59,41 @@ def make_tree(rng, top):
         open(os.path.join(folder, rng.choice(FILES)).encode(**BYTES), "w").close()
 
 
+def unescaped(name):
+    return re.sub(rb"\\x(..)", lambda m: bytes([int(m[1], 16)]), name).decode(**BYTES)
+
+
 def now_saved(report):
     """Returns the paths that the report says are now saved, without its escapes."""
     lines = report.partition(b"\nNow saved")[2].splitlines()[1:]
-    names = [line[2:].rpartition(b"  (")[0] for line in lines]
-    return {re.sub(rb"\\x(..)", lambda m: bytes([int(m[1], 16)]), name).decode(**BYTES) for name in names}
+    return {unescaped(line[2:].rpartition(b"  (")[0]) for line in lines}
+
+
+def picks_in(report):
+    """Yields each pick's old line's position, its text, and how many paths it's said to exclude."""
+    for line in report.splitlines():
+        if heading := re.match(rb"  line (\d+):", line):
+            origin = int(heading[1]) - 1
+        elif pick := re.fullmatch(rb"    replaced by (.*)  \((\d+) paths?\)", line):
+            yield origin, unescaped(pick[1]), int(pick[2])
+
+
+def prune(exclusions, listing, *options):
+    """Runs the program. A name only keeps a final carriage return with -0, as README.md says."""
+    needs_zero = any(path.endswith("\r") for path in listing)
+    write_lines("listing", sorted(listing), "\0" if needs_zero else "\n")
+    command = [os.environ["PROGRAM"], exclusions, "listing", "protected", *options]
+    return subprocess.run(command + (["-0"] if needs_zero else []), stdout=subprocess.PIPE)
 
 
 def check(top, old, named, unannounced=frozenset()):
+    """Checks a run without --narrow and one with it. Returns what the second says is now saved."""
     listing = backup(top, [])
     protected = {path for path in listing for name in named if (path + "/").startswith(name + "/")}
     write_lines("old", old)
-    write_lines("listing", sorted(listing))
     write_lines("protected", named)
-    command = [os.environ["PROGRAM"], "old", "listing", "protected", "-o", "new"]
-    run = subprocess.run(command, stdout=subprocess.PIPE)
-    with open("new", **BYTES) as file:
-        saved = backup(top, file.read().split("\n"))
+    run = prune("old", listing, "-o", "new")
+    saved = backup(top, read_lines("new"))
 
     harmless = [pattern for pattern in old if not is_dangerous(top, pattern, protected)]
     case = (top, old, named)
@@ -80,8 +103,26 @@ def check(top, old, named, unannounced=frozenset()):
     assert now_saved(run.stdout) == (saved ^ backup(top, old)) - unannounced, case
 
     # The proposed list is safe, and can't be pruned again.
-    again = subprocess.run([command[0], "new", "listing", "protected"], stdout=subprocess.PIPE)
+    again = prune("new", listing)
     assert again.returncode == 0 and b": 0 set aside, 0 dropped." in again.stdout, case
+
+    # With --narrow, the same lines stay, and the report is still true.
+    narrowed = prune("old", listing, "--narrow", "-o", "narrowed")
+    picks = list(picks_in(narrowed.stdout))
+    saved = backup(top, read_lines("narrowed"))
+    assert narrowed.returncode == run.returncode, case
+    assert sorted(read_lines("narrowed")) == sorted(read_lines("new") + [pick[1] for pick in picks]), case
+    assert protected <= saved, case
+    assert now_saved(narrowed.stdout) == (saved ^ backup(top, old)) - unannounced, case
+    for origin, line, count in picks:
+        skipped = listing - backup(top, [line])
+        assert len(skipped) == count and not skipped & backup(top, [old[origin]]), (case, line)
+
+    # New lines spare what's in a protected folder, even if they were made before it was listed.
+    early = prune("old", listing - protected, "--narrow")
+    assert early.returncode == 1, case
+    assert protected <= backup(top, [line for _, line, _ in picks_in(early.stdout)]), case
+    return now_saved(narrowed.stdout)
 
 
 for seed in range(60):
@@ -112,6 +153,24 @@ for name in names:
     open(os.path.join(top, name), "w").close()
 for ending in itertools.product(["", "\\", "[", "*", " ", "\v", "\f"], repeat=2):
     check(top, ["q" + "".join(ending)], [top])
+
+# Branches with such names, each next to protected ones that its name would match as a pattern.
+top = os.path.abspath("branches")
+for ending in itertools.product(["", "\\", "[", "]", "*", "?", " ", "\r", "x", "é", "\udce9"], repeat=2):
+    folder = os.path.join(top, "q" + "".join(ending))
+    os.makedirs(folder.encode(**BYTES), exist_ok=True)
+    open(f"{folder}/x.o".encode(**BYTES), "w").close()
+named = [f"{top}/{name}" for name in ["q", "qx", "qxx"]]
+objects = {name + "/x.o" for name in named}
+assert check(top, [top + "/q*"], named) == objects | set(named)
+assert check(top, ["x.[/o]"], named) == objects
+
+# Only the offer /café/*.o, and not the line itself, matches the name that isn't UTF-8.
+top = os.path.abspath("mixed")
+for name in ["cafe/key.o", "café/x.o", "café/\udce9.o"]:
+    os.makedirs(os.path.dirname(f"{top}/{name}").encode(**BYTES), exist_ok=True)
+    open(f"{top}/{name}".encode(**BYTES), "w").close()
+check(top, [top + "/caf?/*.o"], [top + "/cafe"])
 
 # Every short line that might match / itself, next to a line that's set aside.
 top = os.path.abspath("plain")
