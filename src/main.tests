@@ -1,5 +1,6 @@
 // These tests run the real main and the real fnmatch, on a disk in memory.
 import glue
+import random
 import system { FakeDisk, FakeEnv, FakeLog, FakeStdout }
 import ./libc { Libc }
 import ./model { DrawnLine, DrawnPath, Ending, Line, Machine, Outcome }
@@ -663,11 +664,10 @@ test "so they do with --narrow" (
   )
 }
 
-test "and where several dangerous lines compete for the same branches" (
-  drawn_list: [model.BroadLine; 4],
-  listing: [DrawnPath; 16],
-  ending: Ending,
-) {
-  list = drawn_list.map(drawn => drawn.line())
-  compare_with_model(list, listing, ending, listing[..3], narrows: true)
+// Drawn lines and paths are too much alike for this, so these come from a seed.
+test "and where several dangerous lines compete for the same branches" (seed: u64) {
+  var rng = random.new(seed)
+  list = List.filled_by(8, _ => model.broad_line(edit rng))
+  listing = List.filled_by(16, _ => model.random_path(edit rng))
+  compare_with_model(list, listing, :zero, listing[..4], narrows: true)
 }

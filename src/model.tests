@@ -1,5 +1,6 @@
 // A slow model of the spec and of README.md's pattern rules, and the inputs that are drawn for it.
 // It shares no code with the program, and does its own matching.
+import random
 import ./libc { Libc }
 
 // Few names are used, so that patterns and paths often meet.
@@ -29,6 +30,15 @@ pub table Ending | bytes: [u8] {
 }
 
 pub data DrawnPath { names: (Name, Name?, Name?), spelling: Spelling, has_final_slash: Bool }
+
+pub fn random_path(edit rng: random.Rng) -> DrawnPath {
+  names = List.filled_by(1 + rng.below(3), _ => Name.all[rng.below(Name.all.size)])
+  DrawnPath {
+    names: (names[0], names.get(1), names.get(2)),
+    spelling: :absolute,
+    has_final_slash: false,
+  }
+}
 
 // Only a zero byte can end a path that has a line break.
 fn DrawnPath.name_list(self, ending: Ending) -> List<Name> {
@@ -79,20 +89,12 @@ pub fn DrawnLine.line(self) -> Line {
   Line { start: @start, pattern: pieces.flat_map(piece => copy piece.bytes), margin: @margin }
 }
 
-pub table Joint | text: Str {
-  nothing       | ""
-  slash         | "/"
-  star          | "*"
-  any_folder    | "/*/"
-}
-
-// A line that's likely to match, and so to be set aside, which few DrawnLines are.
-pub data BroadLine { joints: [Joint; 3], first: Name, second: Name? }
-
-pub fn BroadLine.line(self) -> Line {
-  [before, between, after] = @joints
-  pattern = concat([before.text, @first.bytes, between.text, @second?.bytes else [], after.text])
-  Line { start: :plain, pattern: pattern.replace("\n", "?"), margin: :bare }
+// Returns a line that's likely to match, and so to be set aside.
+pub fn broad_line(edit rng: random.Rng) -> Line {
+  shapes = ["N", "*N", "N*", "*N*", "/*/N", "N/*", "?/N", "/*N*/?", "*N*/*"]
+  name = Name.all[rng.below(Name.all.size)].bytes.replace("\n", "?")
+  pattern = shapes[rng.below(shapes.size)].bytes.replace("N", name)
+  Line { start: :plain, pattern, margin: :bare }
 }
 
 pub fn Line.is_comment(self) -> Bool { @pattern.first() is none | some('#') }

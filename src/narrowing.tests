@@ -29,6 +29,7 @@ test "what a kept line excludes needs no pick" {
 test "a tie goes to the earlier line, and then to the shorter offer" {
   expect narrowed("x\n/*/x", "/a/x\n/b/x", "/a").0 == ["1 /b/x"]
   expect narrowed("*.o\n*/x.*", "/a/x.o\n/b/x.o", "/a").0 == ["1 /b/*.o"]
+  expect narrowed("x\n/?", "/a/x\n/b/x", "/a").0 == ["1 /b/x"]
   expect narrowed("**.o", "/a/x.o\n/b/x.o", "/a").0 == ["1 /b/*.o"]
 }
 
