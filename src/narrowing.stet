@@ -2,31 +2,102 @@
 //
 // A new line starts with its branch's path, so it can't match anything outside that branch. So each
 // branch is matched and covered by itself, and the time doesn't grow with branches × paths.
+part proofs/narrowing
+
 import tasks
 import ./cover
 import ./exclusions { Pattern }
-import ./matching
+import ./matching { Fnmatch }
 import ./offers { Split }
 import ./pattern_set { PatternSet }
-import ./plan { Pick, Plan }
+import ./plan { Pick, Plan, is_listed }
 import ./tree { Branch, Tree }
+
+// Whether a pattern matches a node, or any folder above it.
+pub spec fn reaches(fnmatch: Fnmatch, pattern: Pattern, tree: Tree, at: Size) -> Bool {
+  opaque
+  any above in tree.lineage(at) {
+    fnmatch.matches(pattern, tree.nodes[above].path, tree.nodes[above].is_folder)
+  }
+}
+
+// Whether a pick excludes all that it's said to, and nothing else that's listed in its branch.
+pub spec fn is_counted(fnmatch: Fnmatch, pick: Pick, tree: Tree) -> Bool {
+  (every at in pick.excluded {
+    is_listed(tree, at) and reaches(fnmatch, pick.pattern, tree, at)
+  })
+    and every at in 0..tree.nodes.size {
+      if tree.lineage(at).has(pick.branch)
+          and is_listed(tree, at)
+          and reaches(fnmatch, pick.pattern, tree, at) {
+        pick.excluded.has(at)
+      }
+    }
+}
+
+// Whether a pick is for a clear path, does only what its old line did, and is of some use.
+pub spec fn is_fitting(pick: Pick, tree: Tree, plan: Plan) -> Bool {
+  tree.is_clear(pick.branch)
+    and (every at in pick.excluded { was_excluded(plan, at, pick.origin) })
+    and any at in pick.excluded { plan.now_saved.has(at) }
+}
+
+pub spec fn was_excluded(plan: Plan, at: Size, pattern: Size) -> Bool {
+  plan.excluders.get(at) is some(excluders) and excluders.items.has(pattern)
+}
 
 // Adds the picks to a plan, and takes what they exclude out of the paths that are now saved.
 pub fn narrow(edit plan: Plan, patterns: [Pattern], tree: Tree) {
-  picks = all_picks(plan, patterns, tree)
-  var is_excluded = List.filled(tree.nodes.size, false)
-  for pick in picks {
-    for at in pick.excluded { is_excluded[at] = true }
+  proved require every at in plan.now_saved { is_listed(tree, at) }
+  claim succeeds == matching.has_only_plain_answers()
+  claim plan.verdicts == (old plan).verdicts
+  claim if succeeds {
+    every pick in plan.picks { is_fitting(pick, tree, old plan) }
   }
 
+  claim every fnmatch: Fnmatch {
+    if succeeds and fnmatch.agrees() {
+      every pick in plan.picks { is_counted(fnmatch, pick, tree) }
+    }
+  }
+
+  claim if succeeds {
+    every at: Size {
+      plan.now_saved.has(at)
+        == ((old plan).now_saved.has(at) and not any pick in plan.picks { pick.excluded.has(at) })
+    }
+  }
+
+  picks = all_picks(plan, patterns, tree)
+  is_excluded = flags(tree, picks.flat_map(pick => pick.excluded))
   plan.now_saved.retain(at => not is_excluded[at])
   plan.picks = picks
 }
 
-fn all_picks(plan: Plan, patterns: [Pattern], tree: Tree) -> List<Pick> {
-  var is_wanted = List.filled(tree.nodes.size, false)
-  for at in plan.now_saved { is_wanted[at] = true }
+// Says for each node whether it's one of these.
+fn flags(tree: Tree, positions: [Size]) -> List<Bool> {
+  claim result.size == tree.nodes.size
+  claim every at, flag in result { flag == positions.has(at) }
 
+  var is_among = List.filled(tree.nodes.size, false)
+  for at in positions { is_among[at] = true }
+  is_among
+}
+
+fn all_picks(plan: Plan, patterns: [Pattern], tree: Tree) -> List<Pick> {
+  proved require every at in plan.now_saved { is_listed(tree, at) }
+  claim succeeds == matching.has_only_plain_answers()
+  claim if succeeds {
+    every pick in result { is_fitting(pick, tree, plan) }
+  }
+
+  claim every fnmatch: Fnmatch {
+    if succeeds and fnmatch.agrees() {
+      every pick in result { is_counted(fnmatch, pick, tree) }
+    }
+  }
+
+  is_wanted = flags(tree, plan.now_saved)
   picker = Picker { tree, plan, is_wanted, splits: patterns.map(pattern => offers.splits(pattern)) }
   branches = tree.branches().filter(branch => not tree.nodes[branch.top].path.has('\n'))
   tasks
@@ -44,23 +115,45 @@ data Picker {
 data Offer { origin: Size, pattern: Pattern }
 
 fn Picker.picks(self, branch: Branch) -> List<Pick> {
+  proved require @tree.has_branch(branch)
+  proved require every at, is_wanted in @is_wanted {
+    if is_wanted { @plan.now_saved.has(at) and is_listed(@tree, at) }
+  }
+
+  claim succeeds == matching.has_only_plain_answers()
+  claim if succeeds {
+    every pick in result { is_fitting(pick, @tree, @plan) }
+  }
+
+  claim every fnmatch: Fnmatch {
+    if succeeds and fnmatch.agrees() {
+      every pick in result { is_counted(fnmatch, pick, @tree) }
+    }
+  }
+
   offered = @offers(branch)
   if offered.is_empty() { return [] }
 
   own = @tree.only(branch.nodes)
-  found = matching.matches(offered.map(offer => offer.pattern), own.nodes) catch e {
+  lines = offered.map(offer => offer.pattern)
+  found = matching.matches(lines, own.nodes) catch e {
     fail e.traced_to(offered.map(offer => offer.origin))
   }
 
   excluders = own.excluders(found)
-  is_safe = @safety(branch, offered, excluders)
-  var files = List<PatternSet>()
-  for each, at in branch.nodes {
-    if @is_wanted[at] { files.push(excluders[each].only(is_safe)) }
+  prove every fnmatch: Fnmatch {
+    if fnmatch.explains(found, lines, own.nodes) {
+      are_reached(fnmatch, lines, @tree, branch, excluders)
+    }
+  } by {
+    if fnmatch.explains(found, lines, own.nodes) {
+      same_excluders(fnmatch, lines, @tree, branch, own, found, excluders)
+    }
   }
 
-  cover.choose(files, offered.size).map(chosen => Pick {
+  @choose(branch, offered, excluders).map(chosen => Pick {
     origin: offered[chosen].origin,
+    branch: branch.top,
     pattern: offered[chosen].pattern,
     excluded: @excluded_by(chosen, branch, excluders),
   })
@@ -79,6 +172,8 @@ fn Picker.origins(self, branch: Branch) -> List<Size> {
 
 // Returns the offers for a branch, in order of their old line, and then shortest first.
 fn Picker.offers(self, branch: Branch) -> List<Offer> {
+  claim succeeds == matching.has_only_plain_answers()
+
   path = @tree.nodes[branch.top].path
   var offered = List<Offer>(), cuts = List<(Size, Split)>()
   for origin in @origins(branch) {
@@ -102,11 +197,62 @@ fn Picker.offers(self, branch: Branch) -> List<Offer> {
   offered
 }
 
-// Says for each offer whether its old line excludes every listed path that it does. It may not, as
-// the old line's start can match the branch's name by characters but fail on a path below it that
-// isn't UTF-8, which is matched by bytes. `excluders` has the offers for each of the branch's
-// nodes.
+// Returns a few safe offers that cover the branch's wanted paths, as far as any can. `excluders`
+// has the offers that exclude each of the branch's nodes.
+fn Picker.choose(self, branch: Branch, offered: [Offer], excluders: [PatternSet]) -> List<Size> {
+  require excluders.size == branch.nodes.size
+  claim every offer in result {
+    offer < offered.size and @is_safe(offer, offered[offer].origin, branch, excluders)
+  }
+
+  claim every offer in result {
+    any each, at in branch.nodes {
+      @is_wanted.get(at) == true and excluders[each].items.has(offer)
+    }
+  }
+
+  is_safe = @safety(branch, offered, excluders)
+  var files = List<PatternSet>()
+  for each, at in branch.nodes {
+    invariant every file in files {
+      every offer in file.items.value {
+        is_safe.get(offer) == true and any done in 0..each {
+          @is_wanted.get(branch.nodes[done]) == true and excluders[done].items.has(offer)
+        }
+      }
+    }
+
+    if @is_wanted[at] { files.push(excluders[each].only(is_safe)) }
+  }
+
+  cover.choose(files, offered.size)
+}
+
+// Whether an offer's old line excludes every listed path that the offer does.
+spec fn Picker.is_safe(
+  self,
+  offer: Size,
+  origin: Size,
+  branch: Branch,
+  excluders: [PatternSet],
+) -> Bool {
+  every each, at in branch.nodes {
+    if is_listed(@tree, at) and excluders.get(each) is some(found) and found.items.has(offer) {
+      was_excluded(@plan, at, origin)
+    }
+  }
+}
+
+// Says for each offer whether it's safe. It may not be, as the old line's start can match the
+// branch's name by characters but fail on a path below it that isn't UTF-8, which is matched by
+// bytes.
 fn Picker.safety(self, branch: Branch, offered: [Offer], excluders: [PatternSet]) -> List<Bool> {
+  require excluders.size == branch.nodes.size
+  claim result.size == offered.size
+  claim every offer in 0..offered.size {
+    result[offer] == @is_safe(offer, offered[offer].origin, branch, excluders)
+  }
+
   var is_safe = List.filled(offered.size, true)
   for each, at in branch.nodes {
     if @tree.nodes[at].presence is not :listed { continue }
@@ -120,6 +266,13 @@ fn Picker.safety(self, branch: Branch, offered: [Offer], excluders: [PatternSet]
 
 // Returns the listed nodes that an offer excludes.
 fn Picker.excluded_by(self, offer: Size, branch: Branch, excluders: [PatternSet]) -> List<Size> {
+  require excluders.size == branch.nodes.size
+  claim every node: Size {
+    result.has(node) == any each, at in branch.nodes {
+      at == node and is_listed(@tree, at) and excluders[each].items.has(offer)
+    }
+  }
+
   var excluded = List<Size>()
   for each, at in branch.nodes {
     if @tree.nodes[at].presence is :listed and excluders[each].has(offer) { excluded.push(at) }

@@ -16,6 +16,7 @@ pub fn Verdict.stays(self) -> Bool { self is :kept | :unmatched }
 // A new line that does some of the work of one that was set aside.
 pub data Pick {
   origin: Size,  // the position of the old line
+  branch: Size,  // the node whose path it starts with
   pattern: Pattern,
   excluded: List<Size>,  // the listed nodes that it excludes
 }
@@ -141,6 +142,12 @@ pub fn Plan.new(
 
   claim explains_drops(tree, matches, result.verdicts)
   claim has_no_spares(tree, matches, result.verdicts)
+  claim result.picks.is_empty()
+  claim result.excluders.size == tree.nodes.size and every at in 0..tree.nodes.size {
+    every pattern: Size {
+      result.excluders[at].items.has(pattern) == tree.excludes(matches, pattern, at)
+    }
+  }
 
   excluders = tree.excluders(matches)
   catchers = tree.excluders(if_mended)
@@ -217,10 +224,27 @@ pub fn Plan.picks_for(self, origin: Size) -> List<Pick> {
   @picks.filter(pick => pick.origin == origin)
 }
 
-// Returns the proposed list: the patterns that stay, with the picks where their old lines stood.
+// The patterns that stay, in their old order, with the picks where their old lines stood.
+pub spec fn laid_out(patterns: [Pattern], verdicts: [Verdict], picks: [Pick]) -> [Pattern] {
+  last = patterns.last() else return []
+  at = patterns.size - 1
+  before = laid_out(patterns[..at], verdicts, picks)
+  match verdicts.get(at) {
+    some(:kept | :unmatched) => before + [last]
+    some(:dangerous) => before + picks.filter(pick => pick.origin == at).map(pick => pick.pattern)
+    else => before
+  }
+}
+
+// Returns the lines of the proposed list.
 pub fn Plan.proposed(self, patterns: [Pattern]) -> List<Pattern> {
+  require patterns.size == @verdicts.size
+  claim result == laid_out(patterns, @verdicts, @picks)
+
   var lines = List<Pattern>()
   for at, verdict in @verdicts {
+    invariant lines == laid_out(patterns[..at], @verdicts, @picks)
+
     match verdict {
       :kept | :unmatched => lines.push(patterns[at])
       :dangerous => lines.append(@picks_for(at).map(pick => pick.pattern))

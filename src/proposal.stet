@@ -1,12 +1,12 @@
 // Goes from the three inputs to the proposed list. Its claims are the rules of NOTES.md, in terms
 // of the paths and the lines themselves.
-part proofs/proposal
+part proofs/proposal, proofs/picks
 
 import ./exclusions { Pattern, is_list_of }
 import ./matching { Fnmatch }
 import ./narrowing
 import ./paths { Entry, is_cut, is_within }
-import ./plan { Plan, Verdict }
+import ./plan { Pick, Plan, Verdict, laid_out }
 import ./tree { Tree, are_complete, lineage_follows_path, may_be_folder, names, same_completeness }
 
 // The inputs, and how fnmatch answers.
@@ -125,13 +125,52 @@ spec fn Job.depends_on(self, verdicts: [Verdict], path: [u8], at: Size) -> Bool 
     }
 }
 
+// Rule 10: a new line excludes nothing protected, listed or not, and no listed path that its old
+// line didn't.
+spec fn Job.narrows_safely(self, pick: Pick) -> Bool {
+  (every path: List<u8> {
+    if @is_protected(path) { not @catches(pick.pattern, path) }
+  })
+    and @patterns.get(pick.origin) is some(origin)
+    and @is_dangerous(origin)
+    and every entry in @listing {
+      if @excludes(pick.pattern, entry.path) { @excludes(origin, entry.path) }
+    }
+}
+
+// Whether a new line has an effect in tar, and matches nothing outside its branch. That comes from
+// how offers.stet spells it, which is only tested.
+spec fn Job.confines(self, pick: Pick, tree: Tree) -> Bool {
+  opaque
+  pick.pattern.flaw() is none
+    and tree.nodes.get(pick.branch) is some(top)
+    and every path: List<u8> {
+      if @matches(pick.pattern, path) { is_within(path, top.path) }
+    }
+}
+
+// The rules for the operator's own lines, of which `own` are those that stay.
+spec fn Job.is_pruned_to(self, own: [Pattern], verdicts: [Verdict]) -> Bool {
+  @saves_protected(own)
+    and @keeps_fates(own)
+    and @sets_aside_fairly(own, verdicts)
+    and @explains_drops(own, verdicts)
+    and @has_no_spares(verdicts)
+}
+
+// The rules for the whole list, with any new lines.
+spec fn Job.is_served_by(self, list: [Pattern], tree: Tree, plan: Plan) -> Bool {
+  if every pick in plan.picks { @confines(pick, tree) } {
+    @saves_protected(list)
+      and @announces_changes(list, tree, plan.now_saved)
+      and every pick in plan.picks { @narrows_safely(pick) }
+  }
+}
+
 spec fn Job.is_done_by(self, proposal: Proposal) -> Bool {
-  @saves_protected(proposal.lines)
-    and @keeps_fates(proposal.lines)
-    and @announces_changes(proposal.lines, proposal.tree, proposal.plan.now_saved)
-    and @sets_aside_fairly(proposal.lines, proposal.plan.verdicts)
-    and @explains_drops(proposal.lines, proposal.plan.verdicts)
-    and @has_no_spares(proposal.plan.verdicts)
+  verdicts = proposal.plan.verdicts
+  @is_pruned_to(laid_out(@patterns, verdicts, []), verdicts)
+    and @is_served_by(proposal.lines, proposal.tree, proposal.plan)
 }
 
 pub data Proposal {
@@ -154,11 +193,46 @@ pub fn Proposal.new(
   }
 
   claim if succeeds { is_list_of(result.list, result.lines) }
-  claim if succeeds { result.lines == result.plan.proposed(patterns) }
+  claim if succeeds {
+    result.lines == laid_out(patterns, result.plan.verdicts, result.plan.picks)
+  }
+
+  claim if succeeds and not narrows { result.plan.picks.is_empty() }
 
   claim every fnmatch: Fnmatch {
     if succeeds and fnmatch.agrees() {
       Job { patterns, listing: old listing, protected, fnmatch }.is_done_by(result)
+    }
+  }
+
+  var (tree, plan) = prune(patterns, listing, protected)
+  spec pruned = plan
+  if narrows { narrowing.narrow(edit plan, patterns, tree) }
+  prove every fnmatch: Fnmatch {
+    job = Job { patterns, listing: old listing, protected, fnmatch }
+    if job.is_planned_by(tree, pruned) and job.adds_picks(tree, pruned, plan) {
+      job.is_served_by(laid_out(patterns, plan.verdicts, plan.picks), tree, plan)
+    }
+  } by {
+    picks_keep_rules(Job { patterns, listing: old listing, protected, fnmatch }, tree, pruned, plan)
+  }
+
+  lines = plan.proposed(patterns)
+  Proposal { list: exclusions.render(lines), lines: proof_only(lines), tree, plan }
+}
+
+// Decides what becomes of the operator's own lines.
+fn prune(patterns: [Pattern], take listing: List<Entry>, protected: [Entry]) -> (Tree, Plan) {
+  claim succeeds == matching.has_only_plain_answers()
+  claim if succeeds {
+    result.0.is_of(old listing, protected)
+      and result.0.is_complete() == are_complete(old listing, protected)
+      and result.1.picks.is_empty()
+  }
+
+  claim every fnmatch: Fnmatch {
+    if succeeds and fnmatch.agrees() {
+      Job { patterns, listing: old listing, protected, fnmatch }.is_planned_by(result.0, result.1)
     }
   }
 
@@ -168,9 +242,8 @@ pub fn Proposal.new(
 
   if_mended = matching.matches(patterns, tree.nodes)
   matches = without_flawed(if_mended, patterns)
-  var plan = Plan.new(tree, matches, if_mended, patterns.size)
-  if narrows { narrowing.narrow(edit plan, patterns, tree) }
-  lines = plan.proposed(patterns)
+  plan = Plan.new(tree, matches, if_mended, patterns.size)
+  spec lines = laid_out(patterns, plan.verdicts, [])
   prove every fnmatch: Fnmatch {
     if fnmatch.explains(if_mended, patterns, tree.nodes) {
       Job { patterns, listing: old listing, protected, fnmatch }.is_mirrored(
@@ -186,7 +259,7 @@ pub fn Proposal.new(
     )
   }
 
-  prove are_staying(lines, patterns, plan.verdicts)
+  prove are_staying(lines, patterns, plan.verdicts) by { own_lines_stay(patterns, plan.verdicts) }
   prove every fnmatch: Fnmatch {
     if fnmatch.explains(if_mended, patterns, tree.nodes) {
       Job { patterns, listing: old listing, protected, fnmatch }.has_same_fates(
@@ -222,7 +295,7 @@ pub fn Proposal.new(
     }
   }
 
-  Proposal { list: exclusions.render(lines), lines: proof_only(lines), tree, plan }
+  (tree, plan)
 }
 
 // Returns, for each node, just the matches that have an effect in tar.

@@ -1,0 +1,61 @@
+// Shows that a line excludes the same paths in a branch's own tree as it does in the whole one.
+part of narrowing
+
+// Whether `excluders` has, for each of the branch's nodes, just the lines that exclude it.
+spec fn are_reached(
+  fnmatch: Fnmatch,
+  lines: [Pattern],
+  tree: Tree,
+  branch: Branch,
+  excluders: [PatternSet],
+) -> Bool {
+  excluders.size == branch.nodes.size and every each, at in branch.nodes {
+    every offer, line in lines {
+      excluders[each].items.has(offer) == reaches(fnmatch, line, tree, at)
+    }
+  }
+}
+
+proof fn same_excluders(
+  fnmatch: Fnmatch,
+  lines: [Pattern],
+  tree: Tree,
+  branch: Branch,
+  own: Tree,
+  found: [List<Size>],
+  excluders: [PatternSet],
+) {
+  require own.is_part_of(tree, branch.nodes), fnmatch.explains(found, lines, own.nodes)
+  require excluders.size == own.nodes.size and every each in 0..own.nodes.size {
+    every offer: Size {
+      excluders[each].items.has(offer) == own.excludes(found, offer, each)
+    }
+  }
+
+  claim are_reached(fnmatch, lines, tree, branch, excluders)
+
+  prove every each, at in branch.nodes {
+    every line in lines {
+      reaches(fnmatch, line, own, each) == reaches(fnmatch, line, tree, at)
+    }
+  } by {
+    same_reach(fnmatch, line, tree, own, branch.nodes, each)
+  }
+}
+
+proof fn same_reach(
+  fnmatch: Fnmatch,
+  line: Pattern,
+  tree: Tree,
+  own: Tree,
+  positions: [Size],
+  each: Size,
+) {
+  require own.is_part_of(tree, positions), each < positions.size
+  claim reaches(fnmatch, line, own, each) == reaches(fnmatch, line, tree, positions[each])
+  decreases each
+
+  if own.nodes[each].parent is some(parent) {
+    same_reach(fnmatch, line, tree, own, positions, parent)
+  }
+}

@@ -1,0 +1,163 @@
+// Shows that the rules still hold once the picks have been added to a plan.
+part of proposal
+
+// Whether a plan with no picks follows the rules.
+spec fn Job.is_planned_by(self, tree: Tree, pruned: Plan) -> Bool {
+  own = laid_out(@patterns, pruned.verdicts, [])
+  @is_pruned_to(own, pruned.verdicts)
+    and @announces_changes(own, tree, pruned.now_saved)
+    and @has_excluders(tree, pruned)
+}
+
+spec fn Job.has_excluders(self, tree: Tree, pruned: Plan) -> Bool {
+  every at, node in tree.nodes {
+    every pattern: Size {
+      narrowing.was_excluded(pruned, at, pattern)
+        == (pattern < @patterns.size and @excludes(@patterns[pattern], node.path))
+    }
+  }
+}
+
+// What narrowing.narrow claims.
+spec fn Job.adds_picks(self, tree: Tree, pruned: Plan, narrowed: Plan) -> Bool {
+  narrowed.verdicts == pruned.verdicts
+    and (every pick in narrowed.picks {
+      narrowing.is_fitting(pick, tree, pruned) and narrowing.is_counted(@fnmatch, pick, tree)
+    })
+    and every at: Size {
+      narrowed.now_saved.has(at)
+        == (pruned.now_saved.has(at) and not any pick in narrowed.picks { pick.excluded.has(at) })
+    }
+}
+
+proof fn lines_laid_out(patterns: [Pattern], verdicts: [Verdict], picks: [Pick]) {
+  claim every line: Pattern {
+    laid_out(patterns, verdicts, picks).has(line)
+      == ((any at, pattern in patterns {
+        pattern == line and verdicts.get(at) is some(:kept | :unmatched)
+      })
+        or any pick in picks {
+          pick.pattern == line
+            and pick.origin < patterns.size
+            and verdicts.get(pick.origin) is some(:dangerous)
+        })
+  }
+
+  if patterns.size > 0 {
+    lines_laid_out(patterns[..patterns.size - 1], verdicts, picks)
+  }
+}
+
+proof fn own_lines_stay(patterns: [Pattern], verdicts: [Verdict]) {
+  require verdicts.size == patterns.size
+  claim are_staying(laid_out(patterns, verdicts, []), patterns, verdicts)
+
+  lines_laid_out(patterns, verdicts, [])
+}
+
+proof fn same_lineage(job: Job, tree: Tree, above: Size, at: Size) {
+  require tree.is_of(job.listing, job.protected), above < tree.nodes.size, at < tree.nodes.size
+  claim tree.lineage(at).has(above) == is_within(tree.nodes[at].path, tree.nodes[above].path)
+
+  lineage_follows_path(tree, at)
+}
+
+proof fn same_reach(job: Job, tree: Tree, line: Pattern, at: Size) {
+  require tree.is_of(job.listing, job.protected), at < tree.nodes.size
+  claim narrowing.reaches(job.fnmatch, line, tree, at) == job.catches(line, tree.nodes[at].path)
+
+  lineage_follows_path(tree, at)
+}
+
+proof fn stays_in_branch(job: Job, tree: Tree, pick: Pick, path: List<u8>) {
+  require job.confines(pick, tree)
+  claim pick.branch < tree.nodes.size
+  claim job.excludes(pick.pattern, path) == job.catches(pick.pattern, path)
+  claim if job.catches(pick.pattern, path) { is_within(path, tree.nodes[pick.branch].path) }
+}
+
+// Of two folders above one path, one is in the other. So nothing below a clear path is protected.
+proof fn clear_below(job: Job, tree: Tree, top: Size, path: [u8]) {
+  require tree.is_of(job.listing, job.protected), top < tree.nodes.size, tree.is_clear(top)
+  claim if is_within(path, tree.nodes[top].path) { not job.is_protected(path) }
+
+  same_protection(job, tree, top)
+  prove every at, node in tree.nodes {
+    if node.is_marked { not is_within(node.path, tree.nodes[top].path) }
+  } by {
+    same_lineage(job, tree, top, at)
+  }
+}
+
+// Whether a pick's nodes are just the listed ones that it excludes.
+spec fn Job.counts(self, tree: Tree, pick: Pick) -> Bool {
+  every at: Size {
+    pick.excluded.has(at)
+      == (tree.nodes.get(at) is some(node)
+        and names(@listing, node.path)
+        and @excludes(pick.pattern, node.path))
+  }
+}
+
+proof fn pick_is_counted(job: Job, tree: Tree, pick: Pick) {
+  require tree.is_of(job.listing, job.protected),
+    job.confines(pick, tree),
+    narrowing.is_counted(job.fnmatch, pick, tree)
+  claim job.counts(tree, pick)
+
+  prove every at, node in tree.nodes {
+    pick.excluded.has(at)
+      == (names(job.listing, node.path) and job.excludes(pick.pattern, node.path))
+  } by {
+    stays_in_branch(job, tree, pick, node.path)
+    same_lineage(job, tree, pick.branch, at)
+    same_reach(job, tree, pick.pattern, at)
+  }
+}
+
+proof fn pick_is_safe(job: Job, tree: Tree, pruned: Plan, pick: Pick) {
+  require tree.is_of(job.listing, job.protected),
+    job.is_planned_by(tree, pruned),
+    job.confines(pick, tree),
+    job.counts(tree, pick),
+    narrowing.is_fitting(pick, tree, pruned)
+  claim job.narrows_safely(pick)
+
+  prove every path: List<u8> {
+    if job.is_protected(path) { not job.catches(pick.pattern, path) }
+  } by {
+    stays_in_branch(job, tree, pick, path)
+    clear_below(job, tree, pick.branch, path)
+  }
+}
+
+proof fn picks_keep_rules(job: Job, tree: Tree, pruned: Plan, narrowed: Plan) {
+  require tree.is_of(job.listing, job.protected)
+  claim if job.is_planned_by(tree, pruned) and job.adds_picks(tree, pruned, narrowed) {
+    job.is_served_by(laid_out(job.patterns, narrowed.verdicts, narrowed.picks), tree, narrowed)
+  }
+
+  if job.is_planned_by(tree, pruned)
+      and job.adds_picks(tree, pruned, narrowed)
+      and every pick in narrowed.picks { job.confines(pick, tree) } {
+    prove every pick in narrowed.picks { job.counts(tree, pick) and job.narrows_safely(pick) } by {
+      pick_is_counted(job, tree, pick)
+      pick_is_safe(job, tree, pruned, pick)
+    }
+
+    own = laid_out(job.patterns, pruned.verdicts, [])
+    lines = laid_out(job.patterns, pruned.verdicts, narrowed.picks)
+    prove every line: Pattern {
+      lines.has(line) == (own.has(line) or any pick in narrowed.picks { pick.pattern == line })
+    } by {
+      lines_laid_out(job.patterns, pruned.verdicts, [])
+      lines_laid_out(job.patterns, pruned.verdicts, narrowed.picks)
+    }
+
+    prove every entry in job.listing {
+      job.skips(lines, entry.path)
+        == (job.skips(own, entry.path)
+          or any pick in narrowed.picks { job.excludes(pick.pattern, entry.path) })
+    }
+  }
+}
