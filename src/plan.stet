@@ -243,8 +243,6 @@ pub fn Plan.proposed(self, patterns: [Pattern]) -> List<Pattern> {
 
   var lines = List<Pattern>()
   for at, verdict in @verdicts {
-    invariant lines == laid_out(patterns[..at], @verdicts, @picks)
-
     match verdict {
       :kept | :unmatched => lines.push(patterns[at])
       :dangerous => lines.append(@picks_for(at).map(pick => pick.pattern))

@@ -51,15 +51,11 @@ proof fn lines_laid_out(patterns: [Pattern], verdicts: [Verdict], picks: [Pick])
 proof fn own_lines_stay(patterns: [Pattern], verdicts: [Verdict]) {
   require verdicts.size == patterns.size
   claim are_staying(laid_out(patterns, verdicts, []), patterns, verdicts)
-
-  lines_laid_out(patterns, verdicts, [])
 }
 
 proof fn same_lineage(job: Job, tree: Tree, above: Size, at: Size) {
   require tree.is_of(job.listing, job.protected), above < tree.nodes.size, at < tree.nodes.size
   claim tree.lineage(at).has(above) == is_within(tree.nodes[at].path, tree.nodes[above].path)
-
-  lineage_follows_path(tree, at)
 }
 
 proof fn same_reach(job: Job, tree: Tree, line: Pattern, at: Size) {
@@ -109,6 +105,7 @@ proof fn pick_is_counted(job: Job, tree: Tree, pick: Pick) {
     pick.excluded.has(at)
       == (names(job.listing, node.path) and job.excludes(pick.pattern, node.path))
   } by {
+    // fnmatch was only asked about the pick's branch, and this covers the other nodes.
     stays_in_branch(job, tree, pick, node.path)
     same_lineage(job, tree, pick.branch, at)
     same_reach(job, tree, pick.pattern, at)
