@@ -69,6 +69,8 @@ test "fnmatch finds a new line in its own branch, and in no other" (
   other: (Fragment, Fragment?),
 ) {
   (branch, rival) = (path_of(own), path_of(other))
+  expect whole(branch).flaw() is none and inside(branch, "*").flaw() is none
+
   codes: List<i32> = [0, if own == other { 0 } else { 1 }]
   expect Libc.fnmatch(whole(branch).globs(), [branch, rival]) == :ok(codes)
   expect Libc.fnmatch(inside(branch, "*").globs(), [branch + "/a", rival + "/a"]) == :ok(codes)

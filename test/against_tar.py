@@ -154,6 +154,14 @@ for name in names:
 for ending in itertools.product(["", "\\", "[", "*", " ", "\v", "\f"], repeat=2):
     check(top, ["q" + "".join(ending)], [top])
 
+# Such a pattern means the same after a branch's escaped name, so only protected files are now saved.
+top = os.path.abspath("twice")
+for folder in ["kept", "b*["]:
+    shutil.copytree("odd", f"{top}/{folder}")
+for ending in itertools.product(["", "\\", "[", "*", " "], repeat=2):
+    changed = check(top, ["q" + "".join(ending)], [top + "/kept"])
+    assert all(path.startswith(top + "/kept/") for path in changed), ending
+
 # Branches with such names, each next to protected ones that its name would match as a pattern.
 top = os.path.abspath("branches")
 for ending in itertools.product(["", "\\", "[", "]", "*", "?", " ", "\r", "x", "é", "\udce9"], repeat=2):
