@@ -6,11 +6,11 @@ catches something precious. The GNU C library's `fnmatch` does the matching, in 
 Build it with `stet release -o out/prune-exclusions`, which needs a C compiler, and ship the whole
 folder. It runs on Linux with glibc and its C.UTF-8 locale.
 
-    prune-exclusions EXCLUSIONS LISTING PROTECTED [-o FILE] [-0]
+    prune-exclusions EXCLUSIONS LISTING PROTECTED [-o FILE] [-0] [--narrow]
 
 It prints a report. With `-o` it also writes the proposed list, which is the old one less some
-lines. `-o` can't name an input or the place where the report goes, though `/dev/null` is always
-allowed.
+lines, plus any new ones from `--narrow`. `-o` can't name an input or the place where the report
+goes, though `/dev/null` is always allowed.
 
 It exits with 0 if all is well, 2 on an error, and 1 if the report needs attention, because:
 
@@ -52,6 +52,33 @@ It exits with 0 if all is well, 2 on an error, and 1 if the report needs attenti
 All of this is about the files in the listing. Tomorrow, a `.deb` outside /var/cache would be saved,
 and a kept pattern could catch a new file in a protected folder, so run it again now and then.
 
+## Narrowing a dangerous pattern
+
+Losing `*.db` put /srv/x.db back in the backup. `--narrow` writes narrower lines in its place:
+
+    $ out/prune-exclusions exclusions listing protected -o proposed --narrow
+    The proposed list has 2 of 4 patterns: 1 set aside, 1 dropped.
+    It changes the fate of 1 of 4 listed paths.
+    It also has 1 new line.
+
+    Set aside, because they catch protected paths:
+      line 3: *.db  (3 paths)
+        catches /home/ann/books.db
+        replaced by /srv/*.db  (1 path)
+    …
+    $ cat proposed
+    /var/cache
+    /srv/*.db
+    /mnt/old
+
+Each new line starts with the path of a *branch*: a file or folder that's neither protected nor above
+a protected path, but whose parent is above one. Only lines that today's listing needs are written, and
+what none of them excludes is under "Now saved". Your own lines and the exit code are as without the
+option. NOTES.md has the exact rules.
+
+**New lines follow today's files, so keep your original list to narrow again.** If /opt/y.db turns up
+tomorrow, no line of the proposed list excludes it, and only the original `*.db` can give you one.
+
 ## The inputs
 
 **The listing** has a path on each line, or with `-0`, each before a zero byte. A path is a folder if
@@ -90,25 +117,32 @@ given absolute paths, from `/` down, in the C.UTF-8 locale. The report doesn't h
   tar with `LC_ALL=C.UTF-8`, or it may exclude a protected file.
 
 Time grows with patterns × paths, and memory with the paths and how many patterns match each. 500
-patterns and a million paths took under 20 seconds and about 300 MB on four cores.
+patterns and a million paths took under 20 seconds and about 300 MB on four cores. Narrowing four of
+them added about a second with 20,000 branches, and six with a new line for each of 300,000 files.
 
 ## What's proved
 
 These hold from the paths and patterns in the three files to the bytes of the proposed list, provided
 that fnmatch always gives the same answer to the same question. src/proposal.stet states the rules.
+What they say of paths that a new line excludes also supposes that it has an effect in tar, and matches
+nothing outside its branch. That comes from how it's spelled, which is only tested.
 
 - No line of the proposed list excludes a protected path, or a listed path in a protected folder,
   even through a folder above it, or would once it's mended.
-- A listed path is still excluded exactly if a harmless pattern excluded it before, and the paths
-  picked for "Now saved" are exactly those whose fate changes.
+- A new line excludes nothing in a protected folder, even a file that isn't listed yet, and no listed
+  path that its old line didn't.
+- Your own lines that stay exclude a listed path exactly if a harmless pattern excluded it before. The
+  paths picked for "Now saved" are exactly those whose fate changes, with any new lines counted.
 - A pattern is set aside exactly if it catches something protected. Otherwise one that matches
   nothing, or has no effect in tar, stays. A line with no effect counts toward no path's fate.
 - The patterns picked to explain a dropped one are kept, and exclude every listed path that it did.
 - Each kept pattern excludes a listed path that no other kept one does. The list may still not be the
   shortest possible.
-- The proposed list is the lines that stay, unchanged and in their old order, and nothing else.
-- In a file that's accepted, no path or pattern is lost or made up. fnmatch is asked about each
-  pattern and each path or folder that it could match, and each answer is credited to the right pair.
+- The proposed list is the lines that stay, unchanged and in their old order, and nothing else but,
+  with `--narrow`, the new lines where their old ones stood.
+- In a file that's accepted, no path or pattern is lost or made up. fnmatch is asked about each of
+  your patterns and each path or folder that it could match, and each answer is credited to the right
+  pair.
 - Matching fails exactly if an answer from fnmatch is missing, or is neither match nor no match. Then
   neither the report nor the list is written, and the exit code is 2.
 - The only file that's saved is the one named by `-o`, and only after the system has said that it
@@ -121,6 +155,8 @@ that fnmatch always gives the same answer to the same question. src/proposal.ste
 
 - **What a line means.** "Excludes" is this program's reading of a line, and so is which lines have no
   effect. That it follows the rules above, and agrees with tar, is only tested.
+- **Which new lines are written.** That the offers follow NOTES.md, and that the picks exclude all that
+  offers could, with none to spare, is only tested.
 - **The C code.** That it asks fnmatch what it was given, in the right locale, and returns the answers
   in order, is only tested. fnmatch itself is trusted. Its odd answers are tested with made-up ones.
 - **The report's text.** What it has to name is proved. Turning that into text, with the counts, the
@@ -138,10 +174,12 @@ that fnmatch always gives the same answer to the same question. src/proposal.ste
 
 - Whole runs are compared with a slow model, which gives the exact report, list and exit code. It draws
   each spelling of a path, comments, `-0`, and names that aren't ASCII or UTF-8, but no brackets or
-  backslashes.
+  backslashes. With `--narrow`, it tries every offer on the whole listing.
 - Real backups by GNU tar are compared, with those names, with brackets and backslashes, and with each
-  spelling of a line that has no effect.
+  spelling of a line that has no effect. Each case is also run with `--narrow`, and tar is given each
+  new line by itself, and protected files that the listing left out.
 - A run is repeated with the disk failing at each of its calls, and one prunes 500 patterns against
-  200,000 paths. Lists where thousands of patterns overlap are run against a time limit.
+  200,000 paths. Lists where thousands of patterns overlap are run against a time limit, and so is
+  narrowing to 20,000 branches.
 - A file, a pipe and a socket are each given as two or three of the inputs.
 - The report is sent to a file, a pipe, a socket and a terminal, with `-o` as each name for that place.
