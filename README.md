@@ -119,6 +119,7 @@ given absolute paths, from `/` down, in the C.UTF-8 locale. The report doesn't h
 Time grows with patterns × paths, and memory with the paths and how many patterns match each. 500
 patterns and a million paths took under 20 seconds and about 300 MB on four cores. Narrowing four of
 them added about a second with 20,000 branches, and six with a new line for each of 300,000 files.
+With all the paths in one branch, it added 130 MB.
 
 ## What's proved
 
