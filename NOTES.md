@@ -1,9 +1,12 @@
 # Notes
 
 ## Open questions about the spec
-- **May `--narrow` pass over an offer that excludes more than its old line did?** `/caf?/*.o` offers
-  `/café/*.o`. A name that isn't UTF-8 is matched by bytes, so only the new line excludes
-  `/café/\xff.o`. Rule 10 wins: such an offer is never picked, and what only it would exclude is saved.
+- **May `--keep` pin a line that catches something protected?** The ticket says that a pinned line
+  stays, but rules 1 and 4 win. The line is set aside, reported and narrowed as if it weren't pinned,
+  and the exit code is 1.
+- **Is a byte-order mark part of a line's text for `--keep`?** It's taken to be, as it is in tar, though
+  the report doesn't show it. So `--keep '*.log'` passes over a marked `*.log`, which has no effect, and
+  pins a later one that works. If there's none, that's an error.
 
 ## Rules that must always hold
 1. The proposed list never excludes a protected file, not even by excluding a folder above it.
@@ -21,6 +24,9 @@
 10. A new line never excludes anything protected, even a file that isn't listed yet, nor any listed
     path that its old line didn't exclude.
 11. `--narrow` doesn't change which of my own lines are kept, dropped or set aside, or the exit code.
+12. A pinned line is never dropped, however much the other lines cover. It stays in the proposed list,
+    unchanged and in its place, unless rule 4 sets it aside.
+13. Each line under "Kept" that isn't pinned excludes a listed path that no other kept line does.
 
 ## Other rules
 - Each greedy pick is the pattern that excludes the most listed paths that are left. A tie goes to
@@ -46,6 +52,13 @@
 - The proposed list is written even when the exit code is 1.
 - Any name that leads to /dev/null is allowed for `-o`, so `-o /dev/stdout > /dev/null` is too.
 - `-o /dev/tty` is refused whenever the report goes to a terminal.
+
+## Other rules, with `--keep`
+- The argument after `--keep` is its pattern, even if it starts with a dash. It's compared by bytes.
+- If several patterns are blank or name no line, the error names the first, written as in the report.
+- "Covered by" chooses among all the kept lines, with no preference for pinned ones.
+- Only a line under "Kept" is marked as pinned. A pinned comment that matches nothing is neither shown
+  nor counted.
 
 ## Other rules, with `--narrow`
 - A path is *clear* if it's neither protected nor above a protected path. A *branch* is a clear path,
