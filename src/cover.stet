@@ -22,6 +22,16 @@ pub fn choose(files: [PatternSet], pattern_count: Size) -> List<Size> {
   without_spares(files, pick_greedily(files, pattern_count).sorted())
 }
 
+// Returns the pinned patterns, and then a few more for the files that those leave.
+pub fn choose_after(pinned: [Size], files: [PatternSet], pattern_count: Size) -> List<Size> {
+  claim every pattern in pinned { result.has(pattern) }
+  claim every file in files { file.is_empty() or is_covered(file, result) }
+  claim every pattern in result { pinned.has(pattern) or is_needed(files, result, pattern) }
+
+  left = files.filter(file => not pinned.any(pattern => file.has(pattern)))
+  pinned + choose(left, pattern_count)
+}
+
 fn pick_greedily(files: [PatternSet], pattern_count: Size) -> List<Size> {
   claim every file in files { file.is_empty() or is_covered(file, result) }
 

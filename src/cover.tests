@@ -19,6 +19,16 @@ test "a first pick that later picks cover is let go" {
   expect choose(files, 3) == [1, 2]
 }
 
+test "pinned patterns stay, even if they're spares" {
+  expect choose_after([0, 1], sets([[0, 1, 2], [2]]), 3) == [0, 1, 2]
+}
+
+test "files that a pinned pattern excludes don't count toward a pick, or save a spare" {
+  expect choose_after([2], sets([[0, 2], [0, 2], [0, 1], [1, 3]]), 4) == [2, 1]
+  files = sets([[0, 1], [0, 1], [0, 2], [0, 2], [1], [2], [0, 3]])
+  expect choose_after([3], files, 4) == [3, 1, 2]
+}
+
 type FewPatterns = Int where 0 <= it < 5
 
 test "each pick excludes the most files that are left, and is the earliest that does" (

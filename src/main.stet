@@ -148,7 +148,7 @@ fn run(options: Options) -> Bool {
   claim before io.write_stdout(_) { matching.matches returned _ }
 
   // The proposal is made from the three files, each in its own role.
-  claim before Proposal.new(patterns, listing, protected, narrows) {
+  claim before Proposal.new(patterns, listing, protected, narrows, _) {
     read_patterns(options.exclusions) returned patterns
       and read_paths(options.listing, if options.null { :zero } else { :newline }) returned listing
       and read_paths(options.protected, :newline) returned protected
@@ -162,7 +162,7 @@ fn run(options: Options) -> Bool {
   }
 
   claim before Report.text(findings) {
-    any Proposal.new(patterns, _, _, _) returned made {
+    any Proposal.new(patterns, _, _, _, _) returned made {
       findings.patterns == patterns and findings.tree == made.tree and findings.plan == made.plan
     }
   }
@@ -178,7 +178,7 @@ fn run(options: Options) -> Bool {
 
   // All is well only if no pattern is dangerous, and that was found by checking real files.
   claim if succeeds {
-    any Proposal.new(_, listing, protected, _) returned made {
+    any Proposal.new(_, listing, protected, _, _) returned made {
       result == (made.plan.verdicts.has(:dangerous) or not tree.are_complete(listing, protected))
     }
   }

@@ -50,7 +50,7 @@ pub spec fn was_excluded(plan: Plan, at: Size, pattern: Size) -> Bool {
 pub fn narrow(edit plan: Plan, patterns: [Pattern], tree: Tree) {
   proved require every at in plan.now_saved { is_listed(tree, at) }
   claim succeeds == matching.has_only_plain_answers()
-  claim plan.verdicts == (old plan).verdicts
+  claim plan.verdicts == (old plan).verdicts and plan.pinned == (old plan).pinned
   claim if succeeds {
     every pick in plan.picks { is_fitting(pick, tree, old plan) }
   }

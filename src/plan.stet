@@ -5,7 +5,7 @@ import ./pattern_set { PatternSet }
 import ./tree { Tree }
 
 pub type Verdict =
-  | kept                     // the shorter list needs it
+  | kept                     // the shorter list needs it, or it's pinned
   | unmatched                // it excludes nothing today, and stays for review
   | dropped(by: List<Size>)  // these kept patterns exclude all that it does
   | dangerous                // it catches something protected, and is set aside
@@ -23,6 +23,7 @@ pub data Pick {
 
 pub data Plan {
   verdicts: List<Verdict>,      // one for each pattern
+  pinned: List<Size>,           // the patterns that can't be dropped
   now_saved: List<Size>,        // the listed nodes whose fate changes
   excluders: List<PatternSet>,  // for each node, the old patterns that exclude it
   catchers: List<PatternSet>,   // those, and the ones that would if they were mended
@@ -86,10 +87,16 @@ pub spec fn explains_drops(tree: Tree, matches: [List<Size>], verdicts: [Verdict
   }
 }
 
-// The list can't lose another pattern: each kept one has a file that no other excludes.
-pub spec fn has_no_spares(tree: Tree, matches: [List<Size>], verdicts: [Verdict]) -> Bool {
+// The list can't lose another pattern: each kept one is pinned, or has a file that no other
+// excludes.
+pub spec fn has_no_spares(
+  tree: Tree,
+  matches: [List<Size>],
+  verdicts: [Verdict],
+  pinned: [Size],
+) -> Bool {
   every pattern, verdict in verdicts {
-    if verdict is :kept {
+    if verdict is :kept and not pinned.has(pattern) {
       any at in 0..tree.nodes.size { depends_on(tree, matches, verdicts, at, pattern) }
     }
   }
@@ -102,6 +109,7 @@ pub fn Plan.new(
   matches: [List<Size>],
   if_mended: [List<Size>],
   pattern_count: Size,
+  pinned: [Size],
 ) -> Plan {
   require every found in matches {
     every pattern in found { pattern < pattern_count }
@@ -141,7 +149,9 @@ pub fn Plan.new(
   }
 
   claim explains_drops(tree, matches, result.verdicts)
-  claim has_no_spares(tree, matches, result.verdicts)
+  claim has_no_spares(tree, matches, result.verdicts, pinned)
+  claim every pattern in pinned { result.verdicts.get(pattern) is not some(:dropped(_)) }
+  claim result.pinned == pinned
   claim result.picks.is_empty()
   claim result.excluders.size == tree.nodes.size and every at in 0..tree.nodes.size {
     every pattern: Size {
@@ -174,7 +184,7 @@ pub fn Plan.new(
     }
   }
 
-  verdicts = judge(files, is_dangerous, is_used)
+  verdicts = judge(files, is_dangerous, is_used, pinned)
   prove every at in 0..tree.nodes.size {
     if is_listed(tree, at) {
       new_list_excludes(tree, matches, verdicts, at) == not files[at].is_empty()
@@ -216,7 +226,7 @@ pub fn Plan.new(
     if listed[at] and files[at].is_empty() and not excluders[at].is_empty() { now_saved.push(at) }
   }
 
-  Plan { verdicts, now_saved, excluders, catchers, protection }
+  Plan { verdicts, pinned, now_saved, excluders, catchers, protection }
 }
 
 // Returns the new lines that replace an old one, in order.
@@ -284,7 +294,12 @@ spec fn is_only_kept(file: PatternSet, verdicts: [Verdict], pattern: Size) -> Bo
   }
 }
 
-fn judge(files: [PatternSet], is_dangerous: [Bool], is_used: [Bool]) -> List<Verdict> {
+fn judge(
+  files: [PatternSet],
+  is_dangerous: [Bool],
+  is_used: [Bool],
+  pinned: [Size],
+) -> List<Verdict> {
   require is_used.size == is_dangerous.size
   proved require every file in files {
     every pattern in file.items.value {
@@ -302,8 +317,9 @@ fn judge(files: [PatternSet], is_dangerous: [Bool], is_used: [Bool]) -> List<Ver
     file.is_empty() or any pattern in file.items.value { result[pattern] is :kept }
   }
 
+  claim every pattern in pinned { result.get(pattern) is not some(:dropped(_)) }
   claim every pattern, verdict in result {
-    if verdict is :kept {
+    if verdict is :kept and not pinned.has(pattern) {
       any at in 0..files.size { is_only_kept(files[at], result, pattern) }
     }
   }
@@ -317,7 +333,10 @@ fn judge(files: [PatternSet], is_dangerous: [Bool], is_used: [Bool]) -> List<Ver
   }
 
   pattern_count = is_dangerous.size
-  kept = cover.choose(files, pattern_count)
+
+  // A pin doesn't stop a pattern from being set aside, or kept for review.
+  picked_first = pinned.filter(pattern => is_used[pattern] and not is_dangerous[pattern])
+  kept = cover.choose_after(picked_first, files, pattern_count)
   is_kept = List.filled_by(pattern_count, pattern => kept.has(pattern))
   survivors = files.map(file => file.only(is_kept))
   prove every at, file in files {

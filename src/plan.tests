@@ -1,7 +1,7 @@
 import ./helpers { proposal_for }
 
-fn plan_for(list: Str, listing: Str, protected: Str = "") -> Plan {
-  proposal_for(list, listing, protected).plan
+fn plan_for(list: Str, listing: Str, protected: Str = "", pinned: [Size] = []) -> Plan {
+  proposal_for(list, listing, protected, pinned).plan
 }
 
 test "a pattern is dropped if one other does its work, or several together" {
@@ -35,4 +35,19 @@ test "a pattern isn't dropped in favor of a dangerous one" {
 
 test "a listed folder keeps its fate too" {
   expect plan_for("/a/*\n/a", "/a\n/a/x").verdicts == [:dropped([1]), :kept]
+}
+
+test "a pinned pattern is kept, and what it covers is dropped" {
+  expect plan_for("/a/x\n/a", "/a/x\n/a/y", pinned: [0]).verdicts == [:kept, :kept]
+  expect plan_for("/a\n/a/x", "/a/x", pinned: [1, 1]).verdicts == [:dropped([1]), :kept]
+}
+
+test "a pinned pattern is still set aside if it's dangerous, and covers nothing" {
+  plan = plan_for("/a\n/a/junk", "/a/junk\n/a/precious\n/a/other", "/a/precious", pinned: [0])
+  expect plan.verdicts == [:dangerous, :kept] and plan.now_saved == [3, 4]
+  expect plan_for("a/", "/a/precious", "/a/precious", pinned: [0]).verdicts == [:dangerous]
+}
+
+test "a pinned pattern that excludes nothing is still for review" {
+  expect plan_for(each("y", "x/"), "/x/", pinned: [0]).verdicts == [:unmatched]
 }

@@ -14,6 +14,7 @@ spec data Job {
   patterns: List<Pattern>,
   listing: List<Entry>,
   protected: List<Entry>,
+  pinned: List<Size>,  // positions in `patterns`
   fnmatch: Fnmatch,
 }
 
@@ -105,11 +106,20 @@ spec fn Job.explains_drops(self, list: [Pattern], verdicts: [Verdict]) -> Bool {
   }
 }
 
-// Each kept pattern excludes a listed path that no other kept one does.
+// Rule 12: a pinned pattern stays, unless it's dangerous.
+spec fn Job.keeps_pinned(self, verdicts: [Verdict]) -> Bool {
+  every at, pattern in @patterns {
+    if @pinned.has(at) {
+      verdicts.get(at) is some(:kept | :unmatched) or @is_dangerous(pattern)
+    }
+  }
+}
+
+// Rule 13: each kept pattern that isn't pinned excludes a listed path that no other kept one does.
 spec fn Job.has_no_spares(self, verdicts: [Verdict]) -> Bool {
   opaque
   every at in 0..@patterns.size {
-    if verdicts.get(at) is some(:kept) {
+    if verdicts.get(at) is some(:kept) and not @pinned.has(at) {
       any entry in @listing { @depends_on(verdicts, entry.path, at) }
     }
   }
@@ -155,6 +165,7 @@ spec fn Job.is_pruned_to(self, own: [Pattern], verdicts: [Verdict]) -> Bool {
     and @keeps_fates(own)
     and @sets_aside_fairly(own, verdicts)
     and @explains_drops(own, verdicts)
+    and @keeps_pinned(verdicts)
     and @has_no_spares(verdicts)
 }
 
@@ -185,6 +196,7 @@ pub fn Proposal.new(
   take listing: List<Entry>,
   protected: [Entry],
   narrows: Bool = false,
+  pinned: [Size] = [],
 ) -> Proposal {
   claim succeeds == matching.has_only_plain_answers()  // This is rule 6.
   claim if succeeds { result.tree.is_of(old listing, protected) }
@@ -198,23 +210,29 @@ pub fn Proposal.new(
   }
 
   claim if succeeds and not narrows { result.plan.picks.is_empty() }
+  claim if succeeds { result.plan.pinned == pinned }
 
   claim every fnmatch: Fnmatch {
     if succeeds and fnmatch.agrees() {
-      Job { patterns, listing: old listing, protected, fnmatch }.is_done_by(result)
+      Job { patterns, listing: old listing, protected, pinned, fnmatch }.is_done_by(result)
     }
   }
 
-  var (tree, plan) = prune(patterns, listing, protected)
+  var (tree, plan) = prune(patterns, listing, protected, pinned)
   spec pruned = plan
   if narrows { narrowing.narrow(edit plan, patterns, tree) }
   prove every fnmatch: Fnmatch {
-    job = Job { patterns, listing: old listing, protected, fnmatch }
+    job = Job { patterns, listing: old listing, protected, pinned, fnmatch }
     if job.is_planned_by(tree, pruned) and job.adds_picks(tree, pruned, plan) {
       job.is_served_by(laid_out(patterns, plan.verdicts, plan.picks), tree, plan)
     }
   } by {
-    picks_keep_rules(Job { patterns, listing: old listing, protected, fnmatch }, tree, pruned, plan)
+    picks_keep_rules(
+      Job { patterns, listing: old listing, protected, pinned, fnmatch },
+      tree,
+      pruned,
+      plan,
+    )
   }
 
   lines = plan.proposed(patterns)
@@ -222,17 +240,25 @@ pub fn Proposal.new(
 }
 
 // Decides what becomes of the operator's own lines.
-fn prune(patterns: [Pattern], take listing: List<Entry>, protected: [Entry]) -> (Tree, Plan) {
+fn prune(
+  patterns: [Pattern],
+  take listing: List<Entry>,
+  protected: [Entry],
+  pinned: [Size],
+) -> (Tree, Plan) {
   claim succeeds == matching.has_only_plain_answers()
   claim if succeeds {
     result.0.is_of(old listing, protected)
       and result.0.is_complete() == are_complete(old listing, protected)
       and result.1.picks.is_empty()
+      and result.1.pinned == pinned
   }
 
   claim every fnmatch: Fnmatch {
     if succeeds and fnmatch.agrees() {
-      Job { patterns, listing: old listing, protected, fnmatch }.is_planned_by(result.0, result.1)
+      Job { patterns, listing: old listing, protected, pinned, fnmatch }.is_planned_by(
+        result.0, result.1,
+      )
     }
   }
 
@@ -242,17 +268,17 @@ fn prune(patterns: [Pattern], take listing: List<Entry>, protected: [Entry]) -> 
 
   if_mended = matching.matches(patterns, tree.nodes)
   matches = without_flawed(if_mended, patterns)
-  plan = Plan.new(tree, matches, if_mended, patterns.size)
+  plan = Plan.new(tree, matches, if_mended, patterns.size, pinned)
   spec lines = laid_out(patterns, plan.verdicts, [])
   prove every fnmatch: Fnmatch {
     if fnmatch.explains(if_mended, patterns, tree.nodes) {
-      Job { patterns, listing: old listing, protected, fnmatch }.is_mirrored(
+      Job { patterns, listing: old listing, protected, pinned, fnmatch }.is_mirrored(
         tree, matches, if_mended,
       )
     }
   } by {
     tree_mirrors_job(
-      Job { patterns, listing: old listing, protected, fnmatch },
+      Job { patterns, listing: old listing, protected, pinned, fnmatch },
       tree,
       matches,
       if_mended,
@@ -262,13 +288,13 @@ fn prune(patterns: [Pattern], take listing: List<Entry>, protected: [Entry]) -> 
   prove are_staying(lines, patterns, plan.verdicts) by { own_lines_stay(patterns, plan.verdicts) }
   prove every fnmatch: Fnmatch {
     if fnmatch.explains(if_mended, patterns, tree.nodes) {
-      Job { patterns, listing: old listing, protected, fnmatch }.has_same_fates(
+      Job { patterns, listing: old listing, protected, pinned, fnmatch }.has_same_fates(
         tree, matches, plan.verdicts, lines,
       )
     }
   } by {
     same_fates(
-      Job { patterns, listing: old listing, protected, fnmatch },
+      Job { patterns, listing: old listing, protected, pinned, fnmatch },
       tree,
       matches,
       if_mended,
@@ -278,14 +304,14 @@ fn prune(patterns: [Pattern], take listing: List<Entry>, protected: [Entry]) -> 
   }
 
   prove every fnmatch: Fnmatch {
-    job = Job { patterns, listing: old listing, protected, fnmatch }
+    job = Job { patterns, listing: old listing, protected, pinned, fnmatch }
     if fnmatch.explains(if_mended, patterns, tree.nodes) {
       job.explains_drops(lines, plan.verdicts) and job.has_no_spares(plan.verdicts)
     }
   } by {
     if fnmatch.explains(if_mended, patterns, tree.nodes) {
       same_cover(
-        Job { patterns, listing: old listing, protected, fnmatch },
+        Job { patterns, listing: old listing, protected, pinned, fnmatch },
         tree,
         matches,
         if_mended,

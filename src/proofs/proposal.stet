@@ -152,7 +152,7 @@ proof fn same_cover(
     job.is_mirrored(tree, matches, if_mended),
     are_staying(lines, job.patterns, verdicts),
     plan.explains_drops(tree, matches, verdicts),
-    plan.has_no_spares(tree, matches, verdicts),
+    plan.has_no_spares(tree, matches, verdicts, job.pinned),
     job.patterns.size <= 1 << 48
   claim job.explains_drops(lines, verdicts)
   claim job.has_no_spares(verdicts)
