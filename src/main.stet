@@ -1,4 +1,4 @@
-// prune-exclusions EXCLUSIONS LISTING PROTECTED [-o FILE] [-0] [--narrow]
+// prune-exclusions EXCLUSIONS LISTING PROTECTED [-o FILE] [-0] [--narrow] [--keep PATTERN]...
 //
 // Reads the three files, has fnmatch match the patterns, and prints what it proposes.
 import cli
@@ -7,18 +7,20 @@ import system
 import ./exclusions { Pattern }
 import ./matching
 import ./paths { Entry, Separator }
+import ./pins
 import ./proposal { Proposal }
 import ./report { Report }
 import ./tree
 
 // Shortens a list of backup exclusions, and exposes the patterns that catch protected files.
 data Options {
-  exclusions: cli.File,  // the patterns, one on each line
-  listing: cli.File,     // the machine's files
-  protected: cli.File,   // the files and folders that must always be saved
-  out: cli.File?,        // where to write the proposed list
-  null: Bool,            // the listing's paths end with zero bytes, as from find -print0
-  narrow: Bool,          // replace each dangerous pattern with narrower lines
+  exclusions: cli.File,     // the patterns, one on each line
+  listing: cli.File,        // the machine's files
+  protected: cli.File,      // the files and folders that must always be saved
+  out: cli.File?,           // where to write the proposed list
+  null: Bool,               // the listing's paths end with zero bytes, as from find -print0
+  narrow: Bool,             // replace each dangerous pattern with narrower lines
+  keep: List<cli.AnyText>,  // pin the first line with this text, so that it isn't dropped
 }
 
 Options is cli.Cli {
@@ -26,7 +28,8 @@ Options is cli.Cli {
   listing as "LISTING",
   protected as "PROTECTED",
   out as "-o --out",
-  null as "-0 --null"
+  null as "-0 --null",
+  keep as "--keep PATTERN"
 }
 
 // The only change that's ever made to a file is one save, to --out, once that has been found not to
@@ -92,6 +95,19 @@ fn read_paths(file: cli.File, separator: Separator) -> List<Entry> {
   }
 }
 
+fn find_pinned(patterns: [Pattern], options: Options) -> List<Size> {
+  texts = options.keep.map(text => system.raw_name_bytes(text.text()))
+  pins.find(patterns, texts) catch e {
+    fail Failure {
+      message: match e {
+        :blank(text) => "--keep '{report.printable(text)}': the pattern can't be blank"
+        :no_such_line(text) =>
+          "--keep '{report.printable(text)}': no line of {options.exclusions.text()} has that text"
+      },
+    }
+  }
+}
+
 fn explain(error: matching.MatchError) -> Text {
   match error {
     :odd_answer(odd) => "fnmatch returned {odd.code}, which is neither match nor no match, "
@@ -148,11 +164,12 @@ fn run(options: Options) -> Bool {
   claim before io.write_stdout(_) { matching.matches returned _ }
 
   // The proposal is made from the three files, each in its own role.
-  claim before Proposal.new(patterns, listing, protected, narrows, _) {
+  claim before Proposal.new(patterns, listing, protected, narrows, pinned) {
     read_patterns(options.exclusions) returned patterns
       and read_paths(options.listing, if options.null { :zero } else { :newline }) returned listing
       and read_paths(options.protected, :newline) returned protected
       and narrows == options.narrow
+      and find_pinned(patterns, options) returned pinned
   }
 
   // What's saved and what's printed both come from that proposal, and neither is left out.
@@ -188,11 +205,13 @@ fn run(options: Options) -> Bool {
   refuse_shared_pipe(options.listing, options.protected)
 
   patterns = read_patterns(options.exclusions)
+  pinned = find_pinned(patterns, options)
   proposal = Proposal.new(
     patterns,
     read_paths(options.listing, if options.null { :zero } else { :newline }),
     read_paths(options.protected, :newline),
     options.narrow,
+    pinned,
   ) catch matching.MatchError(e) {
     fail Failure { message: explain(e) }
   }

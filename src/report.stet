@@ -14,7 +14,8 @@ pub fn Report.text(self) -> Text {
   counts = @excluded_counts()
   var set_aside = "", dropped = "", kept = "", unmatched = ""
   for at, verdict in @plan.verdicts {
-    heading = "  {@label(at)}  ({counts[at].with_noun("path")})\n{@flaw_line(at)}"
+    mark = if verdict is :kept and @plan.pinned.has(at) { ", pinned" } else { "" }
+    heading = "  {@label(at)}  ({counts[at].with_noun("path")}{mark})\n{@flaw_line(at)}"
     match verdict {
       :dangerous => set_aside += heading + @catches(at) + @pick_lines(at)
       :dropped(others) =>

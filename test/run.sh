@@ -62,6 +62,12 @@ printf 'caf[^e]\n' > accented
 printf '/home/café\n' | expect_exit 1 env LANG=C LC_ALL=C POSIXLY_CORRECT=1 "$PROGRAM" accented /dev/stdin protected
 expect_text out 'catches /home/café'
 
+# A line that isn't UTF-8 can be pinned.
+printf '/tmp\ncaf\351\n' > latin
+printf '/tmp/caf\351\n/tmp/b\n/home/c\n' | expect_exit 0 "$PROGRAM" latin /dev/stdin protected --keep "$(printf 'caf\351')" -o new
+expect_text out 'line 2: caf\xe9  (1 path, pinned)'
+cmp latin new
+
 expect_exit 2 "$PROGRAM" list missing protected
 expect_text err 'no such file or folder'
 
