@@ -779,6 +779,7 @@ fn compare_with_model(
   ending: Ending,
   protected: [DrawnPath],
   narrows: Bool,
+  keep: [Line] = [],
 ) {
   Fs.files = disk_with(
     model.list_file(list),
@@ -789,9 +790,14 @@ fn compare_with_model(
   Env.arguments = inputs + ["-o", "new"]
   if ending is :zero { Env.arguments.push("-0") }
   if narrows { Env.arguments.push("--narrow") }
+  for line in keep {
+    text = concat([line.start.text, line.pattern, line.margin.text])
+    Env.arguments += ["--keep", system.decode_file_name(text)]
+  }
+
   exit_code = main()
   expect Outcome { exit_code, report: Stdout.out.utf8_lossy(), proposed: Fs.files["new"] }
-    == Machine.new(listing, ending, protected).outcome(list, narrows)
+    == Machine.new(listing, ending, protected).outcome(list, narrows, keep)
 }
 
 test "the list and the report agree with the model" (
@@ -862,4 +868,28 @@ test "and where several dangerous lines compete for the same branches" (seed: u6
   list = List.filled_by(8, _ => model.broad_line(edit rng))
   listing = List.filled_by(16, _ => model.random_path(edit rng))
   compare_with_model(list, listing, :zero, listing[..4], narrows: true)
+}
+
+test "they agree with the model when lines of any kind are pinned" (
+  drawn_list: List<(DrawnLine, Bool)>,
+  listing: List<DrawnPath>,
+  ending: Ending,
+  protected: DrawnPath,
+  narrows: Bool,
+) {
+  list = drawn_list.map(((drawn, _)) => drawn.line())
+  named = drawn_list.filter(((_, is_named)) => is_named).map(((drawn, _)) => drawn.line())
+  keep = named.filter(line => not line.pattern.is_empty())
+  compare_with_model(list, listing, ending, [protected], narrows, keep)
+}
+
+test "and where pinned lines overlap others, and are named in any order" (
+  seed: u64,
+  narrows: Bool,
+) {
+  var rng = random.new(seed)
+  list = List.filled_by(12, _ => model.broad_line(edit rng))
+  listing = List.filled_by(16, _ => model.random_path(edit rng))
+  keep = List.filled_by(1 + rng.below(5), _ => list[rng.below(list.size)])
+  compare_with_model(list, listing, :zero, listing[..1], narrows, keep)
 }

@@ -207,8 +207,14 @@ pub fn Machine.skipped(self, list: [Line]) -> List<Place> {
 }
 
 // Chooses among some lines, by their positions, as NOTES.md says.
-fn Machine.cover(self, list: [Line], choices: [Size], paths: [Place]) -> List<Size> {
-  var picked = List<Size>()
+fn Machine.cover(
+  self,
+  list: [Line],
+  choices: [Size],
+  paths: [Place],
+  pinned: [Size] = [],
+) -> List<Size> {
+  var picked = copy pinned
   loop {
     left = @left_over(list, picked, paths)
     best = choices.min_by(at => (@left_over(list, [at], left).size, at)) else break
@@ -219,7 +225,7 @@ fn Machine.cover(self, list: [Line], choices: [Size], paths: [Place]) -> List<Si
   picked.sort()
   for at in picked.reversed() {
     others = picked.filter(other => other != at)
-    if @left_over(list, others, paths).is_empty() { picked = others }
+    if not pinned.has(at) and @left_over(list, others, paths).is_empty() { picked = others }
   }
 
   picked
@@ -317,8 +323,8 @@ fn positions(list: [Line]) -> List<Size> { List.filled_by(list.size, at => Size(
 
 fn label(list: [Line], at: Size) -> Text { "line {at + 1}: {shown(list[at].pattern)}" }
 
-fn Machine.heading(self, list: [Line], at: Size) -> Text {
-  "  {label(list, at)}  ({@skipped([list[at]]).size.with_noun("path")})\n" + note(list[at])
+fn Machine.heading(self, list: [Line], at: Size, mark: Str = "") -> Text {
+  "  {label(list, at)}  ({@skipped([list[at]]).size.with_noun("path")}{mark})\n" + note(list[at])
 }
 
 fn note(line: Line) -> Text {
@@ -332,12 +338,20 @@ fn section(title: Str, lines: [Text]) -> Text {
 pub data Outcome { exit_code: u8, report: Text, proposed: List<u8> }
 
 // All that a run should give.
-pub fn Machine.outcome(self, list: [Line], narrows: Bool) -> Outcome {
+pub fn Machine.outcome(self, list: [Line], narrows: Bool, keep: [Line]) -> Outcome {
+  pinned = keep.filter_map(
+    named => list.find_where(line => line.start == named.start and line.pattern == named.pattern)
+  )
   dangerous = positions(list).filter(at => @is_dangerous(list[at]))
   harmless = positions(list).filter(at => not dangerous.has(at))
   unmatched = harmless.filter(at => @skipped([list[at]]).is_empty())
   still_skipped = @skipped(harmless.map(at => list[at]))
-  kept = @cover(list, harmless, still_skipped)
+  kept = @cover(
+    list,
+    harmless,
+    still_skipped,
+    harmless.filter(at => pinned.has(at) and not unmatched.has(at)),
+  )
   dropped = harmless.filter(at => not kept.has(at) and not unmatched.has(at))
   for_review = unmatched.filter(at => not list[at].is_comment())
   skipped = @skipped(list)
@@ -384,7 +398,10 @@ pub fn Machine.outcome(self, list: [Line], narrows: Bool) -> Outcome {
       others = @cover(list, kept, @skipped([list[at]]))
       @heading(list, at) + others.map(other => "    covered by {label(list, other)}\n").join("")
     }))
-    + section("Kept", kept.map(at => @heading(list, at)))
+    + section(
+      "Kept",
+      kept.map(at => @heading(list, at, if pinned.has(at) { ", pinned" } else { "" })),
+    )
     + section(
       "Kept for review, because they match nothing today",
       for_review.map(at => "  {label(list, at)}\n" + note(list[at])),
