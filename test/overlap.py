@@ -13,12 +13,13 @@ def limit_time():
     resource.setrlimit(resource.RLIMIT_CPU, (MAX_SECONDS, MAX_SECONDS))
 
 
-def check(case, patterns, paths, protected, summary):
+def check(case, patterns, paths, protected, summary, pinned=()):
     for name, lines in [("list", patterns), ("listing", paths), ("protected", [protected])]:
         with open(name, "w") as file:
             file.write("\n".join(lines))
 
     command = [os.environ["PROGRAM"], "list", "listing", "protected"]
+    command += [f"--keep={line}" for line in pinned]
     run = subprocess.run(command, stdout=subprocess.PIPE, text=True, preexec_fn=limit_time)
     assert run.returncode >= 0, f"{case}: killed after {MAX_SECONDS} s"
     assert run.stdout.partition("\n")[0].endswith(summary), (case, run.stdout[:200])
@@ -37,3 +38,7 @@ for spelling in ["cache", "*.tmp", "*cache*"]:
     patterns = [spelling] * 12_000 + caches + logs
     check(f"harmless {spelling}", patterns, paths, "/etc", ": 0 set aside, 12,399 dropped.")
     check(f"dangerous {spelling}", patterns, paths, "/srv", ": 12,400 set aside, 0 dropped.")
+
+# Thousands of pinned lines exclude the same paths, and 400 more have a path each.
+spellings = [f"*.tm[p{n}]" for n in range(6_000)]
+check("pinned", spellings * 2 + caches + logs, paths, "/etc", ": 0 set aside, 6,400 dropped.", spellings + logs)
