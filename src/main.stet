@@ -95,9 +95,15 @@ fn read_paths(file: cli.File, separator: Separator) -> List<Entry> {
   }
 }
 
+// Returns the bytes that were typed after each --keep, which needn't be UTF-8.
+fn Options.pinned_texts(self) -> List<List<u8>> {
+  @keep.map(argument => system.raw_name_bytes(argument.text()))
+}
+
 fn find_pinned(patterns: [Pattern], options: Options) -> List<Size> {
-  texts = options.keep.map(text => system.raw_name_bytes(text.text()))
-  pins.find(patterns, texts) catch e {
+  claim if succeeds { pins.are_named(patterns, options.pinned_texts(), result) }
+
+  pins.find(patterns, options.pinned_texts()) catch e {
     fail Failure {
       message: match e {
         :blank(text) => "--keep '{report.printable(text)}': the pattern can't be blank"

@@ -160,6 +160,10 @@ pub fn Plan.new(
   }
 
   excluders = tree.excluders(matches)
+  prove every at in 0..tree.nodes.size {
+    old_list_excludes(tree, matches, at) == not excluders[at].is_empty()
+  }
+
   catchers = tree.excluders(if_mended)
   protection = tree.protection()
   listed = tree.nodes.map(node => node.presence is :listed)
@@ -199,10 +203,6 @@ pub fn Plan.new(
         }
       }
     }
-  }
-
-  prove every at in 0..tree.nodes.size {
-    old_list_excludes(tree, matches, at) == not excluders[at].is_empty()
   }
 
   prove every at in 0..tree.nodes.size {
