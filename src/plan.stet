@@ -428,5 +428,12 @@ fn replacements(
     if file.has(dropped) { own.push(survivors[at]) }
   }
 
+  // Many pinned patterns may share a file, which makes counting them slow. The earliest that has
+  // all the files is what the count would choose.
+  if own.first() is some(first)
+      and first.items.first_where(pattern => own.all(file => file.has(pattern))) is some(sole) {
+    return [sole]
+  }
+
   cover.choose(own, pattern_count)
 }
