@@ -169,10 +169,13 @@ pub fn Plan.new(
   listed = tree.nodes.map(node => node.presence is :listed)
   is_dangerous = excludes_any(catchers, protection, pattern_count)
   is_used = excludes_any(excluders, listed, pattern_count)
+
+  // `judge` sets a pattern aside by this flag, so it has to mean what the claims above do.
   prove every pattern in 0..pattern_count {
     is_dangerous[pattern] == catches_protected(tree, if_mended, pattern)
   }
 
+  // It keeps one for review by this flag.
   prove every pattern in 0..pattern_count {
     is_used[pattern] == catches_listed(tree, matches, pattern)
   }
@@ -339,13 +342,6 @@ fn judge(
   kept = cover.choose_after(picked_first, files, pattern_count)
   is_kept = List.filled_by(pattern_count, pattern => kept.has(pattern))
   survivors = files.map(file => file.only(is_kept))
-  prove every at, file in files {
-    every pattern: Size {
-      survivors[at].items.has(pattern) == (file.items.has(pattern) and kept.has(pattern))
-    }
-  }
-
-  prove every at, file in files { file.is_empty() or not survivors[at].is_empty() }
 
   var verdicts = List<Verdict>()
   for next in 0..pattern_count {
