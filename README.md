@@ -6,7 +6,7 @@ catches something precious. The GNU C library's `fnmatch` does the matching, in 
 Build it with `stet release -o out/prune-exclusions`, which needs a C compiler, and ship the whole
 folder. It runs on Linux with glibc and its C.UTF-8 locale.
 
-    prune-exclusions EXCLUSIONS LISTING PROTECTED [-o FILE] [-0] [--narrow]
+    prune-exclusions EXCLUSIONS LISTING PROTECTED [-o FILE] [-0] [--narrow] [--keep PATTERN]...
 
 It prints a report. With `-o` it also writes the proposed list, which is the old one less some
 lines, plus any new ones from `--narrow`. `-o` can't name an input or the place where the report
@@ -51,6 +51,27 @@ It exits with 0 if all is well, 2 on an error, and 1 if the report needs attenti
 
 All of this is about the files in the listing. Tomorrow, a `.deb` outside /var/cache would be saved,
 and a kept pattern could catch a new file in a protected folder, so run it again now and then.
+
+## Pinning a line
+
+To keep `*.deb` for tomorrow's files, pin it with `--keep`, which may be given several times:
+
+    $ out/prune-exclusions exclusions listing protected --keep '*.deb'
+    The proposed list has 3 of 4 patterns: 1 set aside, 0 dropped.
+    …
+    Kept:
+      line 1: *.deb  (1 path, pinned)
+      line 2: /var/cache  (2 paths)
+    …
+
+- It pins the first line whose text is exactly PATTERN, apart from final blanks on either. Later copies
+  are ordinary lines. A byte-order mark counts as part of the text, though the report doesn't show it.
+- If PATTERN is blank, or no line has that text, it exits with 2, with no report and no list.
+- A pinned line stays, unchanged and in its place. Pinned lines are picked before any other, so a line
+  that they cover is dropped. One that matches nothing is kept for review, as usual.
+- **A pinned line that catches something protected is still set aside,** and the exit code is 1.
+  `--narrow` can replace it.
+- The proposed list doesn't record pins, so give them on every run.
 
 ## Narrowing a dangerous pattern
 
@@ -119,7 +140,8 @@ given absolute paths, from `/` down, in the C.UTF-8 locale. The report doesn't h
 Time grows with patterns × paths, and memory with the paths and how many patterns match each. 500
 patterns and a million paths took under 20 seconds and about 300 MB on four cores. Narrowing four of
 them added about a second with 20,000 branches, and six with a new line for each of 300,000 files.
-With all the paths in one branch, it added 130 MB.
+With all the paths in one branch, it added 130 MB. Pinning 200 of the patterns added nothing. It's
+slower if thousands of kept lines exclude the same paths, and each dropped line needs several of them.
 
 ## What's proved
 
@@ -137,8 +159,10 @@ nothing outside its branch. That comes from how it's spelled, which is only test
 - A pattern is set aside exactly if it catches something protected. Otherwise one that matches
   nothing, or has no effect in tar, stays. A line with no effect counts toward no path's fate.
 - The patterns picked to explain a dropped one are kept, and exclude every listed path that it did.
-- Each kept pattern excludes a listed path that no other kept one does. The list may still not be the
-  shortest possible.
+- The pinned lines are the first with each `--keep` text, and no others. Each stays in the proposed
+  list, unless it catches something protected, or would once it's mended.
+- Each line under "Kept" that isn't pinned excludes a listed path that no other kept one does, pinned
+  or not. The list may still not be the shortest possible.
 - The proposed list is the lines that stay, unchanged and in their old order, and nothing else but,
   with `--narrow`, the new lines where their old ones stood.
 - In a file that's accepted, no path or pattern is lost or made up. fnmatch is asked about each of
@@ -158,10 +182,12 @@ nothing outside its branch. That comes from how it's spelled, which is only test
   effect. That it follows the rules above, and agrees with tar, is only tested.
 - **Which new lines are written.** That the offers follow NOTES.md, and that the picks exclude all that
   offers could, with none to spare, is only tested.
+- **Reading `--keep`.** That its text is the bytes that you typed, which characters are blanks, and the
+  error for a text that names no line, are only tested.
 - **The C code.** That it asks fnmatch what it was given, in the right locale, and returns the answers
   in order, is only tested. fnmatch itself is trusted. Its odd answers are tested with made-up ones.
 - **The report's text.** What it has to name is proved. Turning that into text, with the counts, the
-  order and the "catches" lines, is only tested.
+  order, the "pinned" marks and the "catches" lines, is only tested.
 - **The disk.** Reading a file's bytes, and writing the list's bytes to the `-o` file, are only tested.
   So is that /dev/stdout and /dev/tty stand for the report's place. The checks come just before the
   save, so they can't see a link that's made between the two. Nor can they see past a pipe, as in
@@ -175,12 +201,13 @@ nothing outside its branch. That comes from how it's spelled, which is only test
 
 - Whole runs are compared with a slow model, which gives the exact report, list and exit code. It draws
   each spelling of a path, comments, `-0`, and names that aren't ASCII or UTF-8, but no brackets or
-  backslashes. With `--narrow`, it tries every offer on the whole listing.
+  backslashes. With `--narrow`, it tries every offer on the whole listing. With `--keep`, it pins
+  lines of every kind, in any order and more than once.
 - Real backups by GNU tar are compared, with those names, with brackets and backslashes, and with each
   spelling of a line that has no effect. Each case is also run with `--narrow`, and tar is given each
   new line by itself, and protected files that the listing left out.
 - A run is repeated with the disk failing at each of its calls, and one prunes 500 patterns against
-  200,000 paths. Lists where thousands of patterns overlap are run against a time limit, and so is
-  narrowing to 20,000 branches.
+  200,000 paths. Lists where thousands of patterns overlap are run against a time limit, and so are
+  thousands of pins, and narrowing to 20,000 branches.
 - A file, a pipe and a socket are each given as two or three of the inputs.
 - The report is sent to a file, a pipe, a socket and a terminal, with `-o` as each name for that place.
