@@ -145,54 +145,70 @@ slower if thousands of kept lines exclude the same paths, and each dropped line 
 
 ## What's proved
 
-These hold from the paths and patterns in the three files to the bytes of the proposed list, provided
-that fnmatch always gives the same answer to the same question. src/proposal.stet states the rules.
-What they say of paths that a new line excludes also supposes that it has an effect in tar, and matches
-nothing outside its branch. That comes from how it's spelled, which is only tested.
+These rules hold from the paths and patterns in your three files to the bytes of the proposed list, as
+long as fnmatch always gives the same answer to the same question. src/proposal.stet states most of them.
 
-- No line of the proposed list excludes a protected path, or a listed path in a protected folder,
-  even through a folder above it, or would once it's mended.
-- A new line excludes nothing in a protected folder, even a file that isn't listed yet, and no listed
-  path that its old line didn't.
-- Your own lines that stay exclude a listed path exactly if a harmless pattern excluded it before. The
-  paths picked for "Now saved" are exactly those whose fate changes, with any new lines counted.
-- A pattern is set aside exactly if it catches something protected. Otherwise one that matches
-  nothing, or has no effect in tar, stays. A line with no effect counts toward no path's fate.
-- The patterns picked to explain a dropped one are kept, and exclude every listed path that it did.
-- The pinned lines are the first with each `--keep` text, and no others. Each stays in the proposed
-  list, unless it catches something protected, or would once it's mended.
-- Each line under "Kept" that isn't pinned excludes a listed path that no other kept one does, pinned
-  or not. The list may still not be the shortest possible.
-- The proposed list is the lines that stay, unchanged and in their old order, and nothing else but,
-  with `--narrow`, the new lines where their old ones stood.
-- In a file that's accepted, no path or pattern is lost or made up. fnmatch is asked about each of
-  your patterns and each path or folder that it could match, and each answer is credited to the right
-  pair.
-- Matching fails exactly if an answer from fnmatch is missing, or is neither match nor no match. Then
-  neither the report nor the list is written, and the exit code is 2.
+In each rule, "excludes" means as this program reads a line. **That tar reads it the same way is only
+tested.** A line is *dangerous* if it excludes a protected path or a listed path in a protected folder,
+even through a folder above it, or would once it's mended.
+
+**Your own lines**
+
+- A line is set aside exactly if it's dangerous, so none that stays is dangerous.
+- The lines that stay exclude a listed path exactly if a line that isn't dangerous excluded it before.
+- A line that matches nothing, or has no effect in tar, stays unless it's dangerous. One with no effect
+  counts toward no path's fate.
+- `--keep` pins the first line with each text, and no others. A pinned line stays unless it's dangerous.
+- Each line under "Kept" that isn't pinned excludes a listed path that no other line there does. The
+  list may still not be the shortest possible.
+- The lines picked to explain a dropped one are kept, and exclude every listed path that it did.
+- The paths picked for "Now saved" are exactly the listed paths whose fate changes.
+- The proposed list is the lines that stay, unchanged and in their old order. It has nothing else,
+  except that `--narrow` puts new lines where their old ones stood.
+
+**New lines, from `--narrow`**
+
+These suppose that each new line has an effect in tar, and matches nothing outside its branch. **That is
+only tested.**
+
+- A new line excludes nothing protected, even a file that isn't listed yet.
+- It excludes no listed path that its old line didn't.
+- "Now saved" is still exact, with the new lines counted.
+
+**The run**
+
+- In a file that's accepted, each line is read as one pattern or path, and none is lost or made up.
+  With `-0`, the same goes for each path before a zero byte.
+- Each answer from fnmatch is credited to the right pattern and path, and no pair is passed over.
+- Matching fails exactly if an answer is missing, or is neither match nor no match. Then neither the
+  report nor the list is written, and the exit code is 2.
 - The only file that's saved is the one named by `-o`, and only after the system has said that it
   isn't any of the three inputs, or the same file as /dev/stdout.
 - A run without an error has printed its report and saved any `-o` file but /dev/null. It exits with
   1 exactly in the four cases at the top of this page, and otherwise with 0.
-- The report's way of writing a name never has a line break in it.
+- A name that's been escaped for the report has no newline in it.
 
 ## Where the proofs stop
 
-- **What a line means.** "Excludes" is this program's reading of a line, and so is which lines have no
-  effect. That it follows the rules above, and agrees with tar, is only tested.
-- **Which new lines are written.** That the offers follow NOTES.md, and that the picks exclude all that
-  offers could, with none to spare, is only tested.
+- **Links.** Paths are compared by name, and links aren't followed. If /home/ann is a link to /data/ann,
+  protecting `/home/ann` protects only the link, and the exit code can be 0. Protect `/data/ann`.
+- **What a line means.** Turning a line into questions for fnmatch, and deciding that it has no effect,
+  are only tested. "The inputs" gives the known differences from tar.
+- **Which new lines are written.** That they follow NOTES.md, exclude all that they could, and have
+  none to spare, is only tested.
 - **Reading `--keep`.** That its text is the bytes that you typed, which characters are blanks, and the
   error for a text that names no line, are only tested.
 - **The C code.** That it asks fnmatch what it was given, in the right locale, and returns the answers
   in order, is only tested. fnmatch itself is trusted. Its odd answers are tested with made-up ones.
-- **The report's text.** What it has to name is proved. Turning that into text, with the counts, the
-  order, the "pinned" marks and the "catches" lines, is only tested.
+- **The report's text.** The decisions above are proved, but printing them is only tested. So are the
+  counts, the order, the "pinned" marks, the "catches" lines, which protected paths are named as
+  missing, and that every name is escaped.
 - **The disk.** Reading a file's bytes, and writing the list's bytes to the `-o` file, are only tested.
-  So is that /dev/stdout and /dev/tty stand for the report's place. The checks come just before the
-  save, so they can't see a link that's made between the two. Nor can they see past a pipe, as in
-  `-o new | tee new`. Nothing stops your shell from redirecting the report into an input, and `> new`
-  empties that file before the run is refused.
+  So is that /dev/stdout and /dev/tty stand for the report's place.
+- **What the checks on `-o` can't see.** They miss a link that's made just before the save. They can't
+  see past a pipe, so `-o` can overwrite a file that you `cat` in, or `tee` the report to. Nothing stops
+  your shell from redirecting the report into an input, and in `-o new > new` it empties that file
+  before the run is refused.
 - **The rest.** The greedy order of the picks, and which files are refused, are only tested. So is that
   a run ends without a panic or running out of memory. Indexes and sums that aren't proved to be in
   range are checked at run time.
