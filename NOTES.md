@@ -1,13 +1,5 @@
 # Notes
 
-## Open questions about the spec
-- **May `--keep` pin a line that catches something protected?** The ticket says that a pinned line
-  stays, but rules 1 and 4 win. The line is set aside, reported and narrowed as if it weren't pinned,
-  and the exit code is 1.
-- **Is a byte-order mark part of a line's text for `--keep`?** It's taken to be, as it is in tar, though
-  the report doesn't show it. So `--keep '*.log'` passes over a marked `*.log`, which has no effect, and
-  pins a later one that works. If there's none, that's an error.
-
 ## Rules that must always hold
 1. The proposed list never excludes a protected file, not even by excluding a folder above it.
 2. Every other file keeps its old fate, unless only dangerous patterns excluded it.
@@ -55,6 +47,9 @@
 
 ## Other rules, with `--keep`
 - The argument after `--keep` is its pattern, even if it starts with a dash. It's compared by bytes.
+- A pinned line that catches something protected is set aside and narrowed as if it weren't pinned.
+- A byte-order mark is part of a line's text. So `--keep '*.log'` passes over a marked `*.log`, and pins
+  a later one that works. If there's none, that's an error.
 - If several patterns are blank or name no line, the error names the first, written as in the report.
 - "Covered by" chooses among all the kept lines, with no preference for pinned ones.
 - Only a line under "Kept" is marked as pinned. A pinned comment that matches nothing is neither shown
