@@ -52,6 +52,47 @@ test "input that can't be understood is an error that names its place" {
   expect main() == 2 and Stdout.out == "" and Log.lines == ["prune-exclusions: {message}"]
 }
 
+test "so is a line that's cut off in a range, even a comment, and the first one is named" {
+  (list, options, number): (Str, List<Text>, Int) = each(
+    ("/srv\n*.bak[[:alnum:]]\n*/srv/a.o\n*[0-\n", [], 4),
+    ("*.db\r\n\r\n*[]0-/ \r\n*[a-\r\n", ["--narrow"], 3),
+    ("/var/cache\n# logs[[:digit:]a-\n", [], 2),
+  )
+
+  Fs.files = disk_with(list, "/home/док\n/srv/a.o\n", "/home\n")
+  Env.arguments = inputs + ["-o", "new"] + options
+  expect main() == 2 and Stdout.out == "" and not Fs.files.has("new")
+  expect Log.lines == [
+    "prune-exclusions: list: line {number}: its range is cut off, as it ends with - inside a [ that's never closed",
+  ]
+}
+
+test "other lines with a [ that's never closed, or with a final dash, are accepted" {
+  Fs.files = disk_with(
+    "/usr/bin/[\n*[0-9]-\n*\\[0-\n*[0-9\npasswd-\n",
+    "/usr/bin/[\n/srv/log7-\n/srv/a[0-\n/srv/b[0-9\n/etc/passwd-\n/etc/passwd\n/home/док\n",
+    "/etc/passwd\n/home\n",
+  )
+
+  Env.arguments = inputs
+  expect main() == 0
+  expect Stdout.out.utf8_lossy() == """
+    The proposed list has 4 of 5 patterns: 0 set aside, 1 dropped.
+    It changes the fate of 0 of 7 listed paths.
+
+    Dropped, because kept patterns exclude the same paths:
+      line 3: *\\[0-  (1 path)
+        covered by line 2: *[0-9]-
+
+    Kept:
+      line 1: /usr/bin/[  (1 path)
+      line 2: *[0-9]-  (2 paths)
+      line 4: *[0-9  (1 path)
+      line 5: passwd-  (1 path)
+
+    """
+}
+
 test "a missing file is an error, and not an empty list" {
   file = inputs[each(0..3)]
   Fs.files = disk_with("", "", "")
