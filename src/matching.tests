@@ -68,3 +68,40 @@ test "so is an answer that's missing" {
   Libc.fnmatch.answer_next(each(:ok([1]), :failed(glue.LibraryError { message: "no" }), :malformed))
   expect paths_matched("/a", "/a") fails MatchError
 }
+
+// Returns what a line matches when it follows one that's made of this letter. If fnmatch read past
+// the end of the line, it would find the letter there, and then the end of some brackets.
+fn matches_after(letter: Str, line: Pattern, tree: Tree) -> List<Bool> {
+  before = Pattern(concat(["*", letter.repeat(60), "]*"]))
+  matches([before, line], tree.nodes).map(found => found.has(1))
+}
+
+const bracket_pieces: List<Text> = [
+  "",
+  "[",
+  "]",
+  "!",
+  "-",
+  `\`,
+  `a-\`,
+  "a-",
+  "[:digit:]",
+  "[:z:]",
+  "[=é=]",
+  "[.a.]",
+]
+
+test "what an accepted line matches doesn't depend on the line before it" {
+  tree = tree_of("/д/\n/aд/\n/zд/\n/[д/\n/]д/\n/дд/")
+  start = bracket_pieces[each(0..bracket_pieces.size)]
+  for second in bracket_pieces {
+    for third in bracket_pieces {
+      for end in ["", "-", "]-", "]a-", "-/", "- ", `-\`, "-["] {
+        text = "*[{start}{second}{third}{end}"
+        lines = exclusions.parse(text) catch _ { continue }
+        expect (text, matches_after("д", lines[0], tree))
+          == (text, matches_after("ж", lines[0], tree))
+      }
+    }
+  }
+}
