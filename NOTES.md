@@ -1,5 +1,11 @@
 # Notes
 
+## Open questions about the spec
+- **May a line be refused though its last bracket looks closed?** The ticket refuses a final `-` inside
+  a `[` that's never closed. But fnmatch can misread a range that ends with `\` or `[`, or a class with a
+  `z` in its name, and then `*[a-\\]0-` is as unsteady as `*[0-`. Rule 14 wins, so a line that ends with
+  `-` is also refused if such a reading leaves a bracket open.
+
 ## Rules that must always hold
 1. The proposed list never excludes a protected file, not even by excluding a folder above it.
 2. Every other file keeps its old fate, unless only dangerous patterns excluded it.
@@ -19,6 +25,7 @@
 12. A pinned line is never dropped, however much the other lines cover. It stays in the proposed list,
     unchanged and in its place, unless rule 4 sets it aside.
 13. Each line under "Kept" that isn't pinned excludes a listed path that no other kept line does.
+14. In a list that's accepted, what a line matches never depends on the other lines or their order.
 
 ## Other rules
 - Each greedy pick is the pattern that excludes the most listed paths that are left. A tie goes to

@@ -127,6 +127,10 @@ given absolute paths, from `/` down, in the C.UTF-8 locale. The report doesn't h
   excludes everything, which isn't so for a backup that starts lower down.
 - Blanks at the end of a line are ignored. No line negates another, and one that starts with `#` is a
   comment only as long as it matches nothing.
+- A line that's cut off in a range, such as `*[0-`, is an error, since what it matches in tar changes
+  with the line before it. That's any line, even a comment, that apart from final blanks and slashes
+  ends with `-` inside a `[` that's never closed. A `]` doesn't close it if it's escaped, comes first in
+  the brackets, or ends something like `[:digit:]`. NOTES.md has a few more that fnmatch misreads.
 - A line has no effect in tar if it starts with a byte-order mark, starts with `./` or is just `.`, or
   ends with a slash. (After nothing but stars, `/` or `\/` matches `/` itself.) Such a line excludes
   nothing, so it's kept for review, with the reason. But you may mend it, so it's set aside if it would
@@ -192,6 +196,8 @@ only tested.**
 
 - **Links.** Paths are compared by name, and links aren't followed. If /home/ann is a link to /data/ann,
   protecting `/home/ann` protects only the link, and the exit code can be 0. Protect `/data/ann`.
+- **That fnmatch is steady.** It isn't for a line that's cut off in a range. That all such lines are
+  refused is only tested.
 - **What a line means.** Turning a line into questions for fnmatch, and deciding that it has no effect,
   are only tested. "The inputs" gives the known differences from tar.
 - **Which new lines are written.** That they follow NOTES.md, exclude all that they could, and have
@@ -222,6 +228,7 @@ only tested.**
 - Real backups by GNU tar are compared, with those names, with brackets and backslashes, and with each
   spelling of a line that has no effect. Each case is also run with `--narrow`, and tar is given each
   new line by itself, and protected files that the listing left out.
+- Thousands of lines with broken brackets are each refused, or match the same after different lines.
 - A run is repeated with the disk failing at each of its calls, and one prunes 500 patterns against
   200,000 paths. Lists where thousands of patterns overlap are run against a time limit, and so are
   thousands of pins, and narrowing to 20,000 branches.

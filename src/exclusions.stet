@@ -1,4 +1,5 @@
 // Reads the exclusion list, and says what each line asks of fnmatch. README.md has the rules.
+import ./brackets
 import ./paths
 
 // A line of the list. Blank lines and comments are patterns too, which normally match nothing.
@@ -26,7 +27,14 @@ pub spec fn is_list_of(list: [u8], patterns: [Pattern]) -> Bool {
 // What tar trims from the end of a line. `trim_end` would leave a vertical tab.
 pub const blanks = ascii_set(" \t\r\x0b\x0c")
 
-pub data ZeroByte { line_number: Int }
+const blanks_and_slashes = ascii_set(" \t\r\x0b\x0c/")
+
+pub table Problem | message: Str {
+  zero_byte       | "a pattern can't have a zero byte"
+  cut_off_range   | "its range is cut off, as it ends with - inside a [ that's never closed"
+}
+
+pub data InvalidLine { number: Int, problem: Problem }
 
 pub fn parse(list: [u8]) -> List<Pattern> {
   claim if succeeds { is_list_of(list, result) }
@@ -38,11 +46,20 @@ pub fn parse(list: [u8]) -> List<Pattern> {
   for line in (list.strip_suffix("\n") else list).split('\n') {
     invariant patterns.map(pattern => pattern.line) + _rest.remaining() == lines
 
-    if line.has(0) { fail ZeroByte { line_number: patterns.size + 1 } }
+    if problem_with(line) is some(problem) {
+      fail InvalidLine { number: patterns.size + 1, problem }
+    }
+
     patterns.push(Pattern { line })
   }
 
   patterns
+}
+
+fn problem_with(line: [u8]) -> Problem? {
+  if line.has(0) { return :zero_byte }
+  if brackets.is_cut_off(line.trim_end_chars(blanks_and_slashes)) { return :cut_off_range }
+  none
 }
 
 // Returns a list with just these lines, each as it was written.

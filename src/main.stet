@@ -78,9 +78,7 @@ fn read_patterns(file: cli.File) -> List<Pattern> {
 
   list = read_file(file)
   exclusions.parse(list) catch e {
-    fail Failure {
-      message: "{file.text()}: line {e.line_number}: a pattern can't have a zero byte",
-    }
+    fail Failure { message: "{file.text()}: line {e.number}: {e.problem.message}" }
   }
 }
 

@@ -1,3 +1,4 @@
+import random
 import ./libc { Libc }
 
 fn cuts(line: Str) -> List<Text> {
@@ -74,4 +75,15 @@ test "fnmatch finds a new line in its own branch, and in no other" (
   codes: List<i32> = [0, if own == other { 0 } else { 1 }]
   expect Libc.fnmatch(whole(branch).globs(), [branch, rival]) == :ok(codes)
   expect Libc.fnmatch(inside(branch, "*").globs(), [branch + "/a", rival + "/a"]) == :ok(codes)
+}
+
+test "a line that's accepted offers none that's cut off in a range" (seed: u64) {
+  var rng = random.new(seed)
+  pieces = ["[", "]", "*", "/", `\`, "a-", "[:z:]"]
+  for _ in 0..100 {
+    line = List.filled_by(7, _ => pieces[rng.below(pieces.size)]).join("") + "-"
+    accepted = exclusions.parse(line) catch _ { continue }
+    offered = splits(accepted[0]).map(split => inside("/[a-", split.rest)) + [whole("/[a-")]
+    expect exclusions.parse(exclusions.render(offered)) == offered
+  }
 }
