@@ -303,6 +303,24 @@ test "so does a protected folder that's listed with nothing inside" {
   expect main() == 1 and Fs.files["new"] == "*.db\n".bytes
 }
 
+test "that's how a protected link to a folder shows up, in a listing that gives it a final slash" {
+  listing = "/\0/home/\0/home/ann/\0/data/\0/data/ann/\0/data/ann/books.db\0"
+  Fs.files = disk_with("*.db\n", listing, "/home/ann\n")
+  Env.arguments = inputs + ["-0"]
+  expect main() == 1
+  expect Stdout.out.utf8_lossy() == """
+    The proposed list has 1 of 1 pattern: 0 set aside, 0 dropped.
+    It changes the fate of 0 of 6 listed paths.
+
+    Protected, but listed with nothing inside (check the listing):
+      /home/ann
+
+    Kept:
+      line 1: *.db  (1 path)
+
+    """
+}
+
 test "such folders are named once each, in the listing's order" {
   Fs.files = disk_with(
     "*.db\n",
