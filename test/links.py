@@ -36,3 +36,22 @@ assert is_reported_empty(f"{top}/home/ann")
 
 # README.md says to protect the folder that the link leads to.
 assert f"catches {top}/data/ann/books.db\n" in prune(f"{top}/data/ann").stdout
+
+# However a protected name leads to a folder, it never passes unchecked. Whatever else a link leads
+# to, it's listed as a file, and nothing is listed through it.
+os.mkdir(f"{top}/empty")
+os.mkfifo(f"{top}/pipe")
+targets = [f"{top}/data/ann", "../data/ann/", "ann", "../home/ann/..", ".", "..", "../empty", "/"]
+targets += ["../data/ann/books.db", "../data/ann/books.db/x", "../pipe", "/dev/null", "missing", "loop"]
+os.symlink("loop", f"{top}/home/loop")
+for number, target in enumerate(targets):
+    os.symlink(target, f"{top}/home/link {number}\t*")
+    os.symlink(f"link {number}\t*", f"{top}/home/chain{number}")
+
+paths = [top] + [f"{folder}/{name}" for folder, folders, files in os.walk(top) for name in folders + files]
+expected = {path + "/" if os.path.isdir(path) else path for path in paths}
+listing = make_listing()
+assert sorted(listing) == sorted(expected), sorted(expected ^ set(listing))[:1]
+for number in range(len(targets)):
+    link = f"{top}/home/chain{number}"
+    assert is_reported_empty(link) == os.path.isdir(link), link
