@@ -105,7 +105,10 @@ tomorrow, no line of the proposed list excludes it, and only the original `*.db`
 **The listing** has a path on each line, or with `-0`, each before a zero byte. A path is a folder if
 it ends with a slash or has something listed below it. This lists a tree, with any names:
 
-    find /srv -xdev -type d -printf '%p/\0' -o -print0 > listing
+    find /srv -xdev -xtype d -printf '%p/\0' -o -print0 > listing
+
+It lists a link to a folder with a final slash, and doesn't follow it. If `find` can't tell where a link
+leads, as in a loop of links, it complains and exits with 1, but still lists the link, without a slash.
 
 The listing has to have all that the backup sees, since a file that it leaves out isn't checked, even
 in a protected folder. `-xdev` leaves out other disks, so use it only if the backup does too. Such
@@ -116,6 +119,12 @@ to catch a Mac's `Icon\r`.
 **The protected list** has a path on each line, with no wildcards or comments. A folder protects all
 that's in it. A path that isn't in the listing may be misspelled, so it's checked and also reported.
 In both files, `a/b`, `./a/b` and `/a/b` are the same path, and `..` is refused.
+
+**Links aren't followed.** If /home/ann is a link to /data/ann, protecting `/home/ann` protects only the
+link. With a listing from the command above, it's reported as "listed with nothing inside", and the exit
+code is 1. Protect `/data/ann` in its place, which `realpath /home/ann` prints, and see that the listing
+and the backup both have that folder. **A link to a file, a link inside a protected folder, and any link
+in a listing that's made in another way still go unnoticed,** so protect what those lead to yourself.
 
 **The exclusions** have a pattern on each line, read as GNU `tar --exclude-from` reads them when it's
 given absolute paths, from `/` down, in the C.UTF-8 locale. The report doesn't hold for other tools.
@@ -194,8 +203,8 @@ only tested.**
 
 ## Where the proofs stop
 
-- **Links.** Paths are compared by name, and links aren't followed. If /home/ann is a link to /data/ann,
-  protecting `/home/ann` protects only the link, and the exit code can be 0. Protect `/data/ann`.
+- **Links.** Paths are compared by name. That the `find` command gives a link to a folder its final
+  slash is only tested, and "The inputs" says which links go unnoticed.
 - **That fnmatch is steady.** It isn't for a line that's cut off in a range. That all such lines are
   refused is only tested.
 - **What a line means.** Turning a line into questions for fnmatch, and deciding that it has no effect,
@@ -229,6 +238,7 @@ only tested.**
   spelling of a line that has no effect. Each case is also run with `--narrow`, and tar is given each
   new line by itself, and protected files that the listing left out.
 - Thousands of lines with broken brackets are each refused, or match the same after different lines.
+- The `find` command is taken from this page, and run on a tree with every kind of link.
 - A run is repeated with the disk failing at each of its calls, and one prunes 500 patterns against
   200,000 paths. Lists where thousands of patterns overlap are run against a time limit, and so are
   thousands of pins, and narrowing to 20,000 branches.
