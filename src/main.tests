@@ -35,6 +35,20 @@ test "with -0, a listed name can have a line break" {
   expect main() == 1 and Stdout.out.contains("    catches /a/b\\x0ac.o\n")
 }
 
+test "a name in an old encoding is caught as it is in tar, whatever its folder is called" {
+  (folder, shown_folder): (List<u8>, Str) =
+    each(("cafe", "cafe"), (['c', 'a', 'f', 0xe9], `caf\xe9`))
+  (name, shown_name): (List<u8>, Str) = each(
+    ([0xf5, 0xa1, 0xb0, 0xa1], `\xf5\xa1\xb0\xa1`),
+    ([0xf4, 0x90, 0x80, 0x80], `\xf4\x90\x80\x80`),
+  )
+
+  Fs.files = disk_with("?.db\n", concat(["/home/", folder, "/", name, ".db\n"]), "/home\n")
+  Env.arguments = inputs + ["-o", "new"]
+  expect main() == 1 and Fs.files["new"] == []
+  expect Stdout.out.contains("    catches /home/{shown_folder}/{shown_name}.db\n")
+}
+
 test "input that can't be understood is an error that names its place" {
   (file, contents, message) = each(
     ("list", "a\n\0", "list: line 2: a pattern can't have a zero byte"),
