@@ -15,3 +15,7 @@ test "any other ] does" {
 test "it's also cut off if fnmatch can miss the ] that closes it, or stop at an earlier one" {
   expect is_cut_off(each(`[a-\\]0-`, "[a-[:digit:][]0-", "[[:z:][]0-"))
 }
+
+test "an equivalence class can hold any character that fnmatch reads as one" {
+  expect is_cut_off(concat(["[[=", [0xf5, 0xa1, 0xb0, 0xa1], "=]0-"]))
+}

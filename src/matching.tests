@@ -1,4 +1,5 @@
 import glue
+import random
 import ./helpers { tree_of }
 import ./paths
 import ./tree { Tree }
@@ -44,6 +45,37 @@ test "a name is matched by its characters, even in a folder whose name isn't UTF
   tree = Tree.new(paths.parse(concat(["/a/", [0xff], "/é/café"]), :newline), [])
   found = matches(exclusions.parse("caf?\n*caf[é]\n?/caf?\n/?/caf?\n/caf?\n?caf?"), tree.nodes)
   expect found.last() == [0, 1, 2]
+}
+
+// Asks fnmatch as tar does: about the whole path, and about what follows each of its slashes.
+fn matches_in_tar(pattern: Pattern, path: [u8]) -> Bool {
+  var texts: List<List<u8>> = [path]
+  for at, byte in path {
+    if byte == '/' { texts.push(copy path[at + 1..]) }
+  }
+
+  Libc.fnmatch([pattern.line], texts) is :ok(codes) and codes.has(0)
+}
+
+// Returns bytes that start like a character of UTF-8, with each range's ends among them.
+fn nearly_utf8(edit rng: random.Rng) -> List<u8> {
+  after: List<u8> = ['a', 0x80, 0x83, 0x84, 0x87, 0x88, 0x8f, 0x90, 0x9f, 0xa0, 0xbf, 0xc0]
+  [u8(0xbf + rng.below(0x41))] + List.filled_by(rng.below(7), _ => after[rng.below(after.size)])
+}
+
+test "whatever bytes are in a path, it's matched as in tar" (seed: u64) {
+  var rng = random.new(seed)
+  patterns = exclusions.parse("?\n?/?\n[é]\n[é]/*\n*/[! -~]\n*[!é]/[é]")
+  for _ in 0..20 {
+    names =
+      List.filled_by(3, _ => if rng.below(4) == 0 { copy "é".bytes } else { nearly_utf8(edit rng) })
+    nodes = Tree.new(paths.parse(concat(["/home/", names.join("/")]), :newline), []).nodes
+    for at, found in matches(patterns, nodes) {
+      for each, pattern in patterns {
+        expect found.has(each) == matches_in_tar(pattern, nodes[at].path)
+      }
+    }
+  }
 }
 
 test "answers from several calls stay with their paths" {

@@ -11,6 +11,7 @@ pub table Name | bytes: [u8] {
   accented     | "é"
   hashed       | "#a"
   not_utf8     | [0xff]
+  past_unicode | [0xf5, 0xa1, 0xb0, 0xa1]
   two_lines    | "a\nb"
   here         | "."
 }
@@ -132,7 +133,11 @@ fn way_to(path: [Name]) -> List<Place> { List.filled_by(path.size + 1, n => copy
 
 // How the report writes a name or a pattern.
 fn shown(bytes: [u8]) -> Text {
-  bytes.replace([0xff], `\xff`).replace("\n", `\x0a`).utf8_lossy()
+  bytes
+    .replace(Name.past_unicode.bytes, `\xf5\xa1\xb0\xa1`)
+    .replace([0xff], `\xff`)
+    .replace("\n", `\x0a`)
+    .utf8_lossy()
 }
 
 pub fn shown_path(path: [Name]) -> Text { shown(spelled(path)) }
@@ -165,10 +170,15 @@ fn Machine.is_folder(self, path: [Name]) -> Bool {
     or (@listed + @protected).any(other => other != path and other.starts_with(path))
 }
 
+// To glibc, the name that's past Unicode is one character, so a real one stands in for it.
+fn characters(bytes: [u8]) -> List<Char>? {
+  bytes.replace(Name.past_unicode.bytes, "😀").utf8()?.char_list()
+}
+
 fn Machine.glob_matches(self, glob: [u8], text: [u8]) -> Bool {
   by_bytes = wildcard_match(glob.map(byte => Char(byte)), text.map(byte => Char(byte)))
-  (some(glob_text), some(whole)) = (glob.utf8(), text.utf8()) else return by_bytes
-  wildcard_match(glob_text.char_list(), whole.char_list()) or (by_bytes and @always_tries_bytes)
+  (some(glob_chars), some(chars)) = (characters(glob), characters(text)) else return by_bytes
+  wildcard_match(glob_chars, chars) or (by_bytes and @always_tries_bytes)
 }
 
 fn Machine.matches(self, line: Line, path: [Name]) -> Bool {

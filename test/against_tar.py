@@ -180,6 +180,17 @@ for name in ["cafe/key.o", "café/x.o", "café/\udce9.o"]:
     open(f"{top}/{name}".encode(**BYTES), "w").close()
 check(top, [top + "/caf?/*.o"], [top + "/cafe"])
 
+# Each byte that could start a character, then as many more as one could have. The folders' names are
+# ASCII, Latin-1 and GB2312.
+top = os.path.abspath("encodings")
+for folder in [b"cafe", b"caf\xe9", b"caf\xe9/\xf5\xa1\xb0\xa1", b"\xf5\xa1\xb0\xa1/caf\xe9"]:
+    os.makedirs(top.encode() + b"/" + folder)
+    for first, second, more in itertools.product(b"\xc1\xc2\xe0\xed" + bytes(range(0xF0, 0x100)), b"\x80\x90\xa0", range(5)):
+        open(b"%s/%s/%c%c%s.db" % (top.encode(), folder, first, second, b"\x80" * more), "w").close()
+for line in ["?.db", "??.db", "?/?.db", "[! -~].db", "*/[!é].db"]:
+    check(top, [line], [top + "/cafe"])
+    check(top, [line], [top + "/caf\udce9"])
+
 # Every short line that might match / itself, next to a line that's set aside.
 top = os.path.abspath("plain")
 os.mkdir(top)
