@@ -7,7 +7,8 @@
   `-` is also refused if such a reading leaves a bracket open.
 
 ## Rules that must always hold
-1. The proposed list never excludes a protected file, not even by excluding a folder above it.
+1. The proposed list never excludes a protected file, not even by excluding a folder above it, whatever
+   bytes are in its path.
 2. Every other file keeps its old fate, unless only dangerous patterns excluded it.
 3. The report names every file whose fate in tar changed, and no other, however the lines are spelled,
    and with `--narrow` too. README.md gives the one limit, a name that starts with a byte-order mark.
@@ -37,7 +38,8 @@
   as ending with a slash.
 - Matching is by UTF-8 characters whatever the user's locale. It's by bytes where the pattern, or the
   part of the path that it's tried on, isn't UTF-8. Some versions of glibc also accept a match by bytes
-  anywhere, so that `caf??` matches `café`, as it then does in tar.
+  anywhere, so that `caf??` matches `café`, as it then does in tar. UTF-8 here is glibc's, which goes on
+  past U+10FFFF, so `?` matches `\xf4\x90\x80\x80`. The report still writes such bytes as `\xNN`.
 - A lone backslash at the end of a pattern is a plain character, as in tar. If the pattern has a
   wildcard too, it matches nothing.
 - A line of paths loses a leading byte-order mark and a final carriage return. A path read with `-0`

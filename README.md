@@ -208,7 +208,8 @@ only tested.**
 - **That fnmatch is steady.** It isn't for a line that's cut off in a range. That all such lines are
   refused is only tested.
 - **What a line means.** Turning a line into questions for fnmatch, and deciding that it has no effect,
-  are only tested. "The inputs" gives the known differences from tar.
+  are only tested. So is which bytes fnmatch reads as characters, and so which part of a path has to be
+  asked about by itself. "The inputs" gives the known differences from tar.
 - **Which new lines are written.** That they follow NOTES.md, exclude all that they could, and have
   none to spare, is only tested.
 - **Reading `--keep`.** That its text is the bytes that you typed, which characters are blanks, and the
@@ -237,6 +238,8 @@ only tested.**
 - Real backups by GNU tar are compared, with those names, with brackets and backslashes, and with each
   spelling of a line that has no effect. Each case is also run with `--narrow`, and tar is given each
   new line by itself, and protected files that the listing left out.
+- Names that are nearly UTF-8 are in both of those, and are also put to fnmatch a tail at a time, as tar
+  does it.
 - Thousands of lines with broken brackets are each refused, or match the same after different lines.
 - The `find` command is taken from this page, and run on a tree with every kind of link.
 - A run is repeated with the disk failing at each of its calls, and one prunes 500 patterns against

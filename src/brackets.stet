@@ -1,4 +1,5 @@
 // Finds where a pattern's brackets end. An item is a character, an escape or a class inside them.
+import ./characters
 
 // Returns where the bracket at `opening` is closed. If it never is, it's a plain character.
 pub fn closing(text: [u8], opening: Size) -> Size? {
@@ -65,7 +66,7 @@ fn class_size(text: [u8]) -> Size? {
   ['[', mark, ..] = text else return none
   name_size = match mark {
     ':' => try text[2..].find_where(byte => byte is not 'a'..='z')
-    '=' => text.decode_char(2)?.1 else 1
+    '=' => characters.first_size(text[2..]) else 1
     '.' => try text[2..].find_bytes(".]")
     else => return none
   }

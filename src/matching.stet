@@ -2,6 +2,7 @@
 part proofs/matching
 
 import tasks
+import ./characters { is_text }
 import ./exclusions { Pattern }
 import ./libc { Libc }
 import ./pattern_set { union }
@@ -66,7 +67,7 @@ spec fn Fnmatch.matches_text(self, pattern: Pattern, text: [u8], is_folder: Bool
 pub spec fn Fnmatch.matches(self, pattern: Pattern, path: [u8], is_folder: Bool) -> Bool {
   opaque
   @matches_text(pattern, path, is_folder)
-    or (utf8_tail(path) is some(tail) and @matches_text(pattern, tail, is_folder))
+    or (text_tail(path) is some(tail) and @matches_text(pattern, tail, is_folder))
 }
 
 // Whether `found` has, for each node, just the patterns that match it.
@@ -150,28 +151,28 @@ fn questions_for(patterns: [Pattern]) -> List<Question> {
   questions
 }
 
-spec fn starts_utf8_names(path: [u8], at: Int) -> Bool {
-  1 <= at < path.size and path[at - 1] == '/' and is_utf8(path[at..])
+spec fn starts_text_names(path: [u8], at: Int) -> Bool {
+  1 <= at < path.size and path[at - 1] == '/' and is_text(path[at..])
 }
 
 spec fn is_tail_start(path: [u8], at: Int) -> Bool {
-  not is_utf8(path)
-    and starts_utf8_names(path, at)
-    and every earlier in 1..at { not starts_utf8_names(path, earlier) }
+  not is_text(path)
+    and starts_text_names(path, at)
+    and every earlier in 1..at { not starts_text_names(path, earlier) }
 }
 
-// fnmatch goes by bytes if any part of a path isn't UTF-8, and then caf? doesn't match café. So the
+// fnmatch goes by bytes if any part of a path isn't text, and then caf? doesn't match café. So the
 // names below the last such part are asked about again, by themselves. Returns those, if any.
-fn utf8_tail(path: [u8]) -> [u8]? {
+fn text_tail(path: [u8]) -> [u8]? {
   claim if result is some(tail) {
     is_tail_start(path, path.size - tail.size) and tail == path[path.size - tail.size..]
   } else {
     every at in 1..path.size { not is_tail_start(path, at) }
   }
 
-  if path.utf8() is not none { return none }
+  if is_text(path) { return none }
   for at in 1..path.size {
-    if path[at - 1] == '/' and path[at..].utf8() is not none { return path[at..] }
+    if path[at - 1] == '/' and is_text(path[at..]) { return path[at..] }
   }
 
   none
@@ -196,13 +197,13 @@ fn match_batch(questions: [Question], nodes: [Node]) -> List<List<Size>> {
   for at, node in nodes {
     invariant owners.size == tails.size and every each, owner in owners {
       owner < at
-        and utf8_tail(nodes[owner].path) == tails[each].text
+        and text_tail(nodes[owner].path) == tails[each].text
         and tails[each].is_folder == nodes[owner].is_folder
     }
 
-    invariant every done in 0..at { utf8_tail(nodes[done].path) is none or owners.has(done) }
+    invariant every done in 0..at { text_tail(nodes[done].path) is none or owners.has(done) }
 
-    tail = utf8_tail(node.path) else continue
+    tail = text_tail(node.path) else continue
     tails.push(Subject { text: tail, is_folder: node.is_folder })
     owners.push(at)
   }

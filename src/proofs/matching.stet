@@ -19,7 +19,7 @@ spec fn Fnmatch.finds(
 spec fn Fnmatch.finds_node(self, questions: [Question], pattern: Size, node: Node) -> Bool {
   opaque
   @finds(questions, pattern, node.path, node.is_folder)
-    or (utf8_tail(node.path) is some(tail) and @finds(questions, pattern, tail, node.is_folder))
+    or (text_tail(node.path) is some(tail) and @finds(questions, pattern, tail, node.is_folder))
 }
 
 // Whether the questions are the patterns' globs, each with its own pattern.
