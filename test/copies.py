@@ -1,0 +1,65 @@
+#!/usr/bin/env python3
+"""Checks that more copies of a line cost about as little as lines that match nothing."""
+import math
+import os
+import resource
+import subprocess
+
+
+def write_lines(name, lines):
+    with open(name, "w") as file:
+        file.writelines(line + "\n" for line in lines)
+
+
+def measure(patterns, options, max_seconds):
+    """Returns processor time, which a busy machine doesn't change, and MB. Neither counts fnmatch."""
+    write_lines("list", patterns)
+    with open("report", "w") as report:
+        run = subprocess.Popen(
+            [os.environ["PROGRAM"], "list", "listing", "protected", *options],
+            stdout=report,
+            preexec_fn=lambda: resource.setrlimit(resource.RLIMIT_CPU, (max_seconds, max_seconds)),
+        )
+    _, status, usage = os.wait4(run.pid, 0)
+    assert os.waitstatus_to_exitcode(status) in (0, 1), f"{patterns[-1]!r}: no report in {max_seconds} s"
+    return usage.ru_utime + usage.ru_stime, usage.ru_maxrss // 1024
+
+
+def check(lines, copies, options=()):
+    """Adds the copies to the lines, and returns the report."""
+    seconds, memory = measure(lines + [f"*.bak{n}" for n in range(len(copies))], options, 300)
+    _, memory_with_copies = measure(lines + copies, options, math.ceil(2 * seconds) + 1)
+    assert memory_with_copies < 1.5 * memory, (copies[-1], memory, memory_with_copies)
+    with open("report") as report:
+        return report.read()
+
+
+def list_files(count, path_of):
+    write_lines("listing", (path_of(n) if n < count else "/etc/passwd" for n in range(count + 1)))
+
+
+write_lines("protected", ["/etc/passwd"])
+
+# A job has added one line 730 times.
+list_files(400_000, lambda n: f"/var/cache/p{n % 200}/{n}.tmp")
+assert check(["*.tmp"], ["*.tmp"] * 729) == (
+    "The proposed list has 1 of 730 patterns: 0 set aside, 729 dropped.\n"
+    "It changes the fate of 0 of 400,001 listed paths.\n"
+    "\nDropped, because kept patterns exclude the same paths:\n"
+    + "".join(f"  line {n}: *.tmp  (400,000 paths)\n    covered by line 1: *.tmp\n" for n in range(2, 731))
+    + "\nKept:\n  line 1: *.tmp  (400,000 paths)\n"
+)
+
+# It takes 200 pinned lines to cover each of 100 copies.
+list_files(1_000_000, lambda n: f"/home/u{n % 200}/.cache/{n}")
+caches = [f"/home/u{user}/.cache" for user in range(200)]
+labels = [f"line {at + 1}: {line}" for at, line in enumerate(caches)]
+covers = "".join(f"    covered by {label}\n" for label in labels)
+assert check(caches + [".cache"], [".cache"] * 99, [f"--keep={line}" for line in caches]) == (
+    "The proposed list has 200 of 300 patterns: 0 set aside, 100 dropped.\n"
+    "It changes the fate of 0 of 1,000,001 listed paths.\n"
+    "\nDropped, because kept patterns exclude the same paths:\n"
+    + "".join(f"  line {n}: .cache  (1,000,000 paths)\n{covers}" for n in range(201, 301))
+    + "\nKept:\n"
+    + "".join(f"  {label}  (5,000 paths, pinned)\n" for label in labels)
+)
