@@ -3,7 +3,7 @@ import glue
 import random
 import system { FakeDisk, FakeEnv, FakeLog, FakeStdout }
 import ./libc { Libc }
-import ./model { DrawnLine, DrawnPath, Ending, Line, Machine, Outcome }
+import ./model { DrawnLine, DrawnPath, Ending, Line, Machine, Margin, Outcome }
 
 with Env = FakeEnv.new(),
   Fs, Disk, FileInfo, FileControl = FakeDisk.new(),
@@ -826,6 +826,79 @@ test "pinning a dangerous line changes nothing, so the protected file is still s
   expect main() == 1 and Stdout.out.utf8_lossy() == unpinned and Fs.files["new"] == list.bytes
 }
 
+test "each copy of a line is shown under its own number, with the lines that cover it" {
+  Fs.files = disk_with(
+    ".cache\n/home/u0/.cache\n.cache \n/home/u1/.cache\n.cache\n/home/u0/.cache\n",
+    "/home/u0/.cache/0\n/home/u1/.cache/1\n/home/u0/.cache/2\n/etc/passwd\n",
+    "/etc/passwd\n",
+  )
+
+  Env.arguments = inputs + ["--keep", "/home/u0/.cache", "--keep", "/home/u1/.cache"]
+  expect main() == 0
+  expect Stdout.out.utf8_lossy() == """
+    The proposed list has 2 of 6 patterns: 0 set aside, 4 dropped.
+    It changes the fate of 0 of 4 listed paths.
+
+    Dropped, because kept patterns exclude the same paths:
+      line 1: .cache  (3 paths)
+        covered by line 2: /home/u0/.cache
+        covered by line 4: /home/u1/.cache
+      line 3: .cache  (3 paths)
+        covered by line 2: /home/u0/.cache
+        covered by line 4: /home/u1/.cache
+      line 5: .cache  (3 paths)
+        covered by line 2: /home/u0/.cache
+        covered by line 4: /home/u1/.cache
+      line 6: /home/u0/.cache  (2 paths)
+        covered by line 2: /home/u0/.cache
+
+    Kept:
+      line 2: /home/u0/.cache  (2 paths, pinned)
+      line 4: /home/u1/.cache  (1 path, pinned)
+
+    """
+}
+
+test "each copy of a dangerous line is set aside and named, and the first is narrowed" {
+  Fs.files = disk_with(
+    "*.db\n*.tmp\n*.db\n\u{feff}*.tmp\n*.tmp\n/mnt/old\n/mnt/old\n",
+    "/home/ann/books.db\n/srv/x.db\n/var/cache/1.tmp\n/var/cache/2.tmp\n",
+    "/home/ann\n",
+  )
+
+  Env.arguments = inputs + ["--narrow"]
+  expect main() == 1
+  expect Stdout.out.utf8_lossy() == """
+    The proposed list has 4 of 7 patterns: 2 set aside, 1 dropped.
+    It changes the fate of 1 of 4 listed paths.
+    It also has 1 new line.
+
+    Set aside, because they catch protected paths:
+      line 1: *.db  (2 paths)
+        catches /home/ann/books.db
+        replaced by /srv/*.db  (1 path)
+      line 3: *.db  (2 paths)
+        catches /home/ann/books.db
+
+    Dropped, because kept patterns exclude the same paths:
+      line 5: *.tmp  (2 paths)
+        covered by line 2: *.tmp
+
+    Kept:
+      line 2: *.tmp  (2 paths)
+
+    Kept for review, because they match nothing today:
+      line 4: *.tmp
+        has no effect in tar: it starts with a byte-order mark
+      line 6: /mnt/old
+      line 7: /mnt/old
+
+    Now saved, because only dangerous patterns excluded them:
+      /home/ann/books.db  (protected, was excluded by lines 1, 3)
+
+    """
+}
+
 // Returns the lines under a title of the report, without their first indent.
 fn section_lines(report: Str, title: Str) -> List<Text> {
   section = report.split_text("\n\n").first_where(each => each.starts_with(title)) else return []
@@ -964,5 +1037,19 @@ test "and where pinned lines overlap others, and are named in any order" (
   list = List.filled_by(12, _ => model.broad_line(edit rng))
   listing = List.filled_by(16, _ => model.random_path(edit rng))
   keep = List.filled_by(1 + rng.below(5), _ => list[rng.below(list.size)])
+  compare_with_model(list, listing, :zero, listing[..1], narrows, keep)
+}
+
+test "and where a few lines have many copies, with any blanks or mark" (seed: u64, narrows: Bool) {
+  var rng = random.new(seed)
+  few = List.filled_by(4, _ => model.broad_line(edit rng))
+  list = List.filled_by(12, _ => Line {
+    start: if rng.below(6) == 0 { :byte_order_mark } else { :plain },
+    pattern: few[rng.below(few.size)].pattern,
+    margin: Margin.all[rng.below(Margin.all.size)],
+  })
+
+  listing = List.filled_by(16, _ => model.random_path(edit rng))
+  keep = List.filled_by(rng.below(4), _ => list[rng.below(list.size)])
   compare_with_model(list, listing, :zero, listing[..1], narrows, keep)
 }

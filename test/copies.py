@@ -28,8 +28,10 @@ def measure(patterns, options, max_seconds):
 def check(lines, copies, options=()):
     """Adds the copies to the lines, and returns the report."""
     seconds, memory = measure(lines + [f"*.bak{n}" for n in range(len(copies))], options, 300)
-    _, memory_with_copies = measure(lines + copies, options, math.ceil(2 * seconds) + 1)
-    assert memory_with_copies < 1.5 * memory, (copies[-1], memory, memory_with_copies)
+
+    # The limit only stops a run that's far too slow. It's loose, as fnmatch's process is under it too.
+    cost = measure(lines + copies, options, math.ceil(10 * seconds) + 5)
+    assert cost[0] < 2 * seconds + 1 and cost[1] < 1.5 * memory, (copies[0], cost, (seconds, memory))
     with open("report") as report:
         return report.read()
 
@@ -63,3 +65,19 @@ assert check(caches + [".cache"], [".cache"] * 99, [f"--keep={line}" for line in
     + "\nKept:\n"
     + "".join(f"  {label}  (5,000 paths, pinned)\n" for label in labels)
 )
+
+# The same goes for a line of any kind, however its copies end, and whatever is between them.
+list_files(100_000, lambda n: f"/home/u{n % 200}/.cache/{n}.{'tmp' if n % 3 else 'key'}")
+write_lines("protected", ["/home/u0/.cache/0.key", "/home/u1"])
+caches = caches[2:]
+for lines, line, options in [
+    ([], "/home/u[2-9]*.tmp", []),  # kept
+    (["/home/u[2-9]*"], "/home/u[2-9]*.tmp", ["--keep=/home/u[2-9]*.tmp"]),  # pinned, and covered
+    (caches, "/home/u[2-9]*.tmp", []),  # dropped for many lines
+    (caches, "*.key", []),  # set aside
+    ([], "/home/u[!1]*.key", ["--narrow"]),  # set aside, and replaced
+    (caches, "./*.tmp", []),  # set aside, with no effect
+    ([], "./home/u[2-9]*", []),  # kept for review, with no effect
+]:
+    check(lines + [line], [line + " " * (n % 250) + "\r" * (n % 2) for n in range(1000)], options)
+check(caches + ["*/u[2-9]*.tmp", "*/u[2-9]*.key"], ["*/u[2-9]*.tmp", "*/u[2-9]*.key"] * 500)
