@@ -27,6 +27,8 @@
     unchanged and in its place, unless rule 4 sets it aside.
 13. Each line under "Kept" that isn't pinned excludes a listed path that no other kept line does.
 14. In a list that's accepted, what a line matches never depends on the other lines or their order.
+15. More copies of a line cost about as little time and memory as lines that match nothing. A copy has
+    the text of an earlier line, apart from final blanks, and is reported under its own line number.
 
 ## Other rules
 - Each greedy pick is the pattern that excludes the most listed paths that are left. A tie goes to

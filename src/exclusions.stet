@@ -83,7 +83,12 @@ proof fn one_more_line(list: [u8], line: [u8]) {
   if list.size > 0 { parts_join(list[..list.size - 1], '\n', line) }
 }
 
-pub fn Pattern.text(self) -> [u8] { paths.line_content(@line).trim_end_chars(blanks) }
+// All that tar reads of the line. What the pattern means comes from this alone.
+pub fn Pattern.trimmed(self) -> [u8] { @line.trim_end_chars(blanks) }
+
+pub fn Pattern.text(self) -> [u8] {
+  @trimmed().strip_prefix(paths.byte_order_mark) else @trimmed()
+}
 
 pub fn Pattern.is_blank_or_comment(self) -> Bool { @text().is_empty() or @text().starts_with("#") }
 
@@ -97,7 +102,7 @@ pub table Flaw    | reason: Str {
 }
 
 pub fn Pattern.flaw(self) -> Flaw? {
-  if @line.starts_with(paths.byte_order_mark) { return :byte_order_mark }
+  if @trimmed().starts_with(paths.byte_order_mark) { return :byte_order_mark }
   if starts_with_dot_slash(@text()) { return :dot_slash }
   if @is_for_folders() and not is_just_the_top(@text()) { return :final_slash }
   none
@@ -118,7 +123,7 @@ pub fn Pattern.globs(self) -> List<List<u8>> {
   if @flaw() is not some(:byte_order_mark) { return globs_for(@text()) }
 
   // To tar the mark is part of the pattern, which could then catch a name that has one too.
-  globs_for(@text()) + globs_for(@line.trim_end_chars(blanks))
+  globs_for(@text()) + globs_for(@trimmed())
 }
 
 fn globs_for(text: [u8]) -> List<List<u8>> {

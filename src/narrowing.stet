@@ -159,8 +159,8 @@ fn Picker.picks(self, branch: Branch) -> List<Pick> {
   })
 }
 
-// Returns the lines that exclude a wanted path in the branch. No other line's offer could be
-// picked.
+// Returns the originals that exclude a wanted path in the branch. No other line's offer could be
+// picked, as a copy's would lose the tie.
 fn Picker.origins(self, branch: Branch) -> List<Size> {
   var origins = Set<Size>()
   for at in branch.nodes {

@@ -68,7 +68,7 @@ pub data InvalidPath { number: Int, problem: Problem }
 pub const byte_order_mark: [u8] = "\u{feff}".bytes
 
 // Removes what a Windows editor adds to a line.
-pub fn line_content(line: [u8]) -> [u8] {
+fn line_content(line: [u8]) -> [u8] {
   claim result == content(line)
 
   unmarked = line.strip_prefix(byte_order_mark) else line

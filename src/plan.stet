@@ -1,4 +1,5 @@
 // Decides what becomes of each pattern, given which patterns match which paths.
+import ./copies { Copies }
 import ./cover
 import ./exclusions { Pattern }
 import ./pattern_set { PatternSet }
@@ -25,7 +26,8 @@ pub data Plan {
   verdicts: List<Verdict>,      // one for each pattern
   pinned: List<Size>,           // the patterns that can't be dropped
   now_saved: List<Size>,        // the listed nodes whose fate changes
-  excluders: List<PatternSet>,  // for each node, the old patterns that exclude it
+  copies: Copies,               // each pattern's original
+  excluders: List<PatternSet>,  // for each node, the originals that exclude it
   catchers: List<PatternSet>,   // those, and the ones that would if they were mended
   protection: List<Bool>,       // for each node, whether it's protected
   picks: List<Pick> = [],       // the new lines, by branch
@@ -74,12 +76,17 @@ pub spec fn depends_on(
 }
 
 // The patterns that are named beside a dropped one are kept, and do all of its work.
-pub spec fn explains_drops(tree: Tree, matches: [List<Size>], verdicts: [Verdict]) -> Bool {
-  every pattern, verdict in verdicts {
+pub spec fn explains_drops(
+  tree: Tree,
+  matches: [List<Size>],
+  copies: Copies,
+  verdicts: [Verdict],
+) -> Bool {
+  copies.originals.size == verdicts.size and every pattern, verdict in verdicts {
     if verdict is :dropped(others) {
       (every other in others { verdicts.get(other) is some(:kept) })
         and every at in 0..tree.nodes.size {
-          if is_listed(tree, at) and tree.excludes(matches, pattern, at) {
+          if is_listed(tree, at) and tree.excludes(matches, copies.originals[pattern], at) {
             any other in others { tree.excludes(matches, other, at) }
           }
         }
@@ -102,32 +109,36 @@ pub spec fn has_no_spares(
   }
 }
 
-// `matches` has, for each of the tree's nodes, the patterns that match its own path in tar, and
+// `matches` has, for each of the tree's nodes, the originals that match its own path in tar, and
 // decides the files' fates. `if_mended` also has those that would, and decides what's dangerous.
 pub fn Plan.new(
   tree: Tree,
   matches: [List<Size>],
   if_mended: [List<Size>],
-  pattern_count: Size,
+  copies: Copies,
   pinned: [Size],
 ) -> Plan {
   require every found in matches {
-    every pattern in found { pattern < pattern_count }
+    every pattern in found { copies.is_original(pattern) }
   }
 
-  claim result.verdicts.size == pattern_count
+  require every pattern in pinned { copies.is_original(pattern) }
+  claim result.verdicts.size == copies.originals.size
 
   // No pattern that stays matches a protected path, or any folder above one.
   claim every pattern, verdict in result.verdicts {
-    if verdict.stays() { not catches_protected(tree, if_mended, pattern) }
+    if verdict.stays() {
+      not catches_protected(tree, if_mended, copies.originals[pattern])
+    }
   }
 
   // A listed file is still excluded exactly if a harmless pattern excluded it before.
   claim every at in 0..tree.nodes.size {
     if is_listed(tree, at) {
-      new_list_excludes(tree, matches, result.verdicts, at) == any pattern in 0..pattern_count {
-        tree.excludes(matches, pattern, at) and not catches_protected(tree, if_mended, pattern)
-      }
+      new_list_excludes(tree, matches, result.verdicts, at)
+        == any pattern in 0..copies.originals.size {
+          tree.excludes(matches, pattern, at) and not catches_protected(tree, if_mended, pattern)
+        }
     }
   }
 
@@ -140,18 +151,24 @@ pub fn Plan.new(
   }
 
   claim every pattern, verdict in result.verdicts {
-    (verdict is :dangerous) == catches_protected(tree, if_mended, pattern)
+    (verdict is :dangerous) == catches_protected(tree, if_mended, copies.originals[pattern])
   }
 
   claim every pattern, verdict in result.verdicts {
+    original = copies.originals[pattern]
     (verdict is :unmatched)
-      == not (catches_protected(tree, if_mended, pattern) or catches_listed(tree, matches, pattern))
+      == not (catches_protected(tree, if_mended, original)
+        or catches_listed(tree, matches, original))
   }
 
-  claim explains_drops(tree, matches, result.verdicts)
+  claim every pattern, verdict in result.verdicts {
+    if verdict is :kept { copies.is_original(pattern) }
+  }
+
+  claim explains_drops(tree, matches, copies, result.verdicts)
   claim has_no_spares(tree, matches, result.verdicts, pinned)
   claim every pattern in pinned { result.verdicts.get(pattern) is not some(:dropped(_)) }
-  claim result.pinned == pinned
+  claim result.pinned == pinned and result.copies == copies
   claim result.picks.is_empty()
   claim result.excluders.size == tree.nodes.size and every at in 0..tree.nodes.size {
     every pattern: Size {
@@ -159,6 +176,7 @@ pub fn Plan.new(
     }
   }
 
+  pattern_count = copies.originals.size
   excluders = tree.excluders(matches)
   prove every at in 0..tree.nodes.size {
     old_list_excludes(tree, matches, at) == not excluders[at].is_empty()
@@ -191,7 +209,7 @@ pub fn Plan.new(
     }
   }
 
-  verdicts = judge(files, is_dangerous, is_used, pinned)
+  verdicts = judge(files, is_dangerous, is_used, copies, pinned)
   prove every at in 0..tree.nodes.size {
     if is_listed(tree, at) {
       new_list_excludes(tree, matches, verdicts, at) == not files[at].is_empty()
@@ -201,8 +219,9 @@ pub fn Plan.new(
   prove every pattern, verdict in verdicts {
     if verdict is :dropped(others) {
       every at in 0..tree.nodes.size {
-        if is_listed(tree, at) and tree.excludes(matches, pattern, at) {
-          files[at].items.has(pattern) and any other in others { files[at].items.has(other) }
+        if is_listed(tree, at) and tree.excludes(matches, copies.originals[pattern], at) {
+          files[at].items.has(copies.originals[pattern])
+            and any other in others { files[at].items.has(other) }
         }
       }
     }
@@ -229,7 +248,7 @@ pub fn Plan.new(
     if listed[at] and files[at].is_empty() and not excluders[at].is_empty() { now_saved.push(at) }
   }
 
-  Plan { verdicts, pinned, now_saved, excluders, catchers, protection }
+  Plan { verdicts, pinned, now_saved, copies, excluders, catchers, protection }
 }
 
 // Returns the new lines that replace an old one, in order.
@@ -297,23 +316,35 @@ spec fn is_only_kept(file: PatternSet, verdicts: [Verdict], pattern: Size) -> Bo
   }
 }
 
+// Whether `others` are kept, and exclude every file that `pattern` does.
+spec fn stand_in(others: [Size], pattern: Size, files: [PatternSet], kept: [Size]) -> Bool {
+  (every other in others { kept.has(other) }) and every file in files {
+    if file.items.has(pattern) { cover.is_covered(file, others) }
+  }
+}
+
+// `files` and the two flags are only about originals.
 fn judge(
   files: [PatternSet],
   is_dangerous: [Bool],
   is_used: [Bool],
+  copies: Copies,
   pinned: [Size],
 ) -> List<Verdict> {
-  require is_used.size == is_dangerous.size
+  require is_used.size == is_dangerous.size, copies.originals.size == is_dangerous.size
+  proved require every pattern in pinned { copies.is_original(pattern) }
   proved require every file in files {
     every pattern in file.items.value {
-      pattern < is_used.size and is_used[pattern] and not is_dangerous[pattern]
+      copies.is_original(pattern) and is_used[pattern] and not is_dangerous[pattern]
     }
   }
 
   claim result.size == is_dangerous.size
   claim every pattern, verdict in result {
-    (verdict is :dangerous) == is_dangerous[pattern]
-      and (verdict is :unmatched) == not (is_dangerous[pattern] or is_used[pattern])
+    original = copies.originals[pattern]
+    (verdict is :dangerous) == is_dangerous[original]
+      and (verdict is :unmatched) == not (is_dangerous[original] or is_used[original])
+      and (verdict is not :kept or original == pattern)
   }
 
   claim every file in files {
@@ -330,7 +361,7 @@ fn judge(
   claim every pattern, verdict in result {
     if verdict is :dropped(others) {
       (every other in others { result.get(other) is some(:kept) }) and every file in files {
-        if file.items.has(pattern) { cover.is_covered(file, others) }
+        if file.items.has(copies.originals[pattern]) { cover.is_covered(file, others) }
       }
     }
   }
@@ -343,32 +374,36 @@ fn judge(
   is_kept = List.filled_by(pattern_count, pattern => kept.has(pattern))
   survivors = files.map(file => file.only(is_kept))
 
-  var verdicts = List<Verdict>()
-  for next in 0..pattern_count {
+  var verdicts = List<Verdict>(), explained = Map<Size, List<Size>>()
+  for next, original in copies.originals {
     invariant verdicts.size == next
     invariant every pattern, verdict in verdicts {
-      (verdict is :dangerous) == is_dangerous[pattern]
-        and (verdict is :unmatched) == not (is_dangerous[pattern] or is_used[pattern])
+      first = copies.originals[pattern]
+      (verdict is :dangerous) == is_dangerous[first]
+        and (verdict is :unmatched) == not (is_dangerous[first] or is_used[first])
         and (verdict is :kept) == kept.has(pattern)
     }
 
     invariant every pattern, verdict in verdicts {
-      if verdict is :dropped(others) {
-        (every other in others { kept.has(other) }) and every file in files {
-          if file.items.has(pattern) { cover.is_covered(file, others) }
-        }
-      }
+      if verdict is :dropped(others) { stand_in(others, copies.originals[pattern], files, kept) }
     }
 
+    invariant every pattern, others in explained { stand_in(others, pattern, files, kept) }
+
     verdicts.push(
-      if is_dangerous[next] {
+      if is_dangerous[original] {
         :dangerous
-      } else if not is_used[next] {
+      } else if not is_used[original] {
         :unmatched
       } else if is_kept[next] {
         :kept
       } else {
-        :dropped(replacements(files, survivors, next, pattern_count))
+        :dropped(
+          explained.get_or_insert_by(
+            original,
+            () => replacements(files, survivors, original, pattern_count),
+          )
+        )
       }
     )
   }

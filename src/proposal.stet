@@ -2,6 +2,7 @@
 // of the paths and the lines themselves.
 part proofs/proposal, proofs/picks
 
+import ./copies { Copies }
 import ./exclusions { Pattern, is_list_of }
 import ./matching { Fnmatch }
 import ./narrowing
@@ -266,9 +267,11 @@ fn prune(
   proof same_completeness(tree, listing, protected)
   _ = take listing  // The tree has its own copy of each path, and there may be millions.
 
-  if_mended = matching.matches(patterns, tree.nodes)
+  copies = Copies(patterns)
+  asked = copies.blanked(patterns)
+  if_mended = matching.matches(asked, tree.nodes)
   matches = without_flawed(if_mended, patterns)
-  plan = Plan.new(tree, matches, if_mended, patterns.size, pinned)
+  plan = Plan.new(tree, matches, if_mended, copies, pinned)
   spec lines = laid_out(patterns, plan.verdicts, [])
   prove every fnmatch: Fnmatch {
     if fnmatch.explains(if_mended, patterns, tree.nodes) {
@@ -315,6 +318,7 @@ fn prune(
         tree,
         matches,
         if_mended,
+        copies,
         plan.verdicts,
         lines,
       )

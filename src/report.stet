@@ -13,11 +13,15 @@ pub data Report { patterns: read List<Pattern>, tree: read Tree, plan: read Plan
 pub fn Report.text(self) -> Text {
   counts = @excluded_counts()
   var set_aside = "", dropped = "", kept = "", unmatched = ""
+  var catches = Map<Size, Text>()
   for at, verdict in @plan.verdicts {
+    original = @plan.copies.originals[at]
     mark = if verdict is :kept and @plan.pinned.has(at) { ", pinned" } else { "" }
-    heading = "  {@label(at)}  ({counts[at].with_noun("path")}{mark})\n{@flaw_line(at)}"
+    heading = "  {@label(at)}  ({counts[original].with_noun("path")}{mark})\n{@flaw_line(at)}"
     match verdict {
-      :dangerous => set_aside += heading + @catches(at) + @pick_lines(at)
+      :dangerous => set_aside += heading
+        + catches.get_or_insert_by(original, () => @catches(original))
+        + @pick_lines(at)
       :dropped(others) =>
         dropped += heading + others.map(other => "    covered by {@label(other)}\n").join("")
       :kept => kept += heading
@@ -86,7 +90,7 @@ fn Report.summary(self) -> Text {
     }
 }
 
-// Returns how many listed paths each pattern excludes.
+// Returns how many listed paths each original excludes.
 fn Report.excluded_counts(self) -> List<Int> {
   var counts = List.filled(@patterns.size, 0)
   for at, node in @tree.nodes {
@@ -155,15 +159,24 @@ fn Report.hollow_lines(self) -> Text {
 }
 
 fn Report.now_saved_lines(self) -> Text {
-  var lines = ""
+  groups = @plan.copies.groups()
+  var lines = "", causes = Map<List<Size>, Text>()
   for at in @plan.now_saved {
-    numbers = @plan.excluders[at].items.map(pattern => "{pattern + 1}")
-    noun = if numbers.size == 1 { "line" } else { "lines" }
+    originals = @plan.excluders[at].items.value
+    cause = causes.get_or_insert_by(originals, () => {
+      line_numbers(originals.flat_map(original => groups[original]).sorted())
+    })
+
     mark = if @plan.protection[at] { "protected, " } else { "" }
-    lines += "  {printable(@tree.nodes[at].path)}  ({mark}was excluded by {noun} {numbers.join(", ")})\n"
+    lines += "  {printable(@tree.nodes[at].path)}  ({mark}was excluded by {cause})\n"
   }
 
   lines
+}
+
+fn line_numbers(patterns: [Size]) -> Text {
+  noun = if patterns.size == 1 { "line" } else { "lines" }
+  "{noun} {patterns.map(pattern => "{pattern + 1}").join(", ")}"
 }
 
 // Writes control characters and bytes that aren't UTF-8 as \xNN, so that a file's name can't forge

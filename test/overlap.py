@@ -34,11 +34,14 @@ check("one line, repeated", ["node_modules"] * 730, modules, "/etc", ": 0 set as
 caches = [f"/srv/cache/{n}.tmp" for n in range(400)]
 logs = [f"/var/{n}.log" for n in range(400)]
 paths = caches + logs + ["/etc"]
-for spelling in ["cache", "*.tmp", "*cache*"]:
-    patterns = [spelling] * 12_000 + caches + logs
+# Copies of a line are only matched once, so each is also tried with 12,000 different spellings.
+for spelling in ["cache", "*.tmp", "*cache*", "cach[eN]", "*.tm[pN]", "*cach[eN]*"]:
+    patterns = [spelling.replace("N", str(n)) for n in range(12_000)] + caches + logs
     check(f"harmless {spelling}", patterns, paths, "/etc", ": 0 set aside, 12,399 dropped.")
     check(f"dangerous {spelling}", patterns, paths, "/srv", ": 12,400 set aside, 0 dropped.")
 
 # Thousands of pinned lines exclude the same paths, and 400 more have a path each.
 spellings = [f"*.tm[p{n}]" for n in range(6_000)]
 check("pinned", spellings * 2 + caches + logs, paths, "/etc", ": 0 set aside, 6,400 dropped.", spellings + logs)
+others = [f"*.t[m{n}]p" for n in range(6_000)]
+check("pinned, no copies", spellings + others + caches + logs, paths, "/etc", " 6,400 dropped.", spellings + logs)

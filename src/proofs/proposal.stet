@@ -145,13 +145,14 @@ proof fn same_cover(
   tree: Tree,
   matches: [List<Size>],
   if_mended: [List<Size>],
+  copies: Copies,
   verdicts: [Verdict],
   lines: [Pattern],
 ) {
   require tree.is_of(job.listing, job.protected),
     job.is_mirrored(tree, matches, if_mended),
     are_staying(lines, job.patterns, verdicts),
-    plan.explains_drops(tree, matches, verdicts),
+    plan.explains_drops(tree, matches, copies, verdicts),
     plan.has_no_spares(tree, matches, verdicts, job.pinned),
     job.patterns.size <= 1 << 48
   claim job.explains_drops(lines, verdicts)
