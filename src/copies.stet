@@ -16,7 +16,20 @@ pub fn Copies.new(patterns: [Pattern]) -> Copies {
   claim result.are_of(patterns)
 
   var originals = List<Size>(), firsts = Map<List<u8>, Size>()
-  for at, pattern in patterns { originals.push(firsts.get_or_insert(pattern.trimmed(), at)) }
+  for at, pattern in patterns {
+    invariant originals.size == at and every done, original in originals {
+      original <= done
+        and originals[original] == original
+        and patterns[original].trimmed() == patterns[done].trimmed()
+    }
+
+    invariant every text, first in firsts {
+      first < at and originals[first] == first and patterns[first].trimmed() == text
+    }
+
+    originals.push(firsts.get_or_insert(pattern.trimmed(), at))
+  }
+
   Copies { originals }
 }
 

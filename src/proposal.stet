@@ -270,19 +270,21 @@ fn prune(
   copies = Copies(patterns)
   asked = copies.blanked(patterns)
   if_mended = matching.matches(asked, tree.nodes)
-  matches = without_flawed(if_mended, patterns)
+  matches = without_flawed(if_mended, asked)
   plan = Plan.new(tree, matches, if_mended, copies, pinned)
   spec lines = laid_out(patterns, plan.verdicts, [])
   prove every fnmatch: Fnmatch {
-    if fnmatch.explains(if_mended, patterns, tree.nodes) {
+    if fnmatch.explains(if_mended, asked, tree.nodes) {
       Job { patterns, listing: old listing, protected, pinned, fnmatch }.is_mirrored(
-        tree, matches, if_mended,
+        tree, copies, matches, if_mended,
       )
     }
   } by {
     tree_mirrors_job(
       Job { patterns, listing: old listing, protected, pinned, fnmatch },
       tree,
+      copies,
+      asked,
       matches,
       if_mended,
     )
@@ -290,7 +292,7 @@ fn prune(
 
   prove are_staying(lines, patterns, plan.verdicts) by { own_lines_stay(patterns, plan.verdicts) }
   prove every fnmatch: Fnmatch {
-    if fnmatch.explains(if_mended, patterns, tree.nodes) {
+    if fnmatch.explains(if_mended, asked, tree.nodes) {
       Job { patterns, listing: old listing, protected, pinned, fnmatch }.has_same_fates(
         tree, matches, plan.verdicts, lines,
       )
@@ -301,6 +303,7 @@ fn prune(
       tree,
       matches,
       if_mended,
+      copies,
       plan.verdicts,
       lines,
     )
@@ -308,11 +311,11 @@ fn prune(
 
   prove every fnmatch: Fnmatch {
     job = Job { patterns, listing: old listing, protected, pinned, fnmatch }
-    if fnmatch.explains(if_mended, patterns, tree.nodes) {
+    if fnmatch.explains(if_mended, asked, tree.nodes) {
       job.explains_drops(lines, plan.verdicts) and job.has_no_spares(plan.verdicts)
     }
   } by {
-    if fnmatch.explains(if_mended, patterns, tree.nodes) {
+    if fnmatch.explains(if_mended, asked, tree.nodes) {
       same_cover(
         Job { patterns, listing: old listing, protected, pinned, fnmatch },
         tree,

@@ -10,10 +10,10 @@ spec fn Job.is_planned_by(self, tree: Tree, pruned: Plan) -> Bool {
 }
 
 spec fn Job.has_excluders(self, tree: Tree, pruned: Plan) -> Bool {
-  every at, node in tree.nodes {
+  pruned.copies.originals.size == @patterns.size and every at, node in tree.nodes {
     every pattern: Size {
       narrowing.was_excluded(pruned, at, pattern)
-        == (pattern < @patterns.size and @excludes(@patterns[pattern], node.path))
+        == (pruned.copies.is_original(pattern) and @excludes(@patterns[pattern], node.path))
     }
   }
 }

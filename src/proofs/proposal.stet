@@ -13,50 +13,115 @@ spec fn are_unflawed(matches: [List<Size>], if_mended: [List<Size>], patterns: [
   }
 }
 
-spec fn Job.is_mirrored(self, tree: Tree, matches: [List<Size>], if_mended: [List<Size>]) -> Bool {
-  (every at, node in tree.nodes {
-    every pattern: Size {
-      tree.excludes(matches, pattern, at)
-        == (pattern < @patterns.size and @excludes(@patterns[pattern], node.path))
-    }
-  })
-    and every at: Size {
-      if @patterns.get(at) is some(pattern) {
-        plan.catches_protected(tree, if_mended, at) == @is_dangerous(pattern)
+// Whether the tree has what the originals exclude, and they stand for their copies.
+spec fn Job.is_mirrored(
+  self,
+  tree: Tree,
+  copies: Copies,
+  matches: [List<Size>],
+  if_mended: [List<Size>],
+) -> Bool {
+  copies.originals.size == @patterns.size
+    and (every at, node in tree.nodes {
+      every pattern: Size {
+        tree.excludes(matches, pattern, at)
+          == (copies.is_original(pattern) and @excludes(@patterns[pattern], node.path))
       }
+    })
+    and (every at, node in tree.nodes {
+      every pattern, original in copies.originals {
+        tree.excludes(matches, original, at) == @excludes(@patterns[pattern], node.path)
+      }
+    })
+    and every pattern, original in copies.originals {
+      plan.catches_protected(tree, if_mended, original) == @is_dangerous(@patterns[pattern])
     }
 }
 
-proof fn tree_mirrors_job(job: Job, tree: Tree, matches: [List<Size>], if_mended: [List<Size>]) {
+proof fn tree_mirrors_job(
+  job: Job,
+  tree: Tree,
+  copies: Copies,
+  asked: [Pattern],
+  matches: [List<Size>],
+  if_mended: [List<Size>],
+) {
   require tree.is_of(job.listing, job.protected),
-    job.fnmatch.explains(if_mended, job.patterns, tree.nodes),
-    are_unflawed(matches, if_mended, job.patterns)
-  claim job.is_mirrored(tree, matches, if_mended)
+    copies.are_of(job.patterns),
+    are_blanked(asked, job.patterns, copies),
+    job.fnmatch.explains(if_mended, asked, tree.nodes),
+    are_unflawed(matches, if_mended, asked)
+  claim job.is_mirrored(tree, copies, matches, if_mended)
 
   prove every at, node in tree.nodes {
     every pattern: Size {
       tree.excludes(matches, pattern, at)
-        == (pattern < job.patterns.size and job.excludes(job.patterns[pattern], node.path))
+        == (pattern < asked.size and job.excludes(asked[pattern], node.path))
     }
   } by {
-    same_catch(job, tree, if_mended, pattern, at)
+    same_catch(job, asked, tree, if_mended, pattern, at)
   }
 
-  prove every at: Size {
-    if at < job.patterns.size {
-      plan.catches_protected(tree, if_mended, at) == job.is_dangerous(job.patterns[at])
+  prove every pattern, line in asked {
+    every node in tree.nodes {
+      copies.is_original(pattern) or not job.excludes(line, node.path)
     }
   } by {
-    same_danger(job, tree, if_mended, at)
+    blank_excludes_nothing(job, line, node.path)
+  }
+
+  prove every pattern, original in copies.originals {
+    every node in tree.nodes {
+      job.excludes(job.patterns[pattern], node.path)
+        == job.excludes(job.patterns[original], node.path)
+    }
+  } by {
+    same_meaning(job, job.patterns[pattern], job.patterns[original])
+  }
+
+  prove every pattern, original in copies.originals {
+    plan.catches_protected(tree, if_mended, original) == job.is_dangerous(job.patterns[pattern])
+  } by {
+    same_danger(job, asked, tree, if_mended, original)
+    same_meaning(job, job.patterns[pattern], job.patterns[original])
   }
 }
 
-proof fn same_catch(job: Job, tree: Tree, matches: [List<Size>], pattern: Size, at: Size) {
-  require tree.is_of(job.listing, job.protected),
-    job.fnmatch.explains(matches, job.patterns, tree.nodes)
+// Whether `asked` is the patterns, with a blank line in the place of each copy.
+spec fn are_blanked(asked: [Pattern], patterns: [Pattern], copies: Copies) -> Bool {
+  asked.size == patterns.size and every at, line in asked {
+    if copies.is_original(at) { line == patterns[at] } else { line.line.size == 0 }
+  }
+}
+
+proof fn blank_excludes_nothing(job: Job, pattern: Pattern, path: [u8]) {
+  claim if pattern.line.size == 0 { not job.excludes(pattern, path) }
+}
+
+// Final blanks change nothing about a line.
+proof fn same_meaning(job: Job, one: Pattern, other: Pattern) {
+  require one.trimmed() == other.trimmed()
+  claim every path: List<u8> { job.excludes(one, path) == job.excludes(other, path) }
+  claim job.is_dangerous(one) == job.is_dangerous(other)
+
+  prove one.flaw() == other.flaw()
+  prove one.globs() == other.globs() and one.is_for_folders() == other.is_for_folders()
+  prove every path: List<u8> { job.matches(one, path) == job.matches(other, path) }
+  prove every path: List<u8> { job.catches(one, path) == job.catches(other, path) }
+}
+
+proof fn same_catch(
+  job: Job,
+  asked: [Pattern],
+  tree: Tree,
+  matches: [List<Size>],
+  pattern: Size,
+  at: Size,
+) {
+  require tree.is_of(job.listing, job.protected), job.fnmatch.explains(matches, asked, tree.nodes)
   require at < tree.nodes.size
   claim tree.excludes(matches, pattern, at)
-    == (pattern < job.patterns.size and job.catches(job.patterns[pattern], tree.nodes[at].path))
+    == (pattern < asked.size and job.catches(asked[pattern], tree.nodes[at].path))
 
   lineage_follows_path(tree, at)
 }
@@ -76,19 +141,18 @@ proof fn passes_down(job: Job, pattern: Pattern, folder: [u8], path: [u8]) {
   claim if job.is_protected(folder) { job.is_protected(path) }
 }
 
-proof fn same_danger(job: Job, tree: Tree, matches: [List<Size>], pattern: Size) {
-  require tree.is_of(job.listing, job.protected),
-    job.fnmatch.explains(matches, job.patterns, tree.nodes)
-  require pattern < job.patterns.size
-  claim plan.catches_protected(tree, matches, pattern) == job.is_dangerous(job.patterns[pattern])
+proof fn same_danger(job: Job, asked: [Pattern], tree: Tree, matches: [List<Size>], pattern: Size) {
+  require tree.is_of(job.listing, job.protected), job.fnmatch.explains(matches, asked, tree.nodes)
+  require pattern < asked.size
+  claim plan.catches_protected(tree, matches, pattern) == job.is_dangerous(asked[pattern])
 
-  line = job.patterns[pattern]
+  line = asked[pattern]
   prove every at, node in tree.nodes {
     tree.is_protected(at) == job.is_protected(node.path)
       and tree.excludes(matches, pattern, at) == job.catches(line, node.path)
   } by {
     same_protection(job, tree, at)
-    same_catch(job, tree, matches, pattern, at)
+    same_catch(job, asked, tree, matches, pattern, at)
   }
 
   prove every node in tree.nodes {
@@ -131,12 +195,17 @@ proof fn same_fates(
   tree: Tree,
   matches: [List<Size>],
   if_mended: [List<Size>],
+  copies: Copies,
   verdicts: [Verdict],
   lines: [Pattern],
 ) {
-  require job.is_mirrored(tree, matches, if_mended),
+  require job.is_mirrored(tree, copies, matches, if_mended),
     are_staying(lines, job.patterns, verdicts),
     job.patterns.size <= 1 << 48
+  require every at, original in copies.originals {
+    if verdicts[at].stays() { verdicts[original].stays() }
+  }
+
   claim job.has_same_fates(tree, matches, verdicts, lines)
 }
 
@@ -150,11 +219,15 @@ proof fn same_cover(
   lines: [Pattern],
 ) {
   require tree.is_of(job.listing, job.protected),
-    job.is_mirrored(tree, matches, if_mended),
+    job.is_mirrored(tree, copies, matches, if_mended),
     are_staying(lines, job.patterns, verdicts),
     plan.explains_drops(tree, matches, copies, verdicts),
     plan.has_no_spares(tree, matches, verdicts, job.pinned),
     job.patterns.size <= 1 << 48
+  require every at, verdict in verdicts {
+    if verdict is :kept { copies.is_original(at) }
+  }
+
   claim job.explains_drops(lines, verdicts)
   claim job.has_no_spares(verdicts)
 
