@@ -26,12 +26,16 @@ def measure(patterns, options, max_seconds):
 
 
 def check(lines, copies, options=()):
-    """Adds the copies to the lines, and returns the report."""
+    """Adds the copies to the lines, and leaves their report in its file."""
     seconds, memory = measure(lines + [f"*.bak{n}" for n in range(len(copies))], options, 300)
 
     # The limit only stops a run that's far too slow. It's loose, as fnmatch's process is under it too.
     cost = measure(lines + copies, options, math.ceil(10 * seconds) + 5)
     assert cost[0] < 2 * seconds + 1 and cost[1] < 1.5 * memory, (copies[0], cost, (seconds, memory))
+
+
+def report_on(lines, copies, options=()):
+    check(lines, copies, options)
     with open("report") as report:
         return report.read()
 
@@ -44,7 +48,7 @@ write_lines("protected", ["/etc/passwd"])
 
 # A job has added one line 730 times.
 list_files(400_000, lambda n: f"/var/cache/p{n % 200}/{n}.tmp")
-assert check(["*.tmp"], ["*.tmp"] * 729) == (
+assert report_on(["*.tmp"], ["*.tmp"] * 729) == (
     "The proposed list has 1 of 730 patterns: 0 set aside, 729 dropped.\n"
     "It changes the fate of 0 of 400,001 listed paths.\n"
     "\nDropped, because kept patterns exclude the same paths:\n"
@@ -57,7 +61,7 @@ list_files(1_000_000, lambda n: f"/home/u{n % 200}/.cache/{n}")
 caches = [f"/home/u{user}/.cache" for user in range(200)]
 labels = [f"line {at + 1}: {line}" for at, line in enumerate(caches)]
 covers = "".join(f"    covered by {label}\n" for label in labels)
-assert check(caches + [".cache"], [".cache"] * 99, [f"--keep={line}" for line in caches]) == (
+assert report_on(caches + [".cache"], [".cache"] * 99, [f"--keep={line}" for line in caches]) == (
     "The proposed list has 200 of 300 patterns: 0 set aside, 100 dropped.\n"
     "It changes the fate of 0 of 1,000,001 listed paths.\n"
     "\nDropped, because kept patterns exclude the same paths:\n"
@@ -81,3 +85,14 @@ for lines, line, options in [
 ]:
     check(lines + [line], [line + " " * (n % 250) + "\r" * (n % 2) for n in range(1000)], options)
 check(caches + ["*/u[2-9]*.tmp", "*/u[2-9]*.key"], ["*/u[2-9]*.tmp", "*/u[2-9]*.key"] * 500)
+
+# "Now saved" names each copy beside each path, so this report is 150 MB. It mustn't be held whole.
+list_files(100_000, lambda n: f"/home/u1/{n}.tmp")
+write_lines("protected", ["/home/u1"])
+check(["*.tmp"], ["*.tmp"] * 299)
+cause = f"  (protected, was excluded by lines {', '.join(str(n) for n in range(1, 301))})\n"
+with open("report") as report:
+    assert "Now saved, because only dangerous patterns excluded them:\n" in report
+    for n in range(100_000):
+        assert report.readline() == f"  /home/u1/{n}.tmp{cause}"
+    assert report.read() == ""
