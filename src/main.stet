@@ -161,6 +161,22 @@ fn save_list(out: cli.File, list: [u8], options: Options) {
   }
 }
 
+fn print_report(findings: Report) {
+  claim if succeeds {
+    every at in 0..findings.piece_count() {
+      any Report.piece(whole, position) returned text {
+        whole == findings and position == at and io.write_stdout(text.bytes) returned _
+      }
+    }
+  }
+
+  for at in 0..findings.piece_count() {
+    io.write_stdout(findings.piece(at)) catch e {
+      fail Failure { message: "the report is incomplete: {e}" }
+    }
+  }
+}
+
 // Returns whether the report needs attention.
 fn run(options: Options) -> Bool {
   // Nothing is proposed unless the matching succeeded.
@@ -182,19 +198,18 @@ fn run(options: Options) -> Bool {
     any Proposal.new returned made { list == made.list }
   }
 
-  claim before Report.text(findings) {
+  claim before print_report(findings) {
     any Proposal.new(patterns, _, _, _, _) returned made {
       findings.patterns == patterns and findings.tree == made.tree and findings.plan == made.plan
     }
   }
 
   claim if succeeds {
-    (options.out is none or save_list returned _)
-      and any Report.text returned text { io.write_stdout(text.bytes) returned _ }
+    (options.out is none or save_list returned _) and print_report returned _
   }
 
   claim if succeeds {
-    any Report.text(findings) returned _ { result == findings.needs_attention() }
+    any print_report(findings) returned _ { result == findings.needs_attention() }
   }
 
   // All is well only if no pattern is dangerous, and that was found by checking real files.
@@ -223,10 +238,7 @@ fn run(options: Options) -> Bool {
   if options.out is some(out) { save_list(out, proposal.list, options) }
 
   findings = Report { patterns, tree: proposal.tree, plan: proposal.plan }
-  io.write_stdout(findings.text()) catch e {
-    fail Failure { message: "the report is incomplete: {e}" }
-  }
-
+  print_report(findings)
   findings.needs_attention()
 }
 

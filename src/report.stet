@@ -6,11 +6,28 @@ import ./tree { Tree }
 // How many catches are shown under a dangerous pattern. The list of changed files is never cut.
 const max_catches = 10
 
+// "Now saved" names every copy of a line beside each path, which can come to gigabytes. So the
+// report is made in pieces, each with this many of those paths at most.
+const paths_per_piece = 1000
+
 const nothing_protected = "Nothing is protected, so no pattern was checked for danger.\n"
 
 pub data Report { patterns: read List<Pattern>, tree: read Tree, plan: read Plan }
 
-pub fn Report.text(self) -> Text {
+pub fn Report.piece_count(self) -> Size { 1 + @plan.now_saved.size.ceil_div(paths_per_piece) }
+
+pub fn Report.piece(self, at: Size) -> Text {
+  require at < @piece_count()
+
+  if at == 0 { return @first_piece() }
+  lines =
+    @now_saved_lines(@plan.now_saved[(at - 1) * paths_per_piece..].first_items(paths_per_piece))
+  if at > 1 { return lines }
+  section("Now saved, because only dangerous patterns excluded them", lines)
+}
+
+// Returns all that comes before "Now saved".
+fn Report.first_piece(self) -> Text {
   counts = @excluded_counts()
   var set_aside = "", dropped = "", kept = "", unmatched = ""
   var catches = Map<Size, Text>()
@@ -37,7 +54,6 @@ pub fn Report.text(self) -> Text {
     + section("Dropped, because kept patterns exclude the same paths", dropped)
     + section("Kept", kept)
     + section("Kept for review, because they match nothing today", unmatched)
-    + section("Now saved, because only dangerous patterns excluded them", @now_saved_lines())
 }
 
 // Whether something precious was at risk, or may still be.
@@ -158,10 +174,10 @@ fn Report.hollow_lines(self) -> Text {
   @tree.hollow_folders().map(at => "  {printable(@tree.nodes[at].path)}\n").join("")
 }
 
-fn Report.now_saved_lines(self) -> Text {
+fn Report.now_saved_lines(self, nodes: [Size]) -> Text {
   groups = @plan.copies.groups()
   var lines = "", causes = Map<List<Size>, Text>()
-  for at in @plan.now_saved {
+  for at in nodes {
     originals = @plan.excluders[at].items.value
     cause = causes.get_or_insert_by(originals, () => {
       line_numbers(originals.flat_map(original => groups[original]).sorted())

@@ -3,7 +3,9 @@ import ./helpers { proposal_for }
 
 fn report_on(list: Str, listing: Str, protected: Str = "") -> Text {
   proposal = proposal_for(list, listing, protected)
-  Report { patterns: exclusions.parse(list), tree: proposal.tree, plan: proposal.plan }.text()
+  patterns = exclusions.parse(list)
+  report = Report { patterns, tree: proposal.tree, plan: proposal.plan }
+  List.filled_by(report.piece_count(), at => report.piece(at)).join("")
 }
 
 test "each section says what happened, and why" {
@@ -101,4 +103,11 @@ test "a name can be read back from the report, so no two look alike" (
 ) {
   name = fragments.flat_map(fragment => copy fragment.bytes) + rest
   expect unescaped(printable(name)) == name
+}
+
+test "no path is lost or repeated where one piece ends and the next begins" {
+  paths = List.filled_by(paths_per_piece * each(1, 2) + each(-1, 0, 1), n => "/a/{n}")
+  report = report_on("/a/*", paths.join("\n"), "/a/0")
+  (_, some(saved)) = report.cut_text("excluded them:\n") else panic("paths are now saved")
+  expect saved.lines().map(line => "{line.trim().cut(' ').0}") == paths
 }
