@@ -48,6 +48,7 @@
   doesn't. The report shows a pattern without its mark.
 - An input may be a pipe, but it's an error to give one pipe as two inputs.
 - A zero byte in a line is an error, and so is a `-0` listing that doesn't end with one.
+- Blanks and slashes after a range that's cut off may come in any order, so `*[0- /` is refused too.
 - Blank lines and comments stay in the proposed list, and the report doesn't count them, even after
   a byte-order mark or with a final slash.
 - The report shows ten catches at most under a dangerous pattern. "Now saved" is never cut.

@@ -155,6 +155,12 @@ patterns and a million paths took under 20 seconds and about 300 MB on four core
 them added about a second with 20,000 branches, and six with a new line for each of 300,000 files.
 With all the paths in one branch, it added 130 MB. Pinning 200 of the patterns added nothing. It's
 slower if thousands of kept lines exclude the same paths, and each dropped line needs several of them.
+A dropped line that needs 200 kept ones adds about two seconds for a million paths, and names that
+aren't ASCII take several times as long to match.
+
+Copies of a line, which differ at most in final blanks, are matched and explained just once, so they
+cost next to nothing. Each is still shown under its own number, and "Now saved" names all of them beside
+each path, so hundreds of copies of a dangerous line can make a very long report.
 
 ## What's proved
 
@@ -192,13 +198,14 @@ only tested.**
 
 - In a file that's accepted, each line is read as one pattern or path, and none is lost or made up.
   With `-0`, the same goes for each path before a zero byte.
-- Each answer from fnmatch is credited to the right pattern and path, and no pair is passed over.
+- Each answer from fnmatch is credited to the right pattern and path, and no pair is passed over. A copy
+  of a line goes by the answers for the first, and all of these rules hold for it too.
 - Matching fails exactly if an answer is missing, or is neither match nor no match. Then neither the
   report nor the list is written, and the exit code is 2.
 - The only file that's saved is the one named by `-o`, and only after the system has said that it
   isn't any of the three inputs, or the same file as /dev/stdout.
-- A run without an error has printed its report and saved any `-o` file but /dev/null. It exits with
-  1 exactly in the four cases at the top of this page, and otherwise with 0.
+- A run without an error has printed every piece of its report and saved any `-o` file but /dev/null.
+  It exits with 1 exactly in the four cases at the top of this page, and otherwise with 0.
 - A name that's been escaped for the report has no newline in it.
 
 ## Where the proofs stop
@@ -217,17 +224,18 @@ only tested.**
 - **The C code.** That it asks fnmatch what it was given, in the right locale, and returns the answers
   in order, is only tested. fnmatch itself is trusted. Its odd answers are tested with made-up ones.
 - **The report's text.** The decisions above are proved, but printing them is only tested. So are the
-  counts, the order, the "pinned" marks, the "catches" lines, which protected paths are named as
-  missing, and that every name is escaped.
+  counts, the order, the "pinned" marks, the "catches" lines, the line numbers under "Now saved", which
+  protected paths are named as missing, and that every name is escaped.
 - **The disk.** Reading a file's bytes, and writing the list's bytes to the `-o` file, are only tested.
   So is that /dev/stdout and /dev/tty stand for the report's place.
 - **What the checks on `-o` can't see.** They miss a link that's made just before the save. They can't
   see past a pipe, so `-o` can overwrite a file that you `cat` in, or `tee` the report to. Nothing stops
   your shell from redirecting the report into an input, and in `-o new > new` it empties that file
   before the run is refused.
-- **The rest.** The greedy order of the picks, and which files are refused, are only tested. So is that
-  a run ends without a panic or running out of memory. Indexes and sums that aren't proved to be in
-  range are checked at run time.
+- **The rest.** The greedy order of the picks, what copies cost, and which files are refused, are only
+  tested. So is that a run ends without a panic or running out of memory. It does panic, with exit 101
+  and nothing written, if the process that runs fnmatch is killed. Indexes and sums that aren't proved
+  to be in range are checked at run time.
 
 ## How it's tested
 
@@ -245,5 +253,6 @@ only tested.**
 - A run is repeated with the disk failing at each of its calls, and one prunes 500 patterns against
   200,000 paths. Lists where thousands of patterns overlap are run against a time limit, and so are
   thousands of pins, and narrowing to 20,000 branches.
+- Hundreds of copies of each kind of line are compared, in time and memory, with lines that match nothing.
 - A file, a pipe and a socket are each given as two or three of the inputs.
 - The report is sent to a file, a pipe, a socket and a terminal, with `-o` as each name for that place.
