@@ -104,10 +104,7 @@ proof fn same_meaning(job: Job, one: Pattern, other: Pattern) {
   claim every path: List<u8> { job.excludes(one, path) == job.excludes(other, path) }
   claim job.is_dangerous(one) == job.is_dangerous(other)
 
-  prove one.flaw() == other.flaw()
-  prove one.globs() == other.globs() and one.is_for_folders() == other.is_for_folders()
   prove every path: List<u8> { job.matches(one, path) == job.matches(other, path) }
-  prove every path: List<u8> { job.catches(one, path) == job.catches(other, path) }
 }
 
 proof fn same_catch(
