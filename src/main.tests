@@ -1,8 +1,6 @@
 // These tests run the real main and the real fnmatch, on a disk in memory.
-import glue
 import random
 import system { FakeDisk, FakeEnv, FakeLog, FakeStdout }
-import ./libc { Libc }
 import ./model { DrawnLine, DrawnPath, Ending, Line, Machine, Margin, Outcome }
 
 with Env = FakeEnv.new(),
@@ -10,7 +8,43 @@ with Env = FakeEnv.new(),
   Log = FakeLog.new(),
   Stdout, Console = FakeStdout.new()
 
-const inputs: List<Text> = ["list", "listing", "protected"]
+pub const inputs: List<Text> = ["list", "listing", "protected"]
+
+pub data Run {
+  exit_code: u8,
+  report: Text,
+  errors: List<Text>,
+  proposed: List<u8>?,  // the file named "new", if there's one after the run
+}
+
+// Runs the program on three inputs with these contents.
+pub fn run_program(list: [u8], listing: [u8], protected: [u8], options: [Text] = []) -> Run {
+  var disk = disk_of(list, listing, protected)
+  run_on(edit disk, inputs + options)
+}
+
+pub fn disk_of(list: [u8], listing: [u8], protected: [u8]) -> FakeDisk {
+  var disk = FakeDisk.new()
+  disk.files = disk_with(list, listing, protected)
+  disk
+}
+
+pub fn run_on(edit disk: FakeDisk, arguments: [Text], is_output_lost: Bool = false) -> Run {
+  with Env = FakeEnv.new(),
+      Fs, Disk, FileInfo, FileControl = edit disk,
+      Log = FakeLog.new(),
+      Stdout, Console = FakeStdout.new() {
+    Env.arguments = arguments
+    Stdout.lost = is_output_lost
+    exit_code = main()
+    Run {
+      exit_code,
+      report: Stdout.out.utf8_lossy(),
+      errors: Log.lines,
+      proposed: Fs.files.get("new"),
+    }
+  }
+}
 
 fn disk_with(list: [u8], listing: [u8], protected: [u8]) -> Map<Text, List<u8>> {
   Map.of_pairs([("list", copy list), ("listing", copy listing), ("protected", copy protected)])
@@ -47,156 +81,6 @@ test "a name in an old encoding is caught as it is in tar, whatever its folder i
   Env.arguments = inputs + ["-o", "new"]
   expect main() == 1 and Fs.files["new"] == []
   expect Stdout.out.contains("    catches /home/{shown_folder}/{shown_name}.db\n")
-}
-
-test "input that can't be understood is an error that names its place" {
-  (file, contents, message) = each(
-    ("list", "a\n\0", "list: line 2: a pattern can't have a zero byte"),
-    ("protected", "../a", "protected: line 1: a path can't have \"..\" in it"),
-    (
-      "listing",
-      "/a\0",
-      "listing: line 1: a path can't have a zero byte (for a listing from find -print0, pass -0)",
-    ),
-  )
-
-  Fs.files = disk_with("", "", "")
-  Fs.files[file] = copy contents.bytes
-  Env.arguments = inputs
-  expect main() == 2 and Stdout.out == "" and Log.lines == ["prune-exclusions: {message}"]
-}
-
-test "so is a line that's cut off in a range, even a comment, and the first one is named" {
-  (list, options, number): (Str, List<Text>, Int) = each(
-    ("/srv\n*.bak[[:alnum:]]\n*/srv/a.o\n*[0-\n", [], 4),
-    ("*.db\r\n\r\n*[]0-/ \r\n*[a-\r\n", ["--narrow"], 3),
-    ("/var/cache\n# logs[[:digit:]a-\n", [], 2),
-  )
-
-  Fs.files = disk_with(list, "/home/док\n/srv/a.o\n", "/home\n")
-  Env.arguments = inputs + ["-o", "new"] + options
-  expect main() == 2 and Stdout.out == "" and not Fs.files.has("new")
-  expect Log.lines == [
-    "prune-exclusions: list: line {number}: its range is cut off, as it ends with - inside a [ that's never closed",
-  ]
-}
-
-test "other lines with a [ that's never closed, or with a final dash, are accepted" {
-  Fs.files = disk_with(
-    "/usr/bin/[\n*[0-9]-\n*\\[0-\n*[0-9\npasswd-\n",
-    "/usr/bin/[\n/srv/log7-\n/srv/a[0-\n/srv/b[0-9\n/etc/passwd-\n/etc/passwd\n/home/док\n",
-    "/etc/passwd\n/home\n",
-  )
-
-  Env.arguments = inputs
-  expect main() == 0
-  expect Stdout.out.utf8_lossy() == """
-    The proposed list has 4 of 5 patterns: 0 set aside, 1 dropped.
-    It changes the fate of 0 of 7 listed paths.
-
-    Dropped, because kept patterns exclude the same paths:
-      line 3: *\\[0-  (1 path)
-        covered by line 2: *[0-9]-
-
-    Kept:
-      line 1: /usr/bin/[  (1 path)
-      line 2: *[0-9]-  (2 paths)
-      line 4: *[0-9  (1 path)
-      line 5: passwd-  (1 path)
-
-    """
-}
-
-test "a missing file is an error, and not an empty list" {
-  file = inputs[each(0..3)]
-  Fs.files = disk_with("", "", "")
-  Fs.files.swap_remove(file)
-  Env.arguments = inputs
-  expect main() == 2 and Stdout.out == ""
-  expect Log.lines == ["prune-exclusions: {file}: no such file or folder"]
-}
-
-test "an odd answer from fnmatch is an error, with no report and no list" {
-  Fs.files = disk_with("/a\n", "/a\n", "")
-  Env.arguments = inputs + ["-o", "new"]
-  Libc.fnmatch.answer_next(:ok([1, -1]))
-  expect main() == 2 and Stdout.out == "" and not Fs.files.has("new")
-  expect Log.lines == [
-    "prune-exclusions: fnmatch returned -1, which is neither match nor no match, for the pattern on line 1 and the path /a",
-  ]
-}
-
-test "so is no answer, and the list from an earlier run is left as it was" {
-  (answer, message): (Libc.fnmatch, Str) = each(
-    (:ok([0]), "fnmatch didn't give one answer for each question"),
-    (:failed(glue.LibraryError { message: "no locale" }), "couldn't ask fnmatch: no locale"),
-    (:malformed, "the call to fnmatch was interrupted"),
-  )
-
-  Fs.files = disk_with("/a\n", "/a\n", "")
-  Fs.files["new"] = "earlier\n"
-  Env.arguments = inputs + ["-o", "new"]
-  Libc.fnmatch.answer_next(answer)
-  expect main() == 2 and Stdout.out == "" and Fs.files["new"] == "earlier\n".bytes
-  expect Log.lines == ["prune-exclusions: {message}"]
-}
-
-test "the proposed list is the old one, less the lines that were dropped or set aside" {
-  Fs.files = disk_with("# Junk\r\n/tmp/*\n/tmp \r\n\n*.db\n/mnt", "/tmp/\n/tmp/a\n/b.db\n", "/b.db")
-  Env.arguments = inputs + ["--out", "new"]
-  expect main() == 1 and Fs.files["new"] == "# Junk\r\n/tmp \r\n\n/mnt\n".bytes
-}
-
-test "an input is never overwritten" {
-  Fs.files = disk_with("/a\n/a\n", "/a\n/b\n", "/b\n")
-  Env.arguments = inputs + ["-o", inputs[each(0..3)]]
-  expect main() == 2 and Stdout.out == "" and Log.lines[0].contains("is one of the inputs")
-  expect Fs.files == disk_with("/a\n/a\n", "/a\n/b\n", "/b\n")
-}
-
-test "nor is the report's place, and the message says so even if it's an input too" {
-  Fs.files = disk_with("*.o\n", "/a.o\n/b.c\n", "/b.c\n")
-  Fs.files["/dev/stdout"] = []
-  before = Fs.files
-  Env.arguments = [each("list", "/dev/stdout"), "listing", "protected", "-o", "/dev/stdout"]
-  expect main() == 2 and Stdout.out == "" and Fs.files == before
-  expect Log.lines[0].contains("is where the report goes")
-}
-
-test "a full disk is an error, with no report and no part of a list" {
-  Fs.files = disk_with("/a\n/b\n", "/a\n", "")
-  Fs.files["new"] = "earlier\n"
-  Fs.free_bytes = each(0, 3)
-  before = Fs.files
-  Env.arguments = inputs + ["-o", "new"]
-  expect main() == 2 and Stdout.out == "" and Fs.files == before
-}
-
-test "whichever call the disk fails, the inputs are unchanged, and the list is old or right" {
-  Fs.files = disk_with("/a\n/b\n", "/a\n/b\n", "/b\n")
-  Fs.files["new"] = "earlier\n"
-  failing = each(0..=60)
-  Fs.failing_calls = [failing]
-  Env.arguments = inputs + ["-o", "new"]
-  exit_code = main()
-  expect failing < 60 or not Fs.failing_calls.is_empty()  // Or else some calls aren't tried.
-  for name, contents in disk_with("/a\n/b\n", "/a\n/b\n", "/b\n") {
-    expect Fs.files[name] == contents
-  }
-
-  if exit_code == 2 {
-    expect Stdout.out == "" and Log.lines.size == 1
-    expect Fs.files["new"].utf8() is some("earlier\n" | "/a\n")
-  } else {
-    expect exit_code == 1 and Fs.files["new"] == "/a\n".bytes
-  }
-}
-
-test "a report that can't be printed is an error" {
-  Fs.files = disk_with("/a\n", "/a\n", "")
-  Env.arguments = inputs
-  Stdout.lost = true
-  expect main() == 2 and Log.lines[0].starts_with("prune-exclusions: the report is incomplete")
 }
 
 test "a line that works in tar isn't dropped for one that doesn't" {
