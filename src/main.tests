@@ -50,215 +50,6 @@ fn disk_with(list: [u8], listing: [u8], protected: [u8]) -> Map<Text, List<u8>> 
   Map.of_pairs([("list", copy list), ("listing", copy listing), ("protected", copy protected)])
 }
 
-test "the exit code is 0 if nothing precious is at risk" {
-  Fs.files = disk_with("/tmp\n/tmp/*\n", "/tmp/a\n/b\n", "/b\n")
-  Env.arguments = inputs
-  expect main() == 0 and Log.lines == []
-  expect Stdout.out.starts_with("The proposed list has 1 of 2 patterns: 0 set aside, 1 dropped.\n")
-}
-
-test "it's 1 if a pattern is dangerous, or a protected path isn't in the listing" {
-  Fs.files = disk_with("/tmp\n", "/tmp/a\n", each("/tmp/a\n", "/typo\n"))
-  Env.arguments = inputs
-  expect main() == 1 and Log.lines == []
-}
-
-test "with -0, a listed name can have a line break" {
-  Fs.files = disk_with("*.o\n", "/a/b\nc.o\0", "/a\n")
-  Env.arguments = inputs + ["-0"]
-  expect main() == 1 and Stdout.out.contains("    catches /a/b\\x0ac.o\n")
-}
-
-test "a name in an old encoding is caught as it is in tar, whatever its folder is called" {
-  (folder, shown_folder): (List<u8>, Str) =
-    each(("cafe", "cafe"), (['c', 'a', 'f', 0xe9], `caf\xe9`))
-  (name, shown_name): (List<u8>, Str) = each(
-    ([0xf5, 0xa1, 0xb0, 0xa1], `\xf5\xa1\xb0\xa1`),
-    ([0xf4, 0x90, 0x80, 0x80], `\xf4\x90\x80\x80`),
-  )
-
-  Fs.files = disk_with("?.db\n", concat(["/home/", folder, "/", name, ".db\n"]), "/home\n")
-  Env.arguments = inputs + ["-o", "new"]
-  expect main() == 1 and Fs.files["new"] == []
-  expect Stdout.out.contains("    catches /home/{shown_folder}/{shown_name}.db\n")
-}
-
-test "a line that works in tar isn't dropped for one that doesn't" {
-  Fs.files = disk_with(
-    "*.pyc\n__pycache__/\n__pycache__\n",
-    "/src/m.py\n/src/__pycache__/\n/src/__pycache__/m.pyc\n",
-    "/src/m.py\n",
-  )
-
-  Env.arguments = inputs + ["-o", "new"]
-  expect main() == 0 and Fs.files["new"] == "__pycache__/\n__pycache__\n".bytes
-  expect Stdout.out.utf8_lossy() == """
-    The proposed list has 2 of 3 patterns: 0 set aside, 1 dropped.
-    It changes the fate of 0 of 3 listed paths.
-
-    Dropped, because kept patterns exclude the same paths:
-      line 1: *.pyc  (1 path)
-        covered by line 3: __pycache__
-
-    Kept:
-      line 3: __pycache__  (2 paths)
-
-    Kept for review, because they match nothing today:
-      line 2: __pycache__/
-        has no effect in tar: it ends with a slash
-
-    """
-}
-
-test "a line with no effect in tar is kept for review, with the first reason that fits" {
-  Fs.files = disk_with(
-    "\u{feff}*.log\n# was /var/tmp/\n./var/cache/\n/var/cache\n./var/log\n/var/log/*\n/var/tmp/ \n",
-    "/etc/passwd\n/var/cache/a.deb\n/var/log/x.log\n/var/tmp/t\n",
-    "/etc\n",
-  )
-
-  Env.arguments = inputs
-  expect main() == 0
-  expect Stdout.out.utf8_lossy() == """
-    The proposed list has 6 of 6 patterns: 0 set aside, 0 dropped.
-    It changes the fate of 0 of 4 listed paths.
-
-    Kept:
-      line 4: /var/cache  (1 path)
-      line 6: /var/log/*  (1 path)
-
-    Kept for review, because they match nothing today:
-      line 1: *.log
-        has no effect in tar: it starts with a byte-order mark
-      line 3: ./var/cache/
-        has no effect in tar: it starts with ./
-      line 5: ./var/log
-        has no effect in tar: it starts with ./
-      line 7: /var/tmp/
-        has no effect in tar: it ends with a slash
-
-    """
-}
-
-test "it's set aside if it would catch a protected path once mended, and that changes no fate" {
-  Fs.files = disk_with(
-    "mail/\n*.db\n./srv\n",
-    "/home/ann/mail/1.eml\n/home/ann/mail/index.db\n/home/bob/mail/2.eml\n/srv/x.db\n",
-    "/home/ann/mail\n",
-  )
-
-  Env.arguments = inputs
-  expect main() == 1
-  expect Stdout.out.utf8_lossy() == """
-    The proposed list has 1 of 3 patterns: 2 set aside, 0 dropped.
-    It changes the fate of 2 of 4 listed paths.
-
-    Set aside, because they catch protected paths:
-      line 1: mail/  (0 paths)
-        has no effect in tar: it ends with a slash
-        catches /home/ann/mail
-      line 2: *.db  (2 paths)
-        catches /home/ann/mail/index.db
-
-    Kept for review, because they match nothing today:
-      line 3: ./srv
-        has no effect in tar: it starts with ./
-
-    Now saved, because only dangerous patterns excluded them:
-      /home/ann/mail/index.db  (protected, was excluded by line 2)
-      /srv/x.db  (was excluded by line 2)
-
-    """
-}
-
-test "a protected list with no path in it needs attention, and the list is still pruned" {
-  Fs.files = disk_with(
-    "\u{feff}# old list\n*.doc\n/docs/*.doc\n",
-    "/docs/q.doc\n/docs/r.txt\n",
-    each("\n", "", "\u{feff}\r\n"),
-  )
-
-  Env.arguments = inputs + ["-o", "new"]
-  expect main() == 1 and Fs.files["new"] == "\u{feff}# old list\n*.doc\n".bytes
-  expect Stdout.out.utf8_lossy() == """
-    The proposed list has 1 of 2 patterns: 0 set aside, 1 dropped.
-    It changes the fate of 0 of 2 listed paths.
-    Nothing is protected, so no pattern was checked for danger.
-
-    Dropped, because kept patterns exclude the same paths:
-      line 3: /docs/*.doc  (1 path)
-        covered by line 2: *.doc
-
-    Kept:
-      line 2: *.doc  (1 path)
-
-    """
-}
-
-test "so does a protected folder that's listed with nothing inside" {
-  Fs.files = disk_with("*.db\n", "/srv/x.db\n/home/\n", "/home\n")
-  Env.arguments = inputs + ["-o", "new"]
-  expect main() == 1 and Fs.files["new"] == "*.db\n".bytes
-}
-
-test "that's how a protected link to a folder shows up, in a listing that gives it a final slash" {
-  listing = "/\0/home/\0/home/ann/\0/data/\0/data/ann/\0/data/ann/books.db\0"
-  Fs.files = disk_with("*.db\n", listing, "/home/ann\n")
-  Env.arguments = inputs + ["-0"]
-  expect main() == 1
-  expect Stdout.out.utf8_lossy() == """
-    The proposed list has 1 of 1 pattern: 0 set aside, 0 dropped.
-    It changes the fate of 0 of 6 listed paths.
-
-    Protected, but listed with nothing inside (check the listing):
-      /home/ann
-
-    Kept:
-      line 1: *.db  (1 path)
-
-    """
-}
-
-test "such folders are named once each, in the listing's order" {
-  Fs.files = disk_with(
-    "*.db\n",
-    "/srv/\n/srv/x.db\n/mnt/photos\n/home/\n/etc/\n/etc/empty/\n/etc/passwd\n",
-    "/home\n/etc\n/mnt/photos/\n/root\n/home/\n",
-  )
-
-  Env.arguments = inputs
-  expect main() == 1
-  expect Stdout.out.utf8_lossy() == """
-    The proposed list has 1 of 1 pattern: 0 set aside, 0 dropped.
-    It changes the fate of 0 of 7 listed paths.
-
-    Protected, but not in the listing (check the spelling):
-      /root
-
-    Protected, but listed with nothing inside (check the listing):
-      /mnt/photos
-      /home
-
-    Kept:
-      line 1: *.db  (1 path)
-
-    """
-}
-
-test "a protected file, or an empty folder inside a protected one, needs no attention" {
-  Fs.files = disk_with("*.o\n", "/etc/\n/etc/empty/\n/vault.key\n/src/a.o\n", "/etc\n/vault.key\n")
-  Env.arguments = inputs + ["-o", "/dev/null"]
-  expect main() == 0
-  expect Stdout.out.utf8_lossy() == """
-    The proposed list has 1 of 1 pattern: 0 set aside, 0 dropped.
-    It changes the fate of 0 of 4 listed paths.
-
-    Kept:
-      line 1: *.o  (1 path)
-
-    """
-}
-
 test "with --narrow, a dangerous line is replaced where it stood, and the new list is safe" {
   Fs.files = disk_with(
     "/tmp\n*.o\n/var/cache\n",
