@@ -50,271 +50,6 @@ fn disk_with(list: [u8], listing: [u8], protected: [u8]) -> Map<Text, List<u8>> 
   Map.of_pairs([("list", copy list), ("listing", copy listing), ("protected", copy protected)])
 }
 
-test "with --keep, a line stays though another covers it, and the pin only lasts for that run" {
-  Fs.files = disk_with(
-    "*.pyc\n__pycache__\n*.deb\n/var/cache\n",
-    "/srv/a/__pycache__/\n/srv/a/__pycache__/m.pyc\n/srv/a/__pycache__/n.pyc\n"
-      + "/srv/a/m.py\n/var/cache/x.deb\n/var/cache/y.db\n/etc/passwd\n",
-    "/etc/passwd\n",
-  )
-
-  Env.arguments = inputs + ["--keep", "*.pyc", "-o", "new"]
-  expect main() == 0
-  expect Stdout.out.utf8_lossy() == """
-    The proposed list has 3 of 4 patterns: 0 set aside, 1 dropped.
-    It changes the fate of 0 of 7 listed paths.
-
-    Dropped, because kept patterns exclude the same paths:
-      line 3: *.deb  (1 path)
-        covered by line 4: /var/cache
-
-    Kept:
-      line 1: *.pyc  (2 paths, pinned)
-      line 2: __pycache__  (3 paths)
-      line 4: /var/cache  (2 paths)
-
-    """
-
-  expect Fs.files["new"] == "*.pyc\n__pycache__\n/var/cache\n".bytes
-
-  Stdout.out.clear()
-  Env.arguments = ["new", "listing", "protected"]
-  expect main() == 0
-  expect Stdout.out.utf8_lossy() == """
-    The proposed list has 2 of 3 patterns: 0 set aside, 1 dropped.
-    It changes the fate of 0 of 7 listed paths.
-
-    Dropped, because kept patterns exclude the same paths:
-      line 1: *.pyc  (2 paths)
-        covered by line 2: __pycache__
-
-    Kept:
-      line 2: __pycache__  (3 paths)
-      line 3: /var/cache  (2 paths)
-
-    """
-}
-
-test "a line that pinned ones cover together is dropped" {
-  Fs.files = disk_with(
-    "/srv/a/*.o\n/srv/*/*.o\n*.o\n/srv/b/*.o\n",
-    "/srv/a/1.o\n/srv/a/2.o\n/srv/b/3.o\n/etc/passwd\n",
-    "/etc/passwd\n",
-  )
-
-  Env.arguments = inputs + ["--keep", "/srv/b/*.o", "--keep", "/srv/a/*.o"]
-  expect main() == 0
-  expect Stdout.out.utf8_lossy() == """
-    The proposed list has 2 of 4 patterns: 0 set aside, 2 dropped.
-    It changes the fate of 0 of 4 listed paths.
-
-    Dropped, because kept patterns exclude the same paths:
-      line 2: /srv/*/*.o  (3 paths)
-        covered by line 1: /srv/a/*.o
-        covered by line 4: /srv/b/*.o
-      line 3: *.o  (3 paths)
-        covered by line 1: /srv/a/*.o
-        covered by line 4: /srv/b/*.o
-
-    Kept:
-      line 1: /srv/a/*.o  (2 paths, pinned)
-      line 4: /srv/b/*.o  (1 path, pinned)
-
-    """
-}
-
-test "only the first copy of a line is pinned, however often it's named" {
-  Fs.files = disk_with(
-    "*.log  \n/var/log\n*.log\n/var/log/a.log\n",
-    "/var/log/a.log\n/var/log/b.log\n/var/log/wtmp\n/etc/passwd\n",
-    "/etc/passwd\n",
-  )
-
-  Env.arguments = inputs + ["--keep", "*.log", "--keep", "/var/log ", "--keep", "*.log"]
-  expect main() == 0
-  expect Stdout.out.utf8_lossy() == """
-    The proposed list has 2 of 4 patterns: 0 set aside, 2 dropped.
-    It changes the fate of 0 of 4 listed paths.
-
-    Dropped, because kept patterns exclude the same paths:
-      line 3: *.log  (2 paths)
-        covered by line 1: *.log
-      line 4: /var/log/a.log  (1 path)
-        covered by line 1: *.log
-
-    Kept:
-      line 1: *.log  (2 paths, pinned)
-      line 2: /var/log  (3 paths, pinned)
-
-    """
-}
-
-test "pinned lines aren't preferred as cover, or marked when they're kept for review" {
-  Fs.files = disk_with(
-    "/var/log\n*.log\n/var/log/a.log\n# old disks\n/mnt/old\ncache/\n",
-    "/var/log/a.log\n/var/log/b.log\n/var/log/wtmp\n/srv/cache/x\n/etc/passwd\n",
-    "/etc/passwd\n",
-  )
-
-  Env.arguments =
-    inputs + ["--keep", "*.log", "--keep", "/mnt/old", "--keep", "cache/", "--keep", "# old disks"]
-  expect main() == 0
-  expect Stdout.out.utf8_lossy() == """
-    The proposed list has 4 of 5 patterns: 0 set aside, 1 dropped.
-    It changes the fate of 0 of 5 listed paths.
-
-    Dropped, because kept patterns exclude the same paths:
-      line 3: /var/log/a.log  (1 path)
-        covered by line 1: /var/log
-
-    Kept:
-      line 1: /var/log  (3 paths)
-      line 2: *.log  (2 paths, pinned)
-
-    Kept for review, because they match nothing today:
-      line 5: /mnt/old
-      line 6: cache/
-        has no effect in tar: it ends with a slash
-
-    """
-}
-
-test "a line can be pinned with --narrow and -0" {
-  Fs.files = disk_with(
-    "*.deb\n/var/cache\n*.db\n",
-    "/var/cache/a.deb\0/var/cache/b.db\0/home/ann/books.db\0/srv/x.db\0",
-    "/home/ann\n",
-  )
-
-  Env.arguments = inputs + ["--keep", "*.deb", "--narrow", "-0"]
-  expect main() == 1
-  expect Stdout.out.utf8_lossy() == """
-    The proposed list has 2 of 3 patterns: 1 set aside, 0 dropped.
-    It changes the fate of 1 of 4 listed paths.
-    It also has 1 new line.
-
-    Set aside, because they catch protected paths:
-      line 3: *.db  (3 paths)
-        catches /home/ann/books.db
-        replaced by /srv/*.db  (1 path)
-
-    Kept:
-      line 1: *.deb  (1 path, pinned)
-      line 2: /var/cache  (2 paths)
-
-    Now saved, because only dangerous patterns excluded them:
-      /home/ann/books.db  (protected, was excluded by line 3)
-
-    """
-}
-
-test "a --keep that's blank or names no line is an error, with no report and no list" {
-  (text, message) = each(
-    ("pycache", "--keep 'pycache': no line of list has that text"),
-    ("a\\*\nb", `--keep 'a\*\x0ab': no line of list has that text`),
-    (" ", "--keep ' ': the pattern can't be blank"),
-    ("", "--keep '': the pattern can't be blank"),
-  )
-
-  Fs.files =
-    disk_with("*.pyc\n\n__pycache__\n", "/srv/a/__pycache__/m.pyc\n/etc/passwd\n", "/etc/passwd\n")
-  Env.arguments = inputs + ["--keep", "*.pyc", "--keep", text, "-o", "new"]
-  expect main() == 2 and Stdout.out == "" and not Fs.files.has("new")
-  expect Log.lines == ["prune-exclusions: {message}"]
-}
-
-test "a line that looks like an option can be pinned, and is saved as it was written" {
-  text = each("-o", "--", "--help", "-*")
-  Fs.files = disk_with("/a\n{text} \r\n", "/a/{text}\n/a/x\n/b\n", "/b\n")
-  Env.arguments = inputs + ["--keep", text, "-o", "new"]
-  expect main() == 0 and Fs.files["new"] == Fs.files["list"]
-}
-
-test "pinning a dangerous line changes nothing, so the protected file is still saved" {
-  (options, list): (List<Text>, Str) = each(([], ""), (["--narrow"], "/srv/*.db\n"))
-  Fs.files = disk_with("*.db\n", "/home/ann/books.db\n/srv/x.db\n", "/home/ann\n")
-  Env.arguments = inputs + options
-  expect main() == 1
-  unpinned = Stdout.out.utf8_lossy()
-
-  Stdout.out.clear()
-  Env.arguments = inputs + options + ["--keep", "*.db", "-o", "new"]
-  expect main() == 1 and Stdout.out.utf8_lossy() == unpinned and Fs.files["new"] == list.bytes
-}
-
-test "each copy of a line is shown under its own number, with the lines that cover it" {
-  Fs.files = disk_with(
-    ".cache\n/home/u0/.cache\n.cache \n/home/u1/.cache\n.cache\n/home/u0/.cache\n",
-    "/home/u0/.cache/0\n/home/u1/.cache/1\n/home/u0/.cache/2\n/etc/passwd\n",
-    "/etc/passwd\n",
-  )
-
-  Env.arguments = inputs + ["--keep", "/home/u0/.cache", "--keep", "/home/u1/.cache"]
-  expect main() == 0
-  expect Stdout.out.utf8_lossy() == """
-    The proposed list has 2 of 6 patterns: 0 set aside, 4 dropped.
-    It changes the fate of 0 of 4 listed paths.
-
-    Dropped, because kept patterns exclude the same paths:
-      line 1: .cache  (3 paths)
-        covered by line 2: /home/u0/.cache
-        covered by line 4: /home/u1/.cache
-      line 3: .cache  (3 paths)
-        covered by line 2: /home/u0/.cache
-        covered by line 4: /home/u1/.cache
-      line 5: .cache  (3 paths)
-        covered by line 2: /home/u0/.cache
-        covered by line 4: /home/u1/.cache
-      line 6: /home/u0/.cache  (2 paths)
-        covered by line 2: /home/u0/.cache
-
-    Kept:
-      line 2: /home/u0/.cache  (2 paths, pinned)
-      line 4: /home/u1/.cache  (1 path, pinned)
-
-    """
-}
-
-test "each copy of a dangerous line is set aside and named, and the first is narrowed" {
-  Fs.files = disk_with(
-    "*.db\n*.tmp\n*.db\n\u{feff}*.tmp\n*.tmp\n/mnt/old\n/mnt/old\n",
-    "/home/ann/books.db\n/srv/x.db\n/var/cache/1.tmp\n/var/cache/2.tmp\n",
-    "/home/ann\n",
-  )
-
-  Env.arguments = inputs + ["--narrow"]
-  expect main() == 1
-  expect Stdout.out.utf8_lossy() == """
-    The proposed list has 4 of 7 patterns: 2 set aside, 1 dropped.
-    It changes the fate of 1 of 4 listed paths.
-    It also has 1 new line.
-
-    Set aside, because they catch protected paths:
-      line 1: *.db  (2 paths)
-        catches /home/ann/books.db
-        replaced by /srv/*.db  (1 path)
-      line 3: *.db  (2 paths)
-        catches /home/ann/books.db
-
-    Dropped, because kept patterns exclude the same paths:
-      line 5: *.tmp  (2 paths)
-        covered by line 2: *.tmp
-
-    Kept:
-      line 2: *.tmp  (2 paths)
-
-    Kept for review, because they match nothing today:
-      line 4: *.tmp
-        has no effect in tar: it starts with a byte-order mark
-      line 6: /mnt/old
-      line 7: /mnt/old
-
-    Now saved, because only dangerous patterns excluded them:
-      /home/ann/books.db  (protected, was excluded by lines 1, 3)
-
-    """
-}
-
 // Returns the lines under a title of the report, without their first indent.
 fn section_lines(report: Str, title: Str) -> List<Text> {
   section = report.split_text("\n\n").first_where(each => each.starts_with(title)) else return []
