@@ -3,16 +3,16 @@ test "a text is cut off if it ends with a dash in a bracket that's never closed"
   expect not is_cut_off(each("", "-", "[", "[0-9", "[0-9]-", `\[0-`, "[a-]", "[a-]-", "[[]-"))
 }
 
-test "a ] doesn't close it if it's escaped, comes first, or ends a class" {
+test "a ] doesn't close a bracket if it's escaped, comes first, or ends a class" {
   start = each(`[a\]`, "[]", "[!]", "[^]", "[[:digit:]", "[[:xyz:]", "[[=é=]", "[[.].]")
   expect is_cut_off("{start}0-") and not is_cut_off("{start}]0-")
 }
 
-test "any other ] does" {
+test "a ] closes a bracket unless it's escaped, comes first, or ends a class" {
   expect not is_cut_off(each(`[\\]0-`, `[-\\]0-`, "[a!]0-", "[:digit:]0-", "[[:A:]0-", "[[=ab=]0-"))
 }
 
-test "it's also cut off if fnmatch can miss the ] that closes it, or stop at an earlier one" {
+test "a text is cut off if fnmatch can miss the ] that closes its bracket, or stop at an earlier one" {
   expect is_cut_off(each(`[a-\\]0-`, "[a-[:digit:][]0-", "[[:z:][]0-"))
 }
 

@@ -10,7 +10,7 @@ test "a zero byte is refused, since it would cut the pattern short in C" {
   expect parse("a\n*\0.o\n") fails InvalidLine { number: 2, problem: :zero_byte }
 }
 
-test "so is a line that's cut off in a range, apart from final blanks and slashes" {
+test "a line that's cut off in a range is refused, apart from final blanks and slashes" {
   line = each("*[0-", "# [a-", "\u{feff}./[a-") + each("", " \t\r", "//", "/ ", " / /")
   expect parse("a\n{line}\n[b-\n") fails InvalidLine { number: 2, problem: :cut_off_range }
 }

@@ -96,7 +96,7 @@ test "an answer besides match or no match is an error, even for a path that woul
   })
 }
 
-test "so is an answer that's missing" {
+test "an answer that's missing is an error" {
   Libc.fnmatch.answer_next(each(:ok([1]), :failed(glue.LibraryError { message: "no" }), :malformed))
   expect paths_matched("/a", "/a") fails MatchError
 }

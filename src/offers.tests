@@ -11,11 +11,11 @@ test "a pattern is cut after a slash, or on both sides of a star" {
   expect cuts(each("*.o", "*.o \t\r")) == ["* *.o"]
 }
 
-test "one that matches at any depth starts with a star and a slash" {
+test "a pattern that matches at any depth starts with a star and a slash" {
   expect cuts("cache") == ["*/ cache", "* */cache"]
 }
 
-test "it isn't cut where it's escaped or in brackets" {
+test "a pattern isn't cut where it's escaped or in brackets" {
   hidden = each(
     `\*`,
     `\/a`,
@@ -32,7 +32,7 @@ test "it isn't cut where it's escaped or in brackets" {
   expect cuts("/{hidden}") == ["/ {hidden}"]
 }
 
-test "it's cut after an escape or brackets that have ended, or a bracket that never does" {
+test "a pattern is cut after an escape or brackets that have ended, or a bracket that never does" {
   before = each(`\\`, `\[`, "[a]", "[[]", "[[:]", "[[:A:]", "[[=ab=]", "[")
   expect cuts("/{before}/b") == ["/{before}/ b", "/ {before}/b"]
   expect cuts(`/\[/]`) == [`/\[/ ]`, `/ \[/]`]
@@ -44,7 +44,7 @@ test "a new line escapes the branch's path, and not the rest" {
   expect inside("/my [old] ", "*.py[co]").line == `/my \[old] /*.py[co]`.bytes
 }
 
-test "only the last of its final blanks goes in brackets" {
+test "only the last of a branch's final blanks goes in brackets" {
   blank = each(" ", "\t", "\r", "\x0b", "\x0c")
   expect whole("/a {blank}").text() == "/a [{blank}]"
 }

@@ -7,7 +7,7 @@ test "the first line with the text is pinned, whatever blanks either ends with" 
   expect found("a.o\n{line}\n*.o\nb", ["b", each("*.o", "*.o ", "*.o\x0b\r")]) == [3, 1]
 }
 
-test "any other difference counts, even if the line would match the same paths" {
+test "any difference besides final blanks counts, even if the line would match the same paths" {
   text = each("a", "/A", " /a", "/a/", "./a", "/?", "/a\n")
   expect found("/a\n", ["/a", text]) fails BadPin.no_such_line(_)
 }
