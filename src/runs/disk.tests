@@ -16,6 +16,14 @@ test "an input is never overwritten" {
   expect disk.files == before
 }
 
+test "an input isn't overwritten under another spelling of its name" {
+  var disk = disk_of("/tmp\n/tmp/*\n", "/tmp/t\n/etc/passwd\n", "/etc/passwd\n")
+  before = disk.files
+  run = run_on(edit disk, inputs + ["-o", "./list"])
+  expect run.exit_code == 2 and run.report == "" and run.errors[0].contains("is one of the inputs")
+  expect disk.files == before
+}
+
 test "the report's place is refused for -o, and named as that even if it's an input too" {
   var disk = disk_of("*.o\n", "/a.o\n/b.c\n", "/b.c\n")
   disk.files["/dev/stdout"] = []

@@ -91,3 +91,16 @@ test "a missing answer from fnmatch is an error, and an earlier list is left as 
   expect run.exit_code == 2 and run.report == "" and run.proposed == "earlier\n".bytes
   expect run.errors == ["prune-exclusions: {message}"]
 }
+
+test "a range that fnmatch may misread is refused, and so is .. in a path, with no file changed" {
+  (list, protected, place) = each(
+    ("/tmp\n*[a-\\\\]0-\n", "/etc/passwd\n", "list: line 2: "),
+    ("/tmp\n", "/etc/passwd\n/home/../root\n", "protected: line 2: "),
+  )
+
+  var disk = disk_of(list, "/tmp/t\n/etc/passwd\n", protected)
+  before = disk.files
+  run = run_on(edit disk, inputs + ["-o", "new"])
+  expect run.exit_code == 2 and run.report == "" and run.errors[0].contains(place)
+  expect disk.files == before
+}

@@ -188,3 +188,24 @@ test "pinning a dangerous line changes nothing, so the protected file is still s
   run = run_program("*.db\n", listing, "/home/ann\n", options + ["--keep", "*.db", "-o", "new"])
   expect run.exit_code == 1 and run.report == unpinned.report and run.proposed == proposed.bytes
 }
+
+test "a pinned line that's dangerous is set aside and narrowed, with no mark" {
+  run = run_program("*.db\n", "/home/ann/books.db\n/srv/x.db\n", "/home/ann\n", [
+    "--keep", "*.db", "--narrow", "-o", "new",
+  ])
+  expect run.exit_code == 1 and run.proposed == "/srv/*.db\n".bytes
+  expect run.report == """
+    The proposed list has 0 of 1 pattern: 1 set aside, 0 dropped.
+    It changes the fate of 1 of 2 listed paths.
+    It also has 1 new line.
+
+    Set aside, because they catch protected paths:
+      line 1: *.db  (2 paths)
+        catches /home/ann/books.db
+        replaced by /srv/*.db  (1 path)
+
+    Now saved, because only dangerous patterns excluded them:
+      /home/ann/books.db  (protected, was excluded by line 1)
+
+    """
+}

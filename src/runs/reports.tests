@@ -204,3 +204,121 @@ test "a protected file, or an empty folder inside a protected one, needs no atte
 
     """
 }
+
+test "ten catches are shown at most, and every path that's now saved" {
+  run = run_program(
+    "*.log\n",
+    List.filled_by(12, n => "/var/audit/{n + 1}.log\n").join("")
+      + "/var/audit/keys\n/srv/web.log\n",
+    "/var/audit\n",
+  )
+  expect run.exit_code == 1
+  expect run.report == """
+    The proposed list has 0 of 1 pattern: 1 set aside, 0 dropped.
+    It changes the fate of 13 of 14 listed paths.
+
+    Set aside, because they catch protected paths:
+      line 1: *.log  (13 paths)
+        catches /var/audit/1.log
+        catches /var/audit/2.log
+        catches /var/audit/3.log
+        catches /var/audit/4.log
+        catches /var/audit/5.log
+        catches /var/audit/6.log
+        catches /var/audit/7.log
+        catches /var/audit/8.log
+        catches /var/audit/9.log
+        catches /var/audit/10.log
+        and 2 more
+
+    Now saved, because only dangerous patterns excluded them:
+      /var/audit/1.log  (protected, was excluded by line 1)
+      /var/audit/2.log  (protected, was excluded by line 1)
+      /var/audit/3.log  (protected, was excluded by line 1)
+      /var/audit/4.log  (protected, was excluded by line 1)
+      /var/audit/5.log  (protected, was excluded by line 1)
+      /var/audit/6.log  (protected, was excluded by line 1)
+      /var/audit/7.log  (protected, was excluded by line 1)
+      /var/audit/8.log  (protected, was excluded by line 1)
+      /var/audit/9.log  (protected, was excluded by line 1)
+      /var/audit/10.log  (protected, was excluded by line 1)
+      /var/audit/11.log  (protected, was excluded by line 1)
+      /var/audit/12.log  (protected, was excluded by line 1)
+      /srv/web.log  (was excluded by line 1)
+
+    """
+}
+
+test "the line that excludes the most is dropped if later picks cover it" {
+  run = run_program(
+    "*x*\n*.a\n*.b\n",
+    "/srv/x1.a\n/srv/x2.a\n/srv/x1.b\n/srv/x2.b\n/srv/y.a\n/srv/y.b\n/home/ann/notes\n",
+    "/home/ann\n",
+  )
+  expect run.exit_code == 0
+  expect run.report == """
+    The proposed list has 2 of 3 patterns: 0 set aside, 1 dropped.
+    It changes the fate of 0 of 7 listed paths.
+
+    Dropped, because kept patterns exclude the same paths:
+      line 1: *x*  (4 paths)
+        covered by line 2: *.a
+        covered by line 3: *.b
+
+    Kept:
+      line 2: *.a  (3 paths)
+      line 3: *.b  (3 paths)
+
+    """
+}
+
+test "paths are found however they're spelled, and odd bytes in them are escaped" {
+  run = run_program(
+    "#*#\n*.key\n/srv/b\n",
+    "\u{feff}./srv//#draft#\r\nsrv/./b/\r\n\r\n/home/ann/a\x1b[0m.key\r\n//home/ann/b\\x41.key\r\n",
+    "\u{feff}home/ann/\r\n",
+    ["-o", "new"],
+  )
+  expect run.exit_code == 1 and run.proposed == "#*#\n/srv/b\n".bytes
+  expect run.report == """
+    The proposed list has 2 of 3 patterns: 1 set aside, 0 dropped.
+    It changes the fate of 2 of 4 listed paths.
+
+    Set aside, because they catch protected paths:
+      line 2: *.key  (2 paths)
+        catches /home/ann/a\\x1b[0m.key
+        catches /home/ann/b\\x5cx41.key
+
+    Kept:
+      line 1: #*#  (1 path)
+      line 3: /srv/b  (1 path)
+
+    Now saved, because only dangerous patterns excluded them:
+      /home/ann/a\\x1b[0m.key  (protected, was excluded by line 2)
+      /home/ann/b\\x5cx41.key  (protected, was excluded by line 2)
+
+    """
+}
+
+test "a line that matches / catches everything through it" {
+  run = run_program("*/\n?\n/tmp\n", "/etc/passwd\n/tmp/t\n/srv/www\n", "/etc/passwd\n")
+  expect run.exit_code == 1
+  expect run.report == """
+    The proposed list has 1 of 3 patterns: 2 set aside, 0 dropped.
+    It changes the fate of 2 of 3 listed paths.
+
+    Set aside, because they catch protected paths:
+      line 1: */  (3 paths)
+        catches /etc/passwd  (through the folder /)
+      line 2: ?  (3 paths)
+        catches /etc/passwd  (through the folder /)
+
+    Kept:
+      line 3: /tmp  (1 path)
+
+    Now saved, because only dangerous patterns excluded them:
+      /etc/passwd  (protected, was excluded by lines 1, 2)
+      /srv/www  (was excluded by lines 1, 2)
+
+    """
+}
