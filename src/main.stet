@@ -53,18 +53,12 @@ fn null_device() -> Path { "/dev/null" }
 
 type Failure { message: Text }
 
-fn read_file(file: cli.File) -> List<u8> {
-  io.reader(file.path()).read_all() catch e { fail Failure { message: "{e.unquoted()}" } }
-}
+fn read_file(file: cli.File) -> List<u8> { io.reader(file.path()).read_all() }
 
 // Reading a pipe uses it up, so a second input would find it empty, and might protect nothing.
 fn refuse_shared_pipe(first: cli.File, second: cli.File) {
-  is_shared = (io.stat(first.path())?.kind is some(:pipe | :socket)
-      and io.is_same_file(first.path(), second.path())) catch e {
-    fail Failure { message: "{e.unquoted()}" }
-  }
-
-  if is_shared {
+  is_pipe = io.stat(first.path())?.kind is some(:pipe | :socket)
+  if is_pipe and io.is_same_file(first.path(), second.path()) {
     fail Failure {
       message: "{first.text()} and {second.text()} are the same pipe, which can only be read once",
     }
@@ -139,26 +133,20 @@ fn save_list(out: cli.File, list: [u8], options: Options) {
     io.save_or_print returned _ or io.is_same_file(out.path(), null_device()) returned true
   }
 
-  {
-    // Nothing is kept there, so it's no matter if it's also an input, or where the report goes.
-    if io.is_same_file(out.path(), null_device()) { return }
+  // Nothing is kept there, so it's no matter if it's also an input, or where the report goes.
+  if io.is_same_file(out.path(), null_device()) { return }
 
-    if leads_to_report(out) {
-      fail Failure {
-        message: "{out.text()} is where the report goes, so choose another file for --out",
-      }
+  if leads_to_report(out) {
+    fail Failure {
+      message: "{out.text()} is where the report goes, so choose another file for --out",
     }
-
-    if is_an_input(out, options) {
-      fail Failure {
-        message: "{out.text()} is one of the inputs, so choose another file for --out",
-      }
-    }
-
-    io.save_or_print(out.path(), add => add(list))
-  } catch io.Error(e) {
-    fail Failure { message: "{e.unquoted()}" }
   }
+
+  if is_an_input(out, options) {
+    fail Failure { message: "{out.text()} is one of the inputs, so choose another file for --out" }
+  }
+
+  io.save_or_print(out.path(), add => add(list))
 }
 
 fn print_report(findings: Report) {
@@ -246,13 +234,18 @@ fn main() -> u8 {
   claim run called or cli.read<Options> failed _
   claim before run(options) { cli.read<Options> returned options }
   claim if run failed _ { result == 2 }
-  claim every run(_) returned is_at_risk {
-    result == if is_at_risk { 1 } else { 0 }
+  claim every run(_) returned needs_attention {
+    result == if needs_attention { 1 } else { 0 }
   }
 
   options = cli.read<Options>("prune-exclusions") catch e { return cli.report(e) }
-  needs_attention = run(options) catch failure {
-    return io.report(2, "prune-exclusions: {system.unquoted_line(failure.message)}")
+  needs_attention = run(options) catch e {
+    message = match e {
+      Failure(failure) => failure.message
+      io.Error(error) => "{error.unquoted()}"
+    }
+
+    return io.report(2, "prune-exclusions: {system.unquoted_line(message)}")
   }
 
   if needs_attention { 1 } else { 0 }

@@ -40,6 +40,5 @@ fn find_line(patterns: [Pattern], text: [u8]) -> Size {
 
   wanted = text.trim_end_chars(blanks)
   if wanted.is_empty() { fail BadPin.blank(text) }
-  patterns.find_where(pattern => pattern.line.trim_end_chars(blanks) == wanted)
-    else fail BadPin.no_such_line(text)
+  patterns.find_where(pattern => pattern.trimmed() == wanted) else fail BadPin.no_such_line(text)
 }
