@@ -5,13 +5,14 @@
 part proofs/narrowing
 
 import tasks
+import ./branches { Branch }
 import ./cover
 import ./exclusions { Pattern }
 import ./matching { Fnmatch }
 import ./offers { Split }
 import ./pattern_set { PatternSet }
 import ./plan { Pick, Plan, is_listed }
-import ./tree { Branch, Tree }
+import ./tree { Tree }
 
 // Whether a pattern matches a node, or any folder above it.
 pub spec fn reaches(fnmatch: Fnmatch, pattern: Pattern, tree: Tree, at: Size) -> Bool {
@@ -37,7 +38,7 @@ pub spec fn is_counted(fnmatch: Fnmatch, pick: Pick, tree: Tree) -> Bool {
 
 // Whether a pick is for a clear path, does only what its old line did, and is of some use.
 pub spec fn is_fitting(pick: Pick, tree: Tree, plan: Plan) -> Bool {
-  tree.is_clear(pick.branch)
+  branches.is_clear(tree, pick.branch)
     and (every at in pick.excluded { was_excluded(plan, at, pick.origin) })
     and any at in pick.excluded { plan.now_saved.has(at) }
 }
@@ -99,9 +100,9 @@ fn all_picks(plan: Plan, patterns: [Pattern], tree: Tree) -> List<Pick> {
 
   is_wanted = flags(tree, plan.now_saved)
   picker = Picker { tree, plan, is_wanted, splits: patterns.map(pattern => offers.splits(pattern)) }
-  branches = tree.branches().filter(branch => not tree.nodes[branch.top].path.has('\n'))
+  nameable = branches.find(tree).filter(branch => not tree.nodes[branch.top].path.has('\n'))
   tasks
-    .map(branches, max_tasks: matching.max_calls, branch => picker.picks(branch))
+    .map(nameable, max_tasks: matching.max_calls, branch => picker.picks(branch))
     .flat_map(picks => picks)
 }
 
@@ -115,7 +116,7 @@ data Picker {
 data Offer { origin: Size, pattern: Pattern }
 
 fn Picker.picks(self, branch: Branch) -> List<Pick> {
-  proved require @tree.has_branch(branch)
+  proved require branches.is_branch(@tree, branch)
   proved require every at, is_wanted in @is_wanted {
     if is_wanted { @plan.now_saved.has(at) and is_listed(@tree, at) }
   }

@@ -2,6 +2,7 @@
 // of the paths and the lines themselves.
 part proofs/proposal, proofs/picks
 
+import ./branches
 import ./copies { Copies }
 import ./exclusions { Pattern, is_list_of }
 import ./matching { Fnmatch }

@@ -347,116 +347,17 @@ pub fn Tree.excluders(self, matches: [List<Size>]) -> List<PatternSet> {
   excluders
 }
 
-// A path is clear if it's neither protected nor above a protected path.
-pub spec fn Tree.is_clear(self, at: Size) -> Bool {
-  opaque
-  at < @nodes.size and not @is_protected(at) and every below, node in @nodes {
-    if node.is_marked { not @lineage(below).has(at) }
-  }
-}
-
-// A branch starts at a clear path whose parent isn't, so nothing in it is protected, whether it's
-// listed or not.
-pub data Branch {
-  top: Size,
-  nodes: List<Size>,  // the folders above the top, the top, and all that's below it, in order
-}
-
-pub spec fn Tree.has_branch(self, branch: Branch) -> Bool {
-  @is_clear(branch.top) and every at in 0..@nodes.size {
-    if @lineage(at).has(branch.top) { branch.nodes.has(at) }
-  }
-}
-
-// Returns the branches, in the listing's order.
-pub fn Tree.branches(self) -> List<Branch> {
-  claim every branch in result { @has_branch(branch) }
-
-  is_clear = @clearness()
-  var branches = List<Branch>(), owners = List<Size?>()
-  for at, node in @nodes {
-    invariant owners.size == at
-    invariant every branch in branches { branch.top < at and @is_clear(branch.top) }
-    invariant every owner, branch in branches {
-      every done in 0..at {
-        if @lineage(done).has(branch.top) { owners[done] == owner and branch.nodes.has(done) }
-      }
-    }
-
-    if node.parent is some(parent) and owners[parent] is some(owner) {
-      owners.push(owner)
-      branches[owner].nodes.push(at)
-    } else if is_clear[at] {
-      owners.push(branches.size)
-      branches.push(Branch { top: at, nodes: @way_to(at) })
-    } else {
-      owners.push(none)
-    }
-  }
-
-  branches
-}
-
-// Says for each node whether it's clear.
-fn Tree.clearness(self) -> List<Bool> {
-  claim result.size == @nodes.size
-  claim every at in 0..@nodes.size { result[at] == @is_clear(at) }
-
-  var is_clear = @protection().map(is_protected => not is_protected)
-  for at, node in @nodes {
-    invariant is_clear.size == @nodes.size and every each in 0..@nodes.size {
-      is_clear[each]
-        == (not @is_protected(each) and every below in 0..at {
-          if @nodes[below].is_marked { not @lineage(below).has(each) }
-        })
-    }
-
-    if not node.is_marked { continue }
-    spec before = is_clear
-    way = @way_to(at)
-    for done, above in way {
-      invariant is_clear.size == before.size and every each in 0..before.size {
-        is_clear[each] == (before[each] and not way[..done].has(each))
-      }
-
-      is_clear[above] = false
-    }
-  }
-
-  is_clear
-}
-
-// Returns the folders above a node, from the top down, and then the node.
-fn Tree.way_to(self, at: Size) -> List<Size> {
-  require at < @nodes.size
-  claim every above: Size { result.has(above) == @lineage(at).has(above) }
-
-  var way: List<Size> = [at], highest = at
-  while @nodes[highest].parent is some(parent) {
-    invariant highest < @nodes.size and way.has(highest)
-    invariant every above: Size {
-      @lineage(at).has(above) == (way.has(above) or @lineage(highest).has(above))
-    }
-
-    way.push(parent)
-    highest = parent
-  }
-
-  way.reverse()
-  way
-}
-
 // Whether the tree's nodes are those at these positions of `whole`, each in the same folder.
 pub spec fn Tree.is_part_of(self, whole: Tree, positions: [Size]) -> Bool {
-  are_copies(@nodes, whole.nodes, positions)
+  are_taken_from(@nodes, whole.nodes, positions)
 }
 
-spec fn are_copies(copies: [Node], nodes: [Node], positions: [Size]) -> Bool {
-  copies.size == positions.size and every each, at in positions {
+spec fn are_taken_from(taken: [Node], nodes: [Node], positions: [Size]) -> Bool {
+  taken.size == positions.size and every each, at in positions {
     at < nodes.size
-      and copies[each].path == nodes[at].path
-      and copies[each].is_folder == nodes[at].is_folder
-      and if copies[each].parent is some(parent) {
+      and taken[each].path == nodes[at].path
+      and taken[each].is_folder == nodes[at].is_folder
+      and if taken[each].parent is some(parent) {
         parent < each and nodes[at].parent == positions[parent]
       } else {
         nodes[at].parent is none
@@ -470,7 +371,7 @@ pub fn Tree.only(self, positions: [Size]) -> Tree {
 
   var nodes = List<Node>(), moved = Map<Size, Size>()
   for done, at in positions {
-    invariant are_copies(nodes, @nodes, positions[..done])
+    invariant are_taken_from(nodes, @nodes, positions[..done])
     invariant every from, to in moved { to < done and positions[to] == from }
 
     parent = @nodes[at].parent.map(above => moved[above])

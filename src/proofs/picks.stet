@@ -74,7 +74,9 @@ proof fn stays_in_branch(job: Job, tree: Tree, pick: Pick, path: List<u8>) {
 
 // Of two folders above one path, one is in the other. So nothing below a clear path is protected.
 proof fn clear_below(job: Job, tree: Tree, top: Size, path: [u8]) {
-  require tree.is_of(job.listing, job.protected), top < tree.nodes.size, tree.is_clear(top)
+  require tree.is_of(job.listing, job.protected),
+    top < tree.nodes.size,
+    branches.is_clear(tree, top)
   claim if is_within(path, tree.nodes[top].path) { not job.is_protected(path) }
 
   same_protection(job, tree, top)
