@@ -4,13 +4,13 @@
 import cli
 import io
 import system
+import ./completeness { are_complete }
 import ./exclusions { Pattern }
 import ./matching
 import ./paths { Entry, Separator }
 import ./pins
 import ./proposal { Proposal }
 import ./report { Report }
-import ./tree
 
 // Shortens a list of backup exclusions, and exposes the patterns that catch protected files.
 data Options {
@@ -203,7 +203,7 @@ fn run(options: Options) -> Bool {
   // All is well only if no pattern is dangerous, and that was found by checking real files.
   claim if succeeds {
     any Proposal.new(_, listing, protected, _, _) returned made {
-      result == (made.plan.verdicts.has(:dangerous) or not tree.are_complete(listing, protected))
+      result == (made.plan.verdicts.has(:dangerous) or not are_complete(listing, protected))
     }
   }
 

@@ -3,13 +3,14 @@
 part proofs/proposal, proofs/picks
 
 import ./branches
+import ./completeness { are_complete, is_complete, same_completeness }
 import ./copies { Copies }
 import ./exclusions { Pattern, is_list_of }
 import ./matching { Fnmatch }
 import ./narrowing
 import ./paths { Entry, is_cut, is_within }
 import ./plan { Pick, Plan, Verdict, laid_out }
-import ./tree { Tree, are_complete, lineage_follows_path, may_be_folder, names, same_completeness }
+import ./tree { Tree, lineage_follows_path, may_be_folder, names }
 
 // The inputs, and how fnmatch answers.
 spec data Job {
@@ -203,7 +204,7 @@ pub fn Proposal.new(
   claim succeeds == matching.has_only_plain_answers()  // This is rule 6.
   claim if succeeds { result.tree.is_of(old listing, protected) }
   claim if succeeds {
-    result.tree.is_complete() == are_complete(old listing, protected)
+    is_complete(result.tree) == are_complete(old listing, protected)
   }
 
   claim if succeeds { is_list_of(result.list, result.lines) }
@@ -251,7 +252,7 @@ fn prune(
   claim succeeds == matching.has_only_plain_answers()
   claim if succeeds {
     result.0.is_of(old listing, protected)
-      and result.0.is_complete() == are_complete(old listing, protected)
+      and is_complete(result.0) == are_complete(old listing, protected)
       and result.1.picks.is_empty()
       and result.1.pinned == pinned
   }

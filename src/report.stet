@@ -1,4 +1,5 @@
 // Writes the report that the operator reads.
+import ./completeness { hollow_folders, missing_paths, protects_nothing }
 import ./exclusions { Pattern }
 import ./plan { Plan, Verdict }
 import ./tree { Tree }
@@ -46,11 +47,13 @@ fn Report.first_piece(self) -> Text {
     }
   }
 
+  missing = @path_lines(missing_paths(@tree))
+  hollow = @path_lines(hollow_folders(@tree))
   @summary()
-    + (if @protects_nothing() { nothing_protected } else { "" })
+    + (if protects_nothing(@tree) { nothing_protected } else { "" })
     + section("Set aside, because they catch protected paths", set_aside)
-    + section("Protected, but not in the listing (check the spelling)", @missing_lines())
-    + section("Protected, but listed with nothing inside (check the listing)", @hollow_lines())
+    + section("Protected, but not in the listing (check the spelling)", missing)
+    + section("Protected, but listed with nothing inside (check the listing)", hollow)
     + section("Dropped, because kept patterns exclude the same paths", dropped)
     + section("Kept", kept)
     + section("Kept for review, because they match nothing today", unmatched)
@@ -58,15 +61,13 @@ fn Report.first_piece(self) -> Text {
 
 // Whether something precious was at risk, or may still be.
 pub fn Report.needs_attention(self) -> Bool {
-  claim result == (@plan.verdicts.has(:dangerous) or not @tree.is_complete())
+  claim result == (@plan.verdicts.has(:dangerous) or not completeness.is_complete(@tree))
 
   @plan.verdicts.has(:dangerous)
-    or @protects_nothing()
-    or not @missing_lines().is_empty()
-    or not @tree.hollow_folders().is_empty()
+    or protects_nothing(@tree)
+    or not missing_paths(@tree).is_empty()
+    or not hollow_folders(@tree).is_empty()
 }
-
-fn Report.protects_nothing(self) -> Bool { not @tree.nodes.any(node => node.is_marked) }
 
 fn section(title: Str, lines: Str) -> Text {
   if lines.is_empty() { "" } else { "\n{title}:\n{lines}" }
@@ -161,17 +162,8 @@ fn Report.pick_lines(self, pattern: Size) -> Text {
   lines
 }
 
-fn Report.missing_lines(self) -> Text {
-  var lines = ""
-  for node in @tree.nodes {
-    if node.is_marked and node.presence is :absent { lines += "  {printable(node.path)}\n" }
-  }
-
-  lines
-}
-
-fn Report.hollow_lines(self) -> Text {
-  @tree.hollow_folders().map(at => "  {printable(@tree.nodes[at].path)}\n").join("")
+fn Report.path_lines(self, nodes: [Size]) -> Text {
+  nodes.map(at => "  {printable(@tree.nodes[at].path)}\n").join("")
 }
 
 fn Report.now_saved_lines(self, nodes: [Size]) -> Text {

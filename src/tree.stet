@@ -1,7 +1,5 @@
 // The machine's files, the protected paths, and every folder above them. Whatever is said of a
 // folder, that it's protected or that it's excluded, holds for everything below it.
-part proofs/tree
-
 import ./paths { Entry, is_cut, is_within }
 import ./pattern_set { PatternSet }
 
@@ -61,24 +59,8 @@ pub spec fn may_be_folder(path: [u8], listing: [Entry], protected: [Entry]) -> B
     or any entry in protected { shows_folder(entry, path) }
 }
 
-spec fn is_slashed(entries: [Entry], path: [u8]) -> Bool {
+pub spec fn is_slashed(entries: [Entry], path: [u8]) -> Bool {
   any entry in entries { entry.path == path and entry.is_folder }
-}
-
-spec fn has_inside(entries: [Entry], path: [u8]) -> Bool {
-  any entry in entries { is_within(entry.path, path) and entry.path != path }
-}
-
-// Whether the lists give the patterns something to be checked against: a path is protected, the
-// listing has each protected path, and it has something in each that's written as a folder.
-pub spec fn are_complete(listing: [Entry], protected: [Entry]) -> Bool {
-  opaque
-  protected.size > 0 and every entry in protected {
-    has_inside(listing, entry.path)
-      or (names(listing, entry.path)
-        and not is_slashed(listing, entry.path)
-        and not is_slashed(protected, entry.path))
-  }
 }
 
 spec fn describes(node: Node, listing: [Entry], protected: [Entry]) -> Bool {
@@ -274,58 +256,6 @@ pub fn Tree.protection(self) -> List<Bool> {
   }
 
   protection
-}
-
-// Whether the listing shows anything just below a node.
-spec fn Tree.has_contents(self, at: Size) -> Bool {
-  any node in @nodes { node.parent == at and node.presence is not :absent }
-}
-
-// Whether a node is a protected folder that's listed with nothing inside.
-spec fn Tree.is_hollow(self, at: Size) -> Bool {
-  @nodes.get(at) is some(node)
-    and node.is_marked
-    and node.presence is :listed
-    and node.has_final_slash
-    and not @has_contents(at)
-}
-
-// Returns the protected folders that are listed with nothing inside, in the listing's order.
-pub fn Tree.hollow_folders(self) -> List<Size> {
-  claim every at: Size { result.has(at) == @is_hollow(at) }
-
-  var has_contents = List.filled(@nodes.size, false)
-  for done, node in @nodes {
-    invariant has_contents.size == @nodes.size and every at in 0..@nodes.size {
-      has_contents[at] == any below in 0..done {
-        @nodes[below].parent == at and @nodes[below].presence is not :absent
-      }
-    }
-
-    if node.presence is not :absent and node.parent is some(parent) { has_contents[parent] = true }
-  }
-
-  var folders = List<Size>()
-  for at, node in @nodes {
-    invariant every done: Size { folders.has(done) == (done < at and @is_hollow(done)) }
-
-    if node.is_marked
-        and node.presence is :listed
-        and node.has_final_slash
-        and not has_contents[at] {
-      folders.push(at)
-    }
-  }
-
-  folders
-}
-
-// Something is protected, and no protected path is missing or hollow.
-pub spec fn Tree.is_complete(self) -> Bool {
-  opaque
-  (any node in @nodes { node.is_marked }) and every at, node in @nodes {
-    not (node.is_marked and node.presence is :absent) and not @is_hollow(at)
-  }
 }
 
 // Returns, for each node, the patterns that match it or a folder above it.

@@ -31,13 +31,3 @@ test "a pattern that matches a folder excludes what's in it, and counts once" {
   excluders = tree_of("/a/b\n/c").excluders([[], [1], [0, 1], []])
   expect excluders.map(set => copy set.items.value) == [[], [1], [0, 1], []]
 }
-
-test "a protected folder is hollow if nothing is listed below it, whatever is protected there" {
-  expect tree_of("/a/\n/ab/c\n/a", each("/a", "/a\n/a/b")).hollow_folders() == [1]
-  expect tree_of(each("/", "."), "/").hollow_folders() == [0]
-  expect tree_of(each("/a/\n/a/b/c", "/a/b/\n/a/", "/a/b", "/b"), "/a/").hollow_folders() == []
-}
-
-test "it takes a final slash to make a path hollow" {
-  expect tree_of("/a", "/a\n/a/b").hollow_folders() == []
-}

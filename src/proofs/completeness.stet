@@ -1,13 +1,13 @@
 // Shows that a folder has contents in the tree exactly if the listing has a path inside it.
-part of tree
+part of completeness
 
 // The tree is complete exactly if its lists are.
 pub proof fn same_completeness(tree: Tree, listing: [Entry], protected: [Entry]) {
   require tree.is_of(listing, protected)
-  claim tree.is_complete() == are_complete(listing, protected)
+  claim is_complete(tree) == are_complete(listing, protected)
 
   prove every at, node in tree.nodes {
-    tree.has_contents(at) == has_inside(listing, node.path)
+    has_contents(tree, at) == has_inside(listing, node.path)
   } by {
     same_contents(tree, listing, protected, at)
   }
@@ -15,11 +15,11 @@ pub proof fn same_completeness(tree: Tree, listing: [Entry], protected: [Entry])
 
 proof fn same_contents(tree: Tree, listing: [Entry], protected: [Entry], at: Size) {
   require tree.is_of(listing, protected), at < tree.nodes.size
-  claim tree.has_contents(at) == has_inside(listing, tree.nodes[at].path)
+  claim has_contents(tree, at) == has_inside(listing, tree.nodes[at].path)
 
   prove every below, node in tree.nodes {
     if node.presence is not :absent and below != at and is_within(node.path, tree.nodes[at].path) {
-      tree.has_contents(at)
+      has_contents(tree, at)
     }
   } by {
     fills_folder(tree, listing, protected, at, below)
@@ -32,7 +32,7 @@ proof fn fills_folder(tree: Tree, listing: [Entry], protected: [Entry], folder: 
   claim if tree.nodes[at].presence is not :absent
       and at != folder
       and is_within(tree.nodes[at].path, tree.nodes[folder].path) {
-    tree.has_contents(folder)
+    has_contents(tree, folder)
   }
 
   decreases at
