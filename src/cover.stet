@@ -1,47 +1,47 @@
-// Greedy set cover. Patterns are numbered from 0, and a file is given as the patterns that exclude
-// it.
-import ./pattern_set { PatternSet }
+// Greedy set cover. A file is given as the lines that exclude it.
+import ./exclusions { LineIndex }
+import ./line_set { LineSet }
 
-pub spec fn is_covered(file: PatternSet, patterns: [Size]) -> Bool {
-  any pattern in file.items.value { patterns.has(pattern) }
+pub spec fn is_covered(file: LineSet, lines: [LineIndex]) -> Bool {
+  any line in file.items.value { lines.has(line) }
 }
 
-// Whether there's a file that `pattern` excludes and no other of `patterns` does.
-pub spec fn is_needed(files: [PatternSet], patterns: [Size], pattern: Size) -> Bool {
+// Whether there's a file that `line` excludes and no other of `lines` does.
+pub spec fn is_needed(files: [LineSet], lines: [LineIndex], line: LineIndex) -> Bool {
   any file in files {
-    file.items.has(pattern)
-      and every other in file.items.value { other == pattern or not patterns.has(other) }
+    file.items.has(line)
+      and every other in file.items.value { other == line or not lines.has(other) }
   }
 }
 
-// Returns, in order, a few patterns that exclude all the files that any pattern does.
-pub fn choose(files: [PatternSet], pattern_count: Size) -> List<Size> {
+// Returns, in order, a few lines that exclude all the files that any line does.
+pub fn choose(files: [LineSet], line_count: Size) -> List<LineIndex> {
   claim every file in files { file.is_empty() or is_covered(file, result) }
-  claim every pattern in result { is_needed(files, result, pattern) }
+  claim every line in result { is_needed(files, result, line) }
 
-  without_spares(files, pick_greedily(files, pattern_count).sorted())
+  without_spares(files, pick_greedily(files, line_count).sorted())
 }
 
-// Returns the pinned patterns, and then a few more for the files that those leave.
-pub fn choose_after(pinned: [Size], files: [PatternSet], pattern_count: Size) -> List<Size> {
-  claim every pattern in pinned { result.has(pattern) }
+// Returns the pinned lines, and then a few more for the files that those leave.
+pub fn choose_after(pinned: [LineIndex], files: [LineSet], line_count: Size) -> List<LineIndex> {
+  claim every line in pinned { result.has(line) }
   claim every file in files { file.is_empty() or is_covered(file, result) }
-  claim every pattern in result { pinned.has(pattern) or is_needed(files, result, pattern) }
+  claim every line in result { pinned.has(line) or is_needed(files, result, line) }
 
-  left = files.filter(file => not pinned.any(pattern => file.has(pattern)))
-  pinned + choose(left, pattern_count)
+  left = files.filter(file => not pinned.any(line => file.has(line)))
+  pinned + choose(left, line_count)
 }
 
-fn pick_greedily(files: [PatternSet], pattern_count: Size) -> List<Size> {
+fn pick_greedily(files: [LineSet], line_count: Size) -> List<LineIndex> {
   claim every file in files { file.is_empty() or is_covered(file, result) }
 
-  var picked = List<Size>(), left = files.filter(file => not file.is_empty())
+  var picked = List<LineIndex>(), left = files.filter(file => not file.is_empty())
   while not left.is_empty() {
     invariant every file in files {
       file.is_empty() or left.has(file) or is_covered(file, picked)
     }
 
-    best = most_common(left, pattern_count)
+    best = most_common(left, line_count)
     picked.push(best)
     left.retain(file => not file.has(best))
   }
@@ -49,34 +49,34 @@ fn pick_greedily(files: [PatternSet], pattern_count: Size) -> List<Size> {
   picked
 }
 
-// Returns the pattern that excludes the most files. A tie goes to the earliest.
-fn most_common(files: [PatternSet], pattern_count: Size) -> Size {
-  var counts = List.filled(pattern_count, 0)
+// Returns the line that excludes the most files. A tie goes to the earliest.
+fn most_common(files: [LineSet], line_count: Size) -> LineIndex {
+  var counts = List.filled(line_count, 0)
   for file in files {
-    for pattern in file.items.value { counts[pattern] += 1 }
+    for line in file.items.value { counts[line] += 1 }
   }
 
-  counts.find_max_by(count => count) else panic("a file that's left has a pattern")
+  counts.find_max_by(count => count) else panic("a file that's left has a line")
 }
 
-// Later picks can add up to cover an earlier one, which is then a spare. The last pattern is tried
+// Later picks can add up to cover an earlier one, which is then a spare. The last line is tried
 // first, so that earlier ones stay.
-fn without_spares(files: [PatternSet], picked: [Size]) -> List<Size> {
+fn without_spares(files: [LineSet], picked: [LineIndex]) -> List<LineIndex> {
   claim every file in files {
     if is_covered(file, picked) { is_covered(file, result) }
   }
 
-  claim every pattern in result { is_needed(files, result, pattern) }
+  claim every line in result { is_needed(files, result, line) }
 
   var kept = copy picked
-  for at, pattern in reverse picked {
+  for at, line in reverse picked {
     invariant every each in kept { picked[..at].has(each) or is_needed(files, kept, each) }
 
     is_spare = files.all(file => {
-      not file.has(pattern) or file.items.any(other => other != pattern and kept.has(other))
+      not file.has(line) or file.items.any(other => other != line and kept.has(other))
     })
 
-    if is_spare { kept.retain(other => other != pattern) }
+    if is_spare { kept.retain(other => other != line) }
   }
 
   kept

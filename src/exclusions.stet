@@ -7,6 +7,10 @@ import ./paths
 pub type Pattern { pub readonly line: List<u8> }
   claim not @line.has('\n')
 
+// Where a line is in its list, counting from 0. In every module, a `pattern` is a Pattern, and
+// these positions are called lines.
+pub type LineIndex = Size
+
 pub fn Pattern.new(take line: List<u8>) -> Pattern {
   require not line.has('\n')
 

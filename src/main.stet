@@ -5,7 +5,7 @@ import cli
 import io
 import system
 import ./completeness { are_complete }
-import ./exclusions { Pattern }
+import ./exclusions { LineIndex, Pattern }
 import ./matching
 import ./paths { Entry, Separator }
 import ./pins
@@ -92,7 +92,7 @@ fn Options.pinned_texts(self) -> List<List<u8>> {
   @keep.map(argument => system.raw_name_bytes(argument.text()))
 }
 
-fn find_pinned(patterns: [Pattern], options: Options) -> List<Size> {
+fn find_pinned(patterns: [Pattern], options: Options) -> List<LineIndex> {
   claim if succeeds { pins.are_named(patterns, options.pinned_texts(), result) }
 
   pins.find(patterns, options.pinned_texts()) catch e {
@@ -109,7 +109,7 @@ fn find_pinned(patterns: [Pattern], options: Options) -> List<Size> {
 fn explain(error: matching.MatchError) -> Text {
   match error {
     :odd_answer(odd) => "fnmatch returned {odd.code}, which is neither match nor no match, "
-      + "for the pattern on line {odd.pattern + 1} and the path {report.printable(odd.path)}"
+      + "for the pattern on line {odd.line + 1} and the path {report.printable(odd.path)}"
     :wrong_count => "fnmatch didn't give one answer for each question"
     :library_failed(message) => "couldn't ask fnmatch: {message}"
     :interrupted => "the call to fnmatch was interrupted"

@@ -3,9 +3,9 @@ part proofs/matching
 
 import tasks
 import ./characters { is_text }
-import ./exclusions { Pattern }
+import ./exclusions { LineIndex, Pattern }
 import ./libc { Libc }
-import ./pattern_set { union }
+import ./line_set { union }
 import ./tree { Node }
 
 // A call into C carries about this many questions, and this many calls run at once.
@@ -14,16 +14,16 @@ pub const max_calls = 8
 
 pub type MatchError = odd_answer(OddAnswer) | wrong_count | library_failed(Text) | interrupted
 
-pub data OddAnswer { code: i32, pattern: Size, path: List<u8> }
+pub data OddAnswer { code: i32, line: LineIndex, path: List<u8> }
 
 // Makes an error name the line that a glob or a new line came from, which is in `origins`.
-pub fn MatchError.traced_to(take self, origins: [Size]) -> MatchError {
+pub fn MatchError.traced_to(take self, origins: [LineIndex]) -> MatchError {
   :odd_answer(odd) = self else return self
-  :odd_answer(OddAnswer { ..odd, pattern: origins[odd.pattern] })
+  :odd_answer(OddAnswer { ..odd, line: origins[odd.line] })
 }
 
 // One of a pattern's globs.
-data Question { glob: List<u8>, pattern: Size, is_for_folders: Bool }
+data Question { glob: List<u8>, line: LineIndex, is_for_folders: Bool }
 
 // A path, or its tail, that the globs are tried on.
 data Subject { text: List<u8>, is_folder: Bool }
@@ -70,23 +70,23 @@ pub spec fn Fnmatch.matches(self, pattern: Pattern, path: [u8], is_folder: Bool)
     or (text_tail(path) is some(tail) and @matches_text(pattern, tail, is_folder))
 }
 
-// Whether `found` has, for each node, just the patterns that match it.
+// Whether `found` has, for each node, just the lines that match it.
 pub spec fn Fnmatch.explains(
   self,
-  found: [List<Size>],
+  found: [List<LineIndex>],
   patterns: [Pattern],
   nodes: [Node],
 ) -> Bool {
   found.size == nodes.size and every at, node in nodes {
-    every pattern: Size {
-      found[at].has(pattern)
-        == (pattern < patterns.size and @matches(patterns[pattern], node.path, node.is_folder))
+    every line: LineIndex {
+      found[at].has(line)
+        == (line < patterns.size and @matches(patterns[line], node.path, node.is_folder))
     }
   }
 }
 
-// Returns, for each node, the positions of the patterns that match its own path.
-pub fn matches(patterns: [Pattern], nodes: [Node]) -> List<List<Size>> {
+// Returns, for each node, the lines that match its own path.
+pub fn matches(patterns: [Pattern], nodes: [Node]) -> List<List<LineIndex>> {
   claim succeeds == has_only_plain_answers()
   claim every fnmatch: Fnmatch {
     if succeeds and fnmatch.agrees() { fnmatch.explains(result, patterns, nodes) }
@@ -94,17 +94,16 @@ pub fn matches(patterns: [Pattern], nodes: [Node]) -> List<List<Size>> {
 
   questions = questions_for(patterns)
   prove every fnmatch: Fnmatch {
-    every pattern: Size {
+    every line: LineIndex {
       every node: Node {
-        fnmatch.finds_node(questions, pattern, node)
-          == (pattern < patterns.size
-            and fnmatch.matches(patterns[pattern], node.path, node.is_folder))
+        fnmatch.finds_node(questions, line, node)
+          == (line < patterns.size and fnmatch.matches(patterns[line], node.path, node.is_folder))
       }
     }
   }
 
   batches = nodes.chunks(max(1, answers_per_call / max(1, questions.size))).list()
-  var all = List<List<Size>>()
+  var all = List<List<LineIndex>>()
   results = tasks.map(batches, max_tasks: max_calls, batch => match_batch(questions, batch))
   prove every fnmatch: Fnmatch {
     if fnmatch.agrees() {
@@ -132,7 +131,7 @@ pub fn globs_matching(globs: [List<u8>], text: [u8]) -> List<Size> {
 
   if globs.is_empty() { return [] }
   questions = List.filled_by(globs.size, at => {
-    Question { glob: globs[at], pattern: at, is_for_folders: false }
+    Question { glob: globs[at], line: at, is_for_folders: false }
   })
 
   ask(questions, [Subject { text, is_folder: false }])[0]
@@ -142,9 +141,9 @@ fn questions_for(patterns: [Pattern]) -> List<Question> {
   claim are_for(result, patterns)
 
   var questions = List<Question>()
-  for at, pattern in patterns {
+  for line, pattern in patterns {
     for glob in pattern.globs() {
-      questions.push(Question { glob, pattern: at, is_for_folders: pattern.is_for_folders() })
+      questions.push(Question { glob, line, is_for_folders: pattern.is_for_folders() })
     }
   }
 
@@ -178,14 +177,14 @@ fn text_tail(path: [u8]) -> [u8]? {
   none
 }
 
-fn match_batch(questions: [Question], nodes: [Node]) -> List<List<Size>> {
+fn match_batch(questions: [Question], nodes: [Node]) -> List<List<LineIndex>> {
   claim succeeds == has_only_plain_answers()
   claim if succeeds { result.size == nodes.size }
   claim every fnmatch: Fnmatch {
     if succeeds and fnmatch.agrees() {
       every at, node in nodes {
-        every pattern: Size {
-          result[at].has(pattern) == fnmatch.finds_node(questions, pattern, node)
+        every line: LineIndex {
+          result[at].has(line) == fnmatch.finds_node(questions, line, node)
         }
       }
     }
@@ -212,21 +211,21 @@ fn match_batch(questions: [Question], nodes: [Node]) -> List<List<Size>> {
   found
 }
 
-fn add_to_owners(edit found: List<List<Size>>, owners: [Size], more: [List<Size>]) {
+fn add_to_owners(edit found: List<List<LineIndex>>, owners: [Size], more: [List<LineIndex>]) {
   require owners.size == more.size
   claim found.size == (old found).size
   claim every at in 0..found.size {
-    every pattern: Size {
-      found[at].has(pattern)
-        == ((old found)[at].has(pattern)
-          or any each, owner in owners { owner == at and more[each].has(pattern) })
+    every line: LineIndex {
+      found[at].has(line)
+        == ((old found)[at].has(line)
+          or any each, owner in owners { owner == at and more[each].has(line) })
     }
   }
 
   for each, owner in owners { found[owner] = union(found[owner], more[each]) }
 }
 
-fn ask(questions: [Question], subjects: [Subject]) -> List<List<Size>> {
+fn ask(questions: [Question], subjects: [Subject]) -> List<List<LineIndex>> {
   claim if succeeds {
     last Libc.fnmatch returned :ok(codes) and every code in codes { code == 0 or code == 1 }
   }
@@ -236,9 +235,8 @@ fn ask(questions: [Question], subjects: [Subject]) -> List<List<Size>> {
   claim every fnmatch: Fnmatch {
     if succeeds and fnmatch.agrees() {
       every at, subject in subjects {
-        every pattern: Size {
-          result[at].has(pattern)
-            == fnmatch.finds(questions, pattern, subject.text, subject.is_folder)
+        every line: LineIndex {
+          result[at].has(line) == fnmatch.finds(questions, line, subject.text, subject.is_folder)
         }
       }
     }
@@ -256,12 +254,12 @@ fn ask(questions: [Question], subjects: [Subject]) -> List<List<Size>> {
     (question, subject) = (questions[at % questions.size], subjects[at / questions.size])
     fail MatchError.odd_answer(OddAnswer {
       code: codes[at],
-      pattern: question.pattern,
+      line: question.line,
       path: subject.text,
     })
   }
 
-  var found = List<List<Size>>()
+  var found = List<List<LineIndex>>()
   for at, subject in subjects {
     found.push(
       matched(questions, codes[at * questions.size..][..questions.size], subject.is_folder)
@@ -271,21 +269,21 @@ fn ask(questions: [Question], subjects: [Subject]) -> List<List<Size>> {
   found
 }
 
-fn matched(questions: [Question], codes: [i32], is_folder: Bool) -> List<Size> {
+fn matched(questions: [Question], codes: [i32], is_folder: Bool) -> List<LineIndex> {
   require codes.size == questions.size
-  claim every pattern: Size {
-    result.has(pattern) == any at, question in questions {
-      question.pattern == pattern and (is_folder or not question.is_for_folders) and codes[at] == 0
+  claim every line: LineIndex {
+    result.has(line) == any at, question in questions {
+      question.line == line and (is_folder or not question.is_for_folders) and codes[at] == 0
     }
   }
 
-  var patterns = List<Size>()
+  var lines = List<LineIndex>()
   for at, question in questions {
     if codes[at] == libc.match_code and (is_folder or not question.is_for_folders) {
       // A pattern's questions are side by side, so only the last one found can be the same.
-      if patterns.last() != question.pattern { patterns.push(question.pattern) }
+      if lines.last() != question.line { lines.push(question.line) }
     }
   }
 
-  patterns
+  lines
 }

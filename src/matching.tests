@@ -91,7 +91,7 @@ test "an answer besides match or no match is an error, even for a path that woul
   Libc.fnmatch.answer_next(:ok([1, 1, 0, code]))
   expect paths_matched("/a\n/b/", "/a") fails MatchError.odd_answer(OddAnswer {
     code,
-    pattern: 1,
+    line: 1,
     path: "/a",
   })
 }

@@ -7,10 +7,10 @@ part proofs/narrowing
 import tasks
 import ./branches { Branch }
 import ./cover
-import ./exclusions { Pattern }
+import ./exclusions { LineIndex, Pattern }
 import ./matching { Fnmatch }
 import ./offers { Split }
-import ./pattern_set { PatternSet }
+import ./line_set { LineSet }
 import ./plan { Pick, Plan, is_listed }
 import ./tree { Tree }
 
@@ -43,8 +43,8 @@ pub spec fn is_fitting(pick: Pick, tree: Tree, plan: Plan) -> Bool {
     and any at in pick.excluded { plan.now_saved.has(at) }
 }
 
-pub spec fn was_excluded(plan: Plan, at: Size, pattern: Size) -> Bool {
-  plan.excluders.get(at) is some(excluders) and excluders.items.has(pattern)
+pub spec fn was_excluded(plan: Plan, at: Size, line: LineIndex) -> Bool {
+  plan.excluders.get(at) is some(excluders) and excluders.items.has(line)
 }
 
 // Adds the picks to a plan, and takes what they exclude out of the paths that are now saved.
@@ -113,7 +113,7 @@ data Picker {
   splits: List<List<Split>>,  // for each pattern
 }
 
-data Offer { origin: Size, pattern: Pattern }
+data Offer { origin: LineIndex, pattern: Pattern }
 
 fn Picker.picks(self, branch: Branch) -> List<Pick> {
   proved require branches.is_branch(@tree, branch)
@@ -136,19 +136,19 @@ fn Picker.picks(self, branch: Branch) -> List<Pick> {
   if offered.is_empty() { return [] }
 
   own = @tree.only(branch.nodes)
-  lines = offered.map(offer => offer.pattern)
-  found = matching.matches(lines, own.nodes) catch e {
+  new_patterns = offered.map(offer => offer.pattern)
+  found = matching.matches(new_patterns, own.nodes) catch e {
     fail e.traced_to(offered.map(offer => offer.origin))
   }
 
   excluders = own.excluders(found)
   prove every fnmatch: Fnmatch {
-    if fnmatch.explains(found, lines, own.nodes) {
-      are_reached(fnmatch, lines, @tree, branch, excluders)
+    if fnmatch.explains(found, new_patterns, own.nodes) {
+      are_reached(fnmatch, new_patterns, @tree, branch, excluders)
     }
   } by {
-    if fnmatch.explains(found, lines, own.nodes) {
-      same_excluders(fnmatch, lines, @tree, branch, own, found, excluders)
+    if fnmatch.explains(found, new_patterns, own.nodes) {
+      same_excluders(fnmatch, new_patterns, @tree, branch, own, found, excluders)
     }
   }
 
@@ -162,8 +162,8 @@ fn Picker.picks(self, branch: Branch) -> List<Pick> {
 
 // Returns the originals that exclude a wanted path in the branch. No other line's offer could be
 // picked, as a copy's would lose the tie.
-fn Picker.origins(self, branch: Branch) -> List<Size> {
-  var origins = Set<Size>()
+fn Picker.origins(self, branch: Branch) -> List<LineIndex> {
+  var origins = Set<LineIndex>()
   for at in branch.nodes {
     if @is_wanted[at] and at >= branch.top { origins.extend(@plan.excluders[at].items.value) }
   }
@@ -176,7 +176,7 @@ fn Picker.offers(self, branch: Branch) -> List<Offer> {
   claim succeeds == matching.has_only_plain_answers()
 
   path = @tree.nodes[branch.top].path
-  var offered = List<Offer>(), cuts = List<(Size, Split)>()
+  var offered = List<Offer>(), cuts = List<(LineIndex, Split)>()
   for origin in @origins(branch) {
     if @plan.excluders[branch.top].has(origin) {
       offered.push(Offer { origin, pattern: offers.whole(path) })
@@ -200,7 +200,7 @@ fn Picker.offers(self, branch: Branch) -> List<Offer> {
 
 // Returns a few safe offers that cover the branch's wanted paths, as far as any can. `excluders`
 // has the offers that exclude each of the branch's nodes.
-fn Picker.choose(self, branch: Branch, offered: [Offer], excluders: [PatternSet]) -> List<Size> {
+fn Picker.choose(self, branch: Branch, offered: [Offer], excluders: [LineSet]) -> List<Size> {
   require excluders.size == branch.nodes.size
   claim every offer in result {
     offer < offered.size and @is_safe(offer, offered[offer].origin, branch, excluders)
@@ -213,7 +213,7 @@ fn Picker.choose(self, branch: Branch, offered: [Offer], excluders: [PatternSet]
   }
 
   is_safe = @safety(branch, offered, excluders)
-  var files = List<PatternSet>()
+  var files = List<LineSet>()
   for each, at in branch.nodes {
     invariant every file in files {
       every offer in file.items.value {
@@ -233,9 +233,9 @@ fn Picker.choose(self, branch: Branch, offered: [Offer], excluders: [PatternSet]
 spec fn Picker.is_safe(
   self,
   offer: Size,
-  origin: Size,
+  origin: LineIndex,
   branch: Branch,
-  excluders: [PatternSet],
+  excluders: [LineSet],
 ) -> Bool {
   every each, at in branch.nodes {
     if is_listed(@tree, at) and excluders.get(each) is some(found) and found.items.has(offer) {
@@ -247,7 +247,7 @@ spec fn Picker.is_safe(
 // Says for each offer whether it's safe. It may not be, as the old line's start can match the
 // branch's name by characters but fail on a path below it that isn't UTF-8, which is matched by
 // bytes.
-fn Picker.safety(self, branch: Branch, offered: [Offer], excluders: [PatternSet]) -> List<Bool> {
+fn Picker.safety(self, branch: Branch, offered: [Offer], excluders: [LineSet]) -> List<Bool> {
   require excluders.size == branch.nodes.size
   claim result.size == offered.size
   claim every offer in 0..offered.size {
@@ -266,7 +266,7 @@ fn Picker.safety(self, branch: Branch, offered: [Offer], excluders: [PatternSet]
 }
 
 // Returns the listed nodes that an offer excludes.
-fn Picker.excluded_by(self, offer: Size, branch: Branch, excluders: [PatternSet]) -> List<Size> {
+fn Picker.excluded_by(self, offer: Size, branch: Branch, excluders: [LineSet]) -> List<Size> {
   require excluders.size == branch.nodes.size
   claim every node: Size {
     result.has(node) == any each, at in branch.nodes {

@@ -63,13 +63,13 @@ fn narrow_with_answers(answers: [List<i32>]) {
 test "an odd answer about a cut or an offer is an error that names the old line" {
   expect narrow_with_answers([[-1]]) fails MatchError.odd_answer(OddAnswer {
     code: -1,
-    pattern: 1,
+    line: 1,
     path: "/b/",
   })
 
   expect narrow_with_answers([[0], [1, 1, -1]]) fails MatchError.odd_answer(OddAnswer {
     code: -1,
-    pattern: 1,
+    line: 1,
     path: "/b/x.o",
   })
 }

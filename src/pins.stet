@@ -1,5 +1,5 @@
 // Finds the lines that --keep names.
-import ./exclusions { Pattern, blanks }
+import ./exclusions { LineIndex, Pattern, blanks }
 
 pub type BadPin = blank(List<u8>) | no_such_line(List<u8>)
 
@@ -9,10 +9,10 @@ spec fn has_text(pattern: Pattern, text: [u8]) -> Bool {
   pattern.line.trim_end_chars(blanks) == text.trim_end_chars(blanks)
 }
 
-spec fn is_first_with(patterns: [Pattern], text: [u8], at: Size) -> Bool {
-  at < patterns.size
-    and has_text(patterns[at], text)
-    and every earlier in 0..at { not has_text(patterns[earlier], text) }
+spec fn is_first_with(patterns: [Pattern], text: [u8], line: LineIndex) -> Bool {
+  line < patterns.size
+    and has_text(patterns[line], text)
+    and every earlier in 0..line { not has_text(patterns[earlier], text) }
 }
 
 spec fn names_a_line(patterns: [Pattern], text: [u8]) -> Bool {
@@ -20,21 +20,21 @@ spec fn names_a_line(patterns: [Pattern], text: [u8]) -> Bool {
 }
 
 // Whether `pinned` has the position of the first line with each text, and nothing else.
-pub spec fn are_named(patterns: [Pattern], texts: [List<u8>], pinned: [Size]) -> Bool {
+pub spec fn are_named(patterns: [Pattern], texts: [List<u8>], pinned: [LineIndex]) -> Bool {
   pinned.size == texts.size
     and every each, text in texts { is_first_with(patterns, text, pinned[each]) }
 }
 
-pub fn find(patterns: [Pattern], texts: [List<u8>]) -> List<Size> {
+pub fn find(patterns: [Pattern], texts: [List<u8>]) -> List<LineIndex> {
   claim succeeds == every text in texts { names_a_line(patterns, text) }
   claim if succeeds { are_named(patterns, texts, result) }
 
-  var pinned = List<Size>()
+  var pinned = List<LineIndex>()
   for text in texts { pinned.push(find_line(patterns, text)) }
   pinned
 }
 
-fn find_line(patterns: [Pattern], text: [u8]) -> Size {
+fn find_line(patterns: [Pattern], text: [u8]) -> LineIndex {
   claim succeeds == names_a_line(patterns, text)
   claim if succeeds { is_first_with(patterns, text, result) }
 

@@ -5,7 +5,7 @@ part proofs/proposal, proofs/picks
 import ./branches
 import ./completeness { are_complete, is_complete, same_completeness }
 import ./copies { Copies }
-import ./exclusions { Pattern, is_list_of }
+import ./exclusions { LineIndex, Pattern, is_list_of }
 import ./matching { Fnmatch }
 import ./narrowing
 import ./paths { Entry, is_cut, is_within }
@@ -17,7 +17,7 @@ spec data Job {
   patterns: List<Pattern>,
   listing: List<Entry>,
   protected: List<Entry>,
-  pinned: List<Size>,  // positions in `patterns`
+  pinned: List<LineIndex>,
   fnmatch: Fnmatch,
 }
 
@@ -84,8 +84,8 @@ spec fn Job.announces_changes(self, list: [Pattern], tree: Tree, now_saved: [Siz
 
 // Rule 4: only dangerous patterns are set aside, and one that matches nothing stays.
 spec fn Job.sets_aside_fairly(self, list: [Pattern], verdicts: [Verdict]) -> Bool {
-  verdicts.size == @patterns.size and every at, pattern in @patterns {
-    (verdicts[at] is :dangerous) == @is_dangerous(pattern)
+  verdicts.size == @patterns.size and every line, pattern in @patterns {
+    (verdicts[line] is :dangerous) == @is_dangerous(pattern)
       and (list.has(pattern)
         or @is_dangerous(pattern)
         or any entry in @listing { @excludes(pattern, entry.path) })
@@ -95,8 +95,8 @@ spec fn Job.sets_aside_fairly(self, list: [Pattern], verdicts: [Verdict]) -> Boo
 // Rule 5: the patterns named beside a dropped one are in the list, and do all of its work.
 spec fn Job.explains_drops(self, list: [Pattern], verdicts: [Verdict]) -> Bool {
   opaque
-  every at, pattern in @patterns {
-    if verdicts.get(at) is some(:dropped(others)) {
+  every line, pattern in @patterns {
+    if verdicts.get(line) is some(:dropped(others)) {
       (every other in others { other < @patterns.size and list.has(@patterns[other]) })
         and every entry in @listing {
           if @excludes(pattern, entry.path) {
@@ -111,9 +111,9 @@ spec fn Job.explains_drops(self, list: [Pattern], verdicts: [Verdict]) -> Bool {
 
 // Rule 12: a pinned pattern stays, unless it's dangerous.
 spec fn Job.keeps_pinned(self, verdicts: [Verdict]) -> Bool {
-  every at, pattern in @patterns {
-    if @pinned.has(at) {
-      verdicts.get(at) is some(:kept | :unmatched) or @is_dangerous(pattern)
+  every line, pattern in @patterns {
+    if @pinned.has(line) {
+      verdicts.get(line) is some(:kept | :unmatched) or @is_dangerous(pattern)
     }
   }
 }
@@ -121,20 +121,20 @@ spec fn Job.keeps_pinned(self, verdicts: [Verdict]) -> Bool {
 // Rule 13: each kept pattern that isn't pinned excludes a listed path that no other kept one does.
 spec fn Job.has_no_spares(self, verdicts: [Verdict]) -> Bool {
   opaque
-  every at in 0..@patterns.size {
-    if verdicts.get(at) is some(:kept) and not @pinned.has(at) {
-      any entry in @listing { @depends_on(verdicts, entry.path, at) }
+  every line in 0..@patterns.size {
+    if verdicts.get(line) is some(:kept) and not @pinned.has(line) {
+      any entry in @listing { @depends_on(verdicts, entry.path, line) }
     }
   }
 }
 
-// Whether the pattern at a position excludes a path, and no other kept one does.
-spec fn Job.depends_on(self, verdicts: [Verdict], path: [u8], at: Size) -> Bool {
+// Whether a line excludes a path, and no other kept one does.
+spec fn Job.depends_on(self, verdicts: [Verdict], path: [u8], line: LineIndex) -> Bool {
   opaque
-  @patterns.get(at) is some(pattern)
+  @patterns.get(line) is some(pattern)
     and @excludes(pattern, path)
     and every other, rival in @patterns {
-      if other != at and verdicts.get(other) is some(:kept) { not @excludes(rival, path) }
+      if other != line and verdicts.get(other) is some(:kept) { not @excludes(rival, path) }
     }
 }
 
@@ -199,7 +199,7 @@ pub fn Proposal.new(
   take listing: List<Entry>,
   protected: [Entry],
   narrows: Bool = false,
-  pinned: [Size] = [],
+  pinned: [LineIndex] = [],
 ) -> Proposal {
   claim succeeds == matching.has_only_plain_answers()  // This is rule 6.
   claim if succeeds { result.tree.is_of(old listing, protected) }
@@ -247,7 +247,7 @@ fn prune(
   patterns: [Pattern],
   take listing: List<Entry>,
   protected: [Entry],
-  pinned: [Size],
+  pinned: [LineIndex],
 ) -> (Tree, Plan) {
   claim succeeds == matching.has_only_plain_answers()
   claim if succeeds {

@@ -1,6 +1,6 @@
 // Writes the report that the operator reads.
 import ./completeness { hollow_folders, missing_paths, protects_nothing }
-import ./exclusions { Pattern }
+import ./exclusions { LineIndex, Pattern }
 import ./plan { Plan, Verdict }
 import ./tree { Tree }
 
@@ -73,18 +73,18 @@ fn section(title: Str, lines: Str) -> Text {
   if lines.is_empty() { "" } else { "\n{title}:\n{lines}" }
 }
 
-fn Report.label(self, pattern: Size) -> Text {
-  "line {pattern + 1}: {printable(@patterns[pattern].text())}"
+fn Report.label(self, line: LineIndex) -> Text {
+  "line {line + 1}: {printable(@patterns[line].text())}"
 }
 
-fn Report.flaw_line(self, pattern: Size) -> Text {
-  flaw = @patterns[pattern].flaw() else return ""
+fn Report.flaw_line(self, line: LineIndex) -> Text {
+  flaw = @patterns[line].flaw() else return ""
   "    has no effect in tar: {flaw.reason}\n"
 }
 
 // A line that starts with # and matches something is reported like any other pattern.
-fn Report.is_comment(self, pattern: Size) -> Bool {
-  @plan.verdicts[pattern] is :unmatched and @patterns[pattern].is_blank_or_comment()
+fn Report.is_comment(self, line: LineIndex) -> Bool {
+  @plan.verdicts[line] is :unmatched and @patterns[line].is_blank_or_comment()
 }
 
 fn Report.summary(self) -> Text {
@@ -112,29 +112,27 @@ fn Report.excluded_counts(self) -> List<Int> {
   var counts = List.filled(@patterns.size, 0)
   for at, node in @tree.nodes {
     if node.presence is not :listed { continue }
-    for pattern in @plan.excluders[at].items.value { counts[pattern] += 1 }
+    for line in @plan.excluders[at].items.value { counts[line] += 1 }
   }
 
   counts
 }
 
-fn Report.is_caught(self, at: Size, pattern: Size) -> Bool {
-  @plan.protection[at] and @plan.catchers[at].has(pattern)
+fn Report.is_caught(self, at: Size, line: LineIndex) -> Bool {
+  @plan.protection[at] and @plan.catchers[at].has(line)
 }
 
 // Names the protected paths that a pattern catches. A folder stands for all that's in it.
-fn Report.catches(self, pattern: Size) -> Text {
+fn Report.catches(self, line: LineIndex) -> Text {
   var lines = "", count = 0
   for at, node in @tree.nodes {
-    if not @is_caught(at, pattern) { continue }
-    if node.parent is some(parent) and @is_caught(parent, pattern) { continue }
+    if not @is_caught(at, line) { continue }
+    if node.parent is some(parent) and @is_caught(parent, line) { continue }
     count += 1
     if count > max_catches { continue }
 
     var top = at
-    while @tree.nodes[top].parent is some(above) and @plan.catchers[above].has(pattern) {
-      top = above
-    }
+    while @tree.nodes[top].parent is some(above) and @plan.catchers[above].has(line) { top = above }
 
     through = if top == at {
       ""
@@ -152,9 +150,9 @@ fn Report.catches(self, pattern: Size) -> Text {
   lines
 }
 
-fn Report.pick_lines(self, pattern: Size) -> Text {
+fn Report.pick_lines(self, line: LineIndex) -> Text {
   var lines = ""
-  for pick in @plan.picks_for(pattern) {
+  for pick in @plan.picks_for(line) {
     count = pick.excluded.size.with_noun("path")
     lines += "    replaced by {printable(pick.pattern.text())}  ({count})\n"
   }
@@ -182,9 +180,9 @@ fn Report.now_saved_lines(self, nodes: [Size]) -> Text {
   lines
 }
 
-fn line_numbers(patterns: [Size]) -> Text {
-  noun = if patterns.size == 1 { "line" } else { "lines" }
-  "{noun} {patterns.map(pattern => "{pattern + 1}").join(", ")}"
+fn line_numbers(lines: [LineIndex]) -> Text {
+  noun = if lines.size == 1 { "line" } else { "lines" }
+  "{noun} {lines.map(line => "{line + 1}").join(", ")}"
 }
 
 // Writes control characters and bytes that aren't UTF-8 as \xNN, so that a file's name can't forge

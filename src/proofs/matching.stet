@@ -5,34 +5,34 @@ part of matching
 spec fn Fnmatch.finds(
   self,
   questions: [Question],
-  pattern: Size,
+  line: LineIndex,
   text: [u8],
   is_folder: Bool,
 ) -> Bool {
   any question in questions {
-    question.pattern == pattern
+    question.line == line
       and (is_folder or not question.is_for_folders)
       and @says(question.glob, text)
   }
 }
 
-spec fn Fnmatch.finds_node(self, questions: [Question], pattern: Size, node: Node) -> Bool {
+spec fn Fnmatch.finds_node(self, questions: [Question], line: LineIndex, node: Node) -> Bool {
   opaque
-  @finds(questions, pattern, node.path, node.is_folder)
-    or (text_tail(node.path) is some(tail) and @finds(questions, pattern, tail, node.is_folder))
+  @finds(questions, line, node.path, node.is_folder)
+    or (text_tail(node.path) is some(tail) and @finds(questions, line, tail, node.is_folder))
 }
 
 // Whether the questions are the patterns' globs, each with its own pattern.
 spec fn are_for(questions: [Question], patterns: [Pattern]) -> Bool {
   opaque
   (every question in questions {
-    patterns.get(question.pattern) is some(pattern)
+    patterns.get(question.line) is some(pattern)
       and pattern.globs().has(question.glob)
       and question.is_for_folders == pattern.is_for_folders()
   })
-    and every at, pattern in patterns {
+    and every line, pattern in patterns {
       every glob in pattern.globs() {
-        any question in questions { question.pattern == at and question.glob == glob }
+        any question in questions { question.line == line and question.glob == glob }
       }
     }
 }

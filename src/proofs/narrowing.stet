@@ -4,58 +4,58 @@ part of narrowing
 // Whether `excluders` has, for each of the branch's nodes, just the lines that exclude it.
 spec fn are_reached(
   fnmatch: Fnmatch,
-  lines: [Pattern],
+  patterns: [Pattern],
   tree: Tree,
   branch: Branch,
-  excluders: [PatternSet],
+  excluders: [LineSet],
 ) -> Bool {
   excluders.size == branch.nodes.size and every each, at in branch.nodes {
-    every offer, line in lines {
-      excluders[each].items.has(offer) == reaches(fnmatch, line, tree, at)
+    every offer, pattern in patterns {
+      excluders[each].items.has(offer) == reaches(fnmatch, pattern, tree, at)
     }
   }
 }
 
 proof fn same_excluders(
   fnmatch: Fnmatch,
-  lines: [Pattern],
+  patterns: [Pattern],
   tree: Tree,
   branch: Branch,
   own: Tree,
   found: [List<Size>],
-  excluders: [PatternSet],
+  excluders: [LineSet],
 ) {
-  require own.is_part_of(tree, branch.nodes), fnmatch.explains(found, lines, own.nodes)
+  require own.is_part_of(tree, branch.nodes), fnmatch.explains(found, patterns, own.nodes)
   require excluders.size == own.nodes.size and every each in 0..own.nodes.size {
     every offer: Size {
       excluders[each].items.has(offer) == own.excludes(found, offer, each)
     }
   }
 
-  claim are_reached(fnmatch, lines, tree, branch, excluders)
+  claim are_reached(fnmatch, patterns, tree, branch, excluders)
 
   prove every each, at in branch.nodes {
-    every line in lines {
-      reaches(fnmatch, line, own, each) == reaches(fnmatch, line, tree, at)
+    every pattern in patterns {
+      reaches(fnmatch, pattern, own, each) == reaches(fnmatch, pattern, tree, at)
     }
   } by {
-    same_reach(fnmatch, line, tree, own, branch.nodes, each)
+    same_reach(fnmatch, pattern, tree, own, branch.nodes, each)
   }
 }
 
 proof fn same_reach(
   fnmatch: Fnmatch,
-  line: Pattern,
+  pattern: Pattern,
   tree: Tree,
   own: Tree,
   positions: [Size],
   each: Size,
 ) {
   require own.is_part_of(tree, positions), each < positions.size
-  claim reaches(fnmatch, line, own, each) == reaches(fnmatch, line, tree, positions[each])
+  claim reaches(fnmatch, pattern, own, each) == reaches(fnmatch, pattern, tree, positions[each])
   decreases each
 
   if own.nodes[each].parent is some(parent) {
-    same_reach(fnmatch, line, tree, own, positions, parent)
+    same_reach(fnmatch, pattern, tree, own, positions, parent)
   }
 }

@@ -11,9 +11,9 @@ spec fn Job.is_planned_by(self, tree: Tree, pruned: Plan) -> Bool {
 
 spec fn Job.has_excluders(self, tree: Tree, pruned: Plan) -> Bool {
   pruned.copies.originals.size == @patterns.size and every at, node in tree.nodes {
-    every pattern: Size {
-      narrowing.was_excluded(pruned, at, pattern)
-        == (pruned.copies.is_original(pattern) and @excludes(@patterns[pattern], node.path))
+    every line: LineIndex {
+      narrowing.was_excluded(pruned, at, line)
+        == (pruned.copies.is_original(line) and @excludes(@patterns[line], node.path))
     }
   }
 }
@@ -31,13 +31,13 @@ spec fn Job.adds_picks(self, tree: Tree, pruned: Plan, narrowed: Plan) -> Bool {
 }
 
 proof fn lines_laid_out(patterns: [Pattern], verdicts: [Verdict], picks: [Pick]) {
-  claim every line: Pattern {
-    laid_out(patterns, verdicts, picks).has(line)
-      == ((any at, pattern in patterns {
-        pattern == line and verdicts.get(at) is some(:kept | :unmatched)
+  claim every pattern: Pattern {
+    laid_out(patterns, verdicts, picks).has(pattern)
+      == ((any line, own in patterns {
+        own == pattern and verdicts.get(line) is some(:kept | :unmatched)
       })
         or any pick in picks {
-          pick.pattern == line
+          pick.pattern == pattern
             and pick.origin < patterns.size
             and verdicts.get(pick.origin) is some(:dangerous)
         })
@@ -58,9 +58,10 @@ proof fn same_lineage(job: Job, tree: Tree, above: Size, at: Size) {
   claim tree.lineage(at).has(above) == is_within(tree.nodes[at].path, tree.nodes[above].path)
 }
 
-proof fn same_reach(job: Job, tree: Tree, line: Pattern, at: Size) {
+proof fn same_reach(job: Job, tree: Tree, pattern: Pattern, at: Size) {
   require tree.is_of(job.listing, job.protected), at < tree.nodes.size
-  claim narrowing.reaches(job.fnmatch, line, tree, at) == job.catches(line, tree.nodes[at].path)
+  claim narrowing.reaches(job.fnmatch, pattern, tree, at)
+    == job.catches(pattern, tree.nodes[at].path)
 
   lineage_follows_path(tree, at)
 }
@@ -145,16 +146,17 @@ proof fn picks_keep_rules(job: Job, tree: Tree, pruned: Plan, narrowed: Plan) {
     }
 
     own = laid_out(job.patterns, pruned.verdicts, [])
-    lines = laid_out(job.patterns, pruned.verdicts, narrowed.picks)
-    prove every line: Pattern {
-      lines.has(line) == (own.has(line) or any pick in narrowed.picks { pick.pattern == line })
+    list = laid_out(job.patterns, pruned.verdicts, narrowed.picks)
+    prove every pattern: Pattern {
+      list.has(pattern)
+        == (own.has(pattern) or any pick in narrowed.picks { pick.pattern == pattern })
     } by {
       lines_laid_out(job.patterns, pruned.verdicts, [])
       lines_laid_out(job.patterns, pruned.verdicts, narrowed.picks)
     }
 
     prove every entry in job.listing {
-      job.skips(lines, entry.path)
+      job.skips(list, entry.path)
         == (job.skips(own, entry.path)
           or any pick in narrowed.picks { job.excludes(pick.pattern, entry.path) })
     }
