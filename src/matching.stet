@@ -5,8 +5,8 @@ import tasks
 import ./characters { is_text }
 import ./exclusions { LineIndex, Pattern }
 import ./libc { Libc }
-import ./line_set { union }
-import ./tree { Node }
+import ./line_set { LineSet, union }
+import ./tree { Node, Tree }
 
 // A call into C carries about this many questions, and this many calls run at once.
 const answers_per_call = 250_000
@@ -83,6 +83,34 @@ pub spec fn Fnmatch.explains(
         == (line < patterns.size and @matches(patterns[line], node.path, node.is_folder))
     }
   }
+}
+
+// Whether a pattern matches a node, or any folder above it.
+pub spec fn Fnmatch.catches(self, pattern: Pattern, tree: Tree, at: Size) -> Bool {
+  opaque
+  any above in tree.lineage(at) {
+    @matches(pattern, tree.nodes[above].path, tree.nodes[above].is_folder)
+  }
+}
+
+// Whether `found` has, for each node, just the lines that catch it.
+pub spec fn Fnmatch.has_catchers(self, found: [LineSet], patterns: [Pattern], tree: Tree) -> Bool {
+  found.size == tree.nodes.size and every at in 0..tree.nodes.size {
+    every line: LineIndex {
+      found[at].items.has(line) == (line < patterns.size and @catches(patterns[line], tree, at))
+    }
+  }
+}
+
+// Returns, for each node, the lines that catch it.
+pub fn catchers(patterns: [Pattern], tree: Tree) -> List<LineSet> {
+  claim succeeds == has_only_plain_answers()
+  claim if succeeds { result.size == tree.nodes.size }
+  claim every fnmatch: Fnmatch {
+    if succeeds and fnmatch.agrees() { fnmatch.has_catchers(result, patterns, tree) }
+  }
+
+  tree.excluders(matches(patterns, tree.nodes))
 }
 
 // Returns, for each node, the lines that match its own path.

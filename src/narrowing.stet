@@ -14,23 +14,15 @@ import ./line_set { LineSet }
 import ./plan { Pick, Plan, is_listed }
 import ./tree { Tree }
 
-// Whether a pattern matches a node, or any folder above it.
-pub spec fn reaches(fnmatch: Fnmatch, pattern: Pattern, tree: Tree, at: Size) -> Bool {
-  opaque
-  any above in tree.lineage(at) {
-    fnmatch.matches(pattern, tree.nodes[above].path, tree.nodes[above].is_folder)
-  }
-}
-
 // Whether a pick excludes all that it's said to, and nothing else that's listed in its branch.
 pub spec fn is_counted(fnmatch: Fnmatch, pick: Pick, tree: Tree) -> Bool {
   (every at in pick.excluded {
-    is_listed(tree, at) and reaches(fnmatch, pick.pattern, tree, at)
+    is_listed(tree, at) and fnmatch.catches(pick.pattern, tree, at)
   })
     and every at in 0..tree.nodes.size {
       if tree.lineage(at).has(pick.branch)
           and is_listed(tree, at)
-          and reaches(fnmatch, pick.pattern, tree, at) {
+          and fnmatch.catches(pick.pattern, tree, at) {
         pick.excluded.has(at)
       }
     }
@@ -137,18 +129,17 @@ fn Picker.picks(self, branch: Branch) -> List<Pick> {
 
   own = @tree.only(branch.nodes)
   new_patterns = offered.map(offer => offer.pattern)
-  found = matching.matches(new_patterns, own.nodes) catch e {
+  excluders = matching.catchers(new_patterns, own) catch e {
     fail e.traced_to(offered.map(offer => offer.origin))
   }
 
-  excluders = own.excluders(found)
   prove every fnmatch: Fnmatch {
-    if fnmatch.explains(found, new_patterns, own.nodes) {
+    if fnmatch.has_catchers(excluders, new_patterns, own) {
       are_reached(fnmatch, new_patterns, @tree, branch, excluders)
     }
   } by {
-    if fnmatch.explains(found, new_patterns, own.nodes) {
-      same_excluders(fnmatch, new_patterns, @tree, branch, own, found, excluders)
+    if fnmatch.has_catchers(excluders, new_patterns, own) {
+      same_excluders(fnmatch, new_patterns, @tree, branch, own, excluders)
     }
   }
 

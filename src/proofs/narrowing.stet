@@ -11,7 +11,7 @@ spec fn are_reached(
 ) -> Bool {
   excluders.size == branch.nodes.size and every each, at in branch.nodes {
     every offer, pattern in patterns {
-      excluders[each].items.has(offer) == reaches(fnmatch, pattern, tree, at)
+      excluders[each].items.has(offer) == fnmatch.catches(pattern, tree, at)
     }
   }
 }
@@ -22,21 +22,14 @@ proof fn same_excluders(
   tree: Tree,
   branch: Branch,
   own: Tree,
-  found: [List<Size>],
   excluders: [LineSet],
 ) {
-  require own.is_part_of(tree, branch.nodes), fnmatch.explains(found, patterns, own.nodes)
-  require excluders.size == own.nodes.size and every each in 0..own.nodes.size {
-    every offer: Size {
-      excluders[each].items.has(offer) == own.excludes(found, offer, each)
-    }
-  }
-
+  require own.is_part_of(tree, branch.nodes), fnmatch.has_catchers(excluders, patterns, own)
   claim are_reached(fnmatch, patterns, tree, branch, excluders)
 
   prove every each, at in branch.nodes {
     every pattern in patterns {
-      reaches(fnmatch, pattern, own, each) == reaches(fnmatch, pattern, tree, at)
+      fnmatch.catches(pattern, own, each) == fnmatch.catches(pattern, tree, at)
     }
   } by {
     same_reach(fnmatch, pattern, tree, own, branch.nodes, each)
@@ -52,7 +45,7 @@ proof fn same_reach(
   each: Size,
 ) {
   require own.is_part_of(tree, positions), each < positions.size
-  claim reaches(fnmatch, pattern, own, each) == reaches(fnmatch, pattern, tree, positions[each])
+  claim fnmatch.catches(pattern, own, each) == fnmatch.catches(pattern, tree, positions[each])
   decreases each
 
   if own.nodes[each].parent is some(parent) {

@@ -60,8 +60,7 @@ proof fn same_lineage(job: Job, tree: Tree, above: Size, at: Size) {
 
 proof fn same_reach(job: Job, tree: Tree, pattern: Pattern, at: Size) {
   require tree.is_of(job.listing, job.protected), at < tree.nodes.size
-  claim narrowing.reaches(job.fnmatch, pattern, tree, at)
-    == job.catches(pattern, tree.nodes[at].path)
+  claim job.fnmatch.catches(pattern, tree, at) == job.catches(pattern, tree.nodes[at].path)
 
   lineage_follows_path(tree, at)
 }
