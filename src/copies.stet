@@ -1,5 +1,6 @@
 // Finds the lines that repeat an earlier one. A job may add a line every night for years, so only
 // the first, the original, is matched and stored with the paths. Its copies share what's found.
+// reach.stet sees to that, so no other module needs this one.
 import ./exclusions { LineIndex, Pattern }
 
 // For each line, the position of its original. That's the line itself, unless it's a copy.
@@ -36,13 +37,16 @@ pub fn Copies.new(patterns: [Pattern]) -> Copies {
 
 pub fn Copies.is_original(self, line: LineIndex) -> Bool { @originals.get(line) == line }
 
-// Returns the lines with a blank one, which matches nothing, in the place of each copy.
-pub fn Copies.blanked(self, patterns: [Pattern]) -> List<Pattern> {
-  List.filled_by(patterns.size, line => if @is_original(line) {
-    patterns[line]
-  } else {
-    Pattern([])
-  })
+// Returns the lines that aren't copies.
+pub fn Copies.original_lines(self) -> List<LineIndex> {
+  claim every line: LineIndex { result.has(line) == @is_original(line) }
+
+  var lines = List<LineIndex>()
+  for line, original in @originals {
+    if original == line { lines.push(line) }
+  }
+
+  lines
 }
 
 // Returns, for each original, its own position and those of its copies.

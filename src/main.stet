@@ -168,8 +168,8 @@ fn print_report(findings: Report) {
 // Returns whether the report needs attention.
 fn run(options: Options) -> Bool {
   // Nothing is proposed unless the matching succeeded.
-  claim before save_list(_, _, _) { matching.matches returned _ }
-  claim before io.write_stdout(_) { matching.matches returned _ }
+  claim before save_list(_, _, _) { matching.catchers returned _ }
+  claim before io.write_stdout(_) { matching.catchers returned _ }
 
   // The proposal is made from the three files, each in its own role.
   claim before Proposal.new(patterns, listing, protected, narrows, pinned) {

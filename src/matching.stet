@@ -70,21 +70,6 @@ pub spec fn Fnmatch.matches(self, pattern: Pattern, path: [u8], is_folder: Bool)
     or (text_tail(path) is some(tail) and @matches_text(pattern, tail, is_folder))
 }
 
-// Whether `found` has, for each node, just the lines that match it.
-pub spec fn Fnmatch.explains(
-  self,
-  found: [List<LineIndex>],
-  patterns: [Pattern],
-  nodes: [Node],
-) -> Bool {
-  found.size == nodes.size and every at, node in nodes {
-    every line: LineIndex {
-      found[at].has(line)
-        == (line < patterns.size and @matches(patterns[line], node.path, node.is_folder))
-    }
-  }
-}
-
 // Whether a pattern matches a node, or any folder above it.
 pub spec fn Fnmatch.catches(self, pattern: Pattern, tree: Tree, at: Size) -> Bool {
   opaque
@@ -93,39 +78,67 @@ pub spec fn Fnmatch.catches(self, pattern: Pattern, tree: Tree, at: Size) -> Boo
   }
 }
 
-// Whether `found` has, for each node, just the lines that catch it.
-pub spec fn Fnmatch.has_catchers(self, found: [LineSet], patterns: [Pattern], tree: Tree) -> Bool {
+// Whether `found` has, for each node, just those of the lines that catch it.
+pub spec fn Fnmatch.has_catchers(
+  self,
+  found: [LineSet],
+  patterns: [Pattern],
+  lines: [LineIndex],
+  tree: Tree,
+) -> Bool {
   found.size == tree.nodes.size and every at in 0..tree.nodes.size {
     every line: LineIndex {
-      found[at].items.has(line) == (line < patterns.size and @catches(patterns[line], tree, at))
+      found[at].items.has(line)
+        == (lines.has(line) and line < patterns.size and @catches(patterns[line], tree, at))
     }
   }
 }
 
-// Returns, for each node, the lines that catch it.
-pub fn catchers(patterns: [Pattern], tree: Tree) -> List<LineSet> {
+// Returns, for each node, those of the lines that catch it. The list's other lines cost nothing.
+pub fn catchers(patterns: [Pattern], lines: [LineIndex], tree: Tree) -> List<LineSet> {
   claim succeeds == has_only_plain_answers()
   claim if succeeds { result.size == tree.nodes.size }
   claim every fnmatch: Fnmatch {
-    if succeeds and fnmatch.agrees() { fnmatch.has_catchers(result, patterns, tree) }
+    if succeeds and fnmatch.agrees() { fnmatch.has_catchers(result, patterns, lines, tree) }
   }
 
-  tree.excluders(matches(patterns, tree.nodes))
+  passed_down(tree, matches(patterns, lines, tree.nodes))
 }
 
-// Returns, for each node, the lines that match its own path.
-pub fn matches(patterns: [Pattern], nodes: [Node]) -> List<List<LineIndex>> {
-  claim succeeds == has_only_plain_answers()
-  claim every fnmatch: Fnmatch {
-    if succeeds and fnmatch.agrees() { fnmatch.explains(result, patterns, nodes) }
+// Returns, for each node, the lines that were found for it or for a folder above it.
+fn passed_down(tree: Tree, found: [List<LineIndex>]) -> List<LineSet> {
+  require found.size == tree.nodes.size
+  claim result.size == tree.nodes.size
+  claim every at in 0..tree.nodes.size {
+    every line: LineIndex {
+      result[at].items.has(line) == any above in tree.lineage(at) { found[above].has(line) }
+    }
   }
 
-  questions = questions_for(patterns)
+  var sets = List<LineSet>()
+  for at, node in tree.nodes {
+    inherited = if node.parent is some(parent) { sets[parent] } else { LineSet([]) }
+    sets.push(inherited.plus(found[at]))
+  }
+
+  sets
+}
+
+// Returns, for each node, those of the lines that match its own path.
+fn matches(patterns: [Pattern], lines: [LineIndex], nodes: [Node]) -> List<List<LineIndex>> {
+  claim succeeds == has_only_plain_answers()
+  claim every fnmatch: Fnmatch {
+    if succeeds and fnmatch.agrees() { fnmatch.explains(result, patterns, lines, nodes) }
+  }
+
+  questions = questions_for(patterns, lines)
   prove every fnmatch: Fnmatch {
     every line: LineIndex {
       every node: Node {
         fnmatch.finds_node(questions, line, node)
-          == (line < patterns.size and fnmatch.matches(patterns[line], node.path, node.is_folder))
+          == (lines.has(line)
+            and line < patterns.size
+            and fnmatch.matches(patterns[line], node.path, node.is_folder))
       }
     }
   }
@@ -135,15 +148,15 @@ pub fn matches(patterns: [Pattern], nodes: [Node]) -> List<List<LineIndex>> {
   results = tasks.map(batches, max_tasks: max_calls, batch => match_batch(questions, batch))
   prove every fnmatch: Fnmatch {
     if fnmatch.agrees() {
-      every at, batch in batches { fnmatch.explains(results[at], patterns, batch) }
+      every at, batch in batches { fnmatch.explains(results[at], patterns, lines, batch) }
     }
   }
 
   spec answered = results
   for done, found in take results {
     invariant every fnmatch: Fnmatch {
-      if every at, batch in batches { fnmatch.explains(answered[at], patterns, batch) } {
-        fnmatch.explains(all, patterns, batches[..done].flat_map(batch => batch))
+      if every at, batch in batches { fnmatch.explains(answered[at], patterns, lines, batch) } {
+        fnmatch.explains(all, patterns, lines, batches[..done].flat_map(batch => batch))
       }
     }
 
@@ -165,11 +178,12 @@ pub fn globs_matching(globs: [List<u8>], text: [u8]) -> List<Size> {
   ask(questions, [Subject { text, is_folder: false }])[0]
 }
 
-fn questions_for(patterns: [Pattern]) -> List<Question> {
-  claim are_for(result, patterns)
+fn questions_for(patterns: [Pattern], lines: [LineIndex]) -> List<Question> {
+  claim are_for(result, patterns, lines)
 
   var questions = List<Question>()
-  for line, pattern in patterns {
+  for line in lines {
+    pattern = patterns[line]
     for glob in pattern.globs() {
       questions.push(Question { glob, line, is_for_folders: pattern.is_for_folders() })
     }

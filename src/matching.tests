@@ -2,11 +2,14 @@ import glue
 import random
 import ./helpers { tree_of }
 import ./paths
-import ./tree { Tree }
+
+fn match_all(patterns: [Pattern], nodes: [Node]) -> List<List<LineIndex>> {
+  matches(patterns, List.filled_by(patterns.size, line => LineIndex(line)), nodes)
+}
 
 fn paths_matched(pattern: Str, listing: Str) -> List<Text> {
   tree = tree_of(listing)
-  found = matches(exclusions.parse(pattern), tree.nodes)
+  found = match_all(exclusions.parse(pattern), tree.nodes)
   var matched_paths = List<Text>()
   for at, node in tree.nodes {
     if found[at] == [0] { matched_paths.push(node.path.utf8_lossy()) }
@@ -43,8 +46,13 @@ test "a pattern is found once, though both its globs match" {
 
 test "a name is matched by its characters, even in a folder whose name isn't UTF-8" {
   tree = Tree.new(paths.parse(concat(["/a/", [0xff], "/é/café"]), :newline), [])
-  found = matches(exclusions.parse("caf?\n*caf[é]\n?/caf?\n/?/caf?\n/caf?\n?caf?"), tree.nodes)
+  found = match_all(exclusions.parse("caf?\n*caf[é]\n?/caf?\n/?/caf?\n/caf?\n?caf?"), tree.nodes)
   expect found.last() == [0, 1, 2]
+}
+
+test "a pattern that matches a folder catches what's in it, and counts once" {
+  found = passed_down(tree_of("/a/b\n/c"), [[], [1], [0, 1], []])
+  expect found.map(set => copy set.items.value) == [[], [1], [0, 1], []]
 }
 
 // Asks fnmatch as tar does: about the whole path, and about what follows each of its slashes.
@@ -70,7 +78,7 @@ test "whatever bytes are in a path, it's matched as in tar" (seed: u64) {
     names =
       List.filled_by(3, _ => if rng.below(4) == 0 { copy "é".bytes } else { nearly_utf8(edit rng) })
     nodes = Tree.new(paths.parse(concat(["/home/", names.join("/")]), :newline), []).nodes
-    for at, found in matches(patterns, nodes) {
+    for at, found in match_all(patterns, nodes) {
       for each, pattern in patterns {
         expect found.has(each) == matches_in_tar(pattern, nodes[at].path)
       }
@@ -80,7 +88,7 @@ test "whatever bytes are in a path, it's matched as in tar" (seed: u64) {
 
 test "answers from several calls stay with their paths" {
   list = List.filled_by(500, n => "/{n}").join("\n")
-  found = matches(exclusions.parse(list), tree_of("{list}\n/500").nodes)
+  found = match_all(exclusions.parse(list), tree_of("{list}\n/500").nodes)
   expect Libc.fnmatch.calls.size == 2
   expect found.size == 502 and found[0] == [] and found[501] == []
   for n in 0..500 { expect found[n + 1] == [n] }
@@ -105,7 +113,7 @@ test "an answer that's missing is an error" {
 // the end of the line, it would find the letter there, and then the end of some brackets.
 fn matches_after(letter: Str, line: Pattern, tree: Tree) -> List<Bool> {
   before = Pattern(concat(["*", letter.repeat(60), "]*"]))
-  matches([before, line], tree.nodes).map(found => found.has(1))
+  match_all([before, line], tree.nodes).map(found => found.has(1))
 }
 
 const bracket_pieces: List<Text> = [

@@ -31,12 +31,9 @@ pub spec fn is_counted(fnmatch: Fnmatch, pick: Pick, tree: Tree) -> Bool {
 // Whether a pick is for a clear path, does only what its old line did, and is of some use.
 pub spec fn is_fitting(pick: Pick, tree: Tree, plan: Plan) -> Bool {
   branches.is_clear(tree, pick.branch)
-    and (every at in pick.excluded { was_excluded(plan, at, pick.origin) })
+    and plan.reach.is_original(pick.origin)
+    and (every at in pick.excluded { plan.reach.excludes(pick.origin, at) })
     and any at in pick.excluded { plan.now_saved.has(at) }
-}
-
-pub spec fn was_excluded(plan: Plan, at: Size, line: LineIndex) -> Bool {
-  plan.excluders.get(at) is some(excluders) and excluders.items.has(line)
 }
 
 // Adds the picks to a plan, and takes what they exclude out of the paths that are now saved.
@@ -129,17 +126,18 @@ fn Picker.picks(self, branch: Branch) -> List<Pick> {
 
   own = @tree.only(branch.nodes)
   new_patterns = offered.map(offer => offer.pattern)
-  excluders = matching.catchers(new_patterns, own) catch e {
+  every_offer = List.filled_by(offered.size, offer => LineIndex(offer))
+  excluders = matching.catchers(new_patterns, every_offer, own) catch e {
     fail e.traced_to(offered.map(offer => offer.origin))
   }
 
   prove every fnmatch: Fnmatch {
-    if fnmatch.has_catchers(excluders, new_patterns, own) {
+    if fnmatch.has_catchers(excluders, new_patterns, every_offer, own) {
       are_reached(fnmatch, new_patterns, @tree, branch, excluders)
     }
   } by {
-    if fnmatch.has_catchers(excluders, new_patterns, own) {
-      same_excluders(fnmatch, new_patterns, @tree, branch, own, excluders)
+    if fnmatch.has_catchers(excluders, new_patterns, every_offer, own) {
+      same_excluders(fnmatch, new_patterns, every_offer, @tree, branch, own, excluders)
     }
   }
 
@@ -154,22 +152,20 @@ fn Picker.picks(self, branch: Branch) -> List<Pick> {
 // Returns the originals that exclude a wanted path in the branch. No other line's offer could be
 // picked, as a copy's would lose the tie.
 fn Picker.origins(self, branch: Branch) -> List<LineIndex> {
-  var origins = Set<LineIndex>()
-  for at in branch.nodes {
-    if @is_wanted[at] and at >= branch.top { origins.extend(@plan.excluders[at].items.value) }
-  }
-
-  origins.keys()
+  @plan.reach.originals_excluding(branch.nodes.filter(at => @is_wanted[at] and at >= branch.top))
 }
 
 // Returns the offers for a branch, in order of their old line, and then shortest first.
 fn Picker.offers(self, branch: Branch) -> List<Offer> {
   claim succeeds == matching.has_only_plain_answers()
+  claim if succeeds {
+    every offer in result { @plan.reach.is_original(offer.origin) }
+  }
 
   path = @tree.nodes[branch.top].path
   var offered = List<Offer>(), cuts = List<(LineIndex, Split)>()
   for origin in @origins(branch) {
-    if @plan.excluders[branch.top].has(origin) {
+    if @plan.reach.is_excluded_by(branch.top, origin) {
       offered.push(Offer { origin, pattern: offers.whole(path) })
     } else {
       cuts.append(@splits[origin].map(split => (origin, split)))
@@ -230,7 +226,7 @@ spec fn Picker.is_safe(
 ) -> Bool {
   every each, at in branch.nodes {
     if is_listed(@tree, at) and excluders.get(each) is some(found) and found.items.has(offer) {
-      was_excluded(@plan, at, origin)
+      @plan.reach.excludes(origin, at)
     }
   }
 }
@@ -249,7 +245,7 @@ fn Picker.safety(self, branch: Branch, offered: [Offer], excluders: [LineSet]) -
   for each, at in branch.nodes {
     if @tree.nodes[at].presence is not :listed { continue }
     for offer in excluders[each].items.value {
-      if not @plan.excluders[at].has(offered[offer].origin) { is_safe[offer] = false }
+      if not @plan.reach.is_excluded_by(at, offered[offer].origin) { is_safe[offer] = false }
     }
   }
 

@@ -1,8 +1,8 @@
 // Decides what becomes of each pattern, given which patterns match which paths.
-import ./copies { Copies }
 import ./cover
 import ./exclusions { LineIndex, Pattern }
 import ./line_set { LineSet }
+import ./reach { Reach }
 import ./tree { Tree }
 
 pub type Verdict =
@@ -23,69 +23,55 @@ pub data Pick {
 }
 
 pub data Plan {
-  verdicts: List<Verdict>,   // one for each pattern
-  pinned: List<LineIndex>,   // the patterns that can't be dropped
-  now_saved: List<Size>,     // the listed nodes whose fate changes
-  copies: Copies,            // each pattern's original
-  excluders: List<LineSet>,  // for each node, the originals that exclude it
-  catchers: List<LineSet>,   // those, and the ones that would if they were mended
-  protection: List<Bool>,    // for each node, whether it's protected
-  picks: List<Pick> = [],    // the new lines, by branch
+  verdicts: List<Verdict>,  // one for each pattern
+  pinned: List<LineIndex>,  // the patterns that can't be dropped
+  now_saved: List<Size>,    // the listed nodes whose fate changes
+  reach: Reach,             // what each line catches and excludes
+  protection: List<Bool>,   // for each node, whether it's protected
+  picks: List<Pick> = [],   // the new lines, by branch
 }
 
 pub spec fn is_listed(tree: Tree, at: Size) -> Bool {
   tree.nodes.get(at) is some(node) and node.presence is :listed
 }
 
-pub spec fn catches_protected(tree: Tree, matches: [List<Size>], line: LineIndex) -> Bool {
-  any at in 0..tree.nodes.size { tree.is_protected(at) and tree.excludes(matches, line, at) }
+pub spec fn catches_protected(tree: Tree, reach: Reach, line: LineIndex) -> Bool {
+  any at in 0..tree.nodes.size { tree.is_protected(at) and reach.catches(line, at) }
 }
 
-spec fn catches_listed(tree: Tree, matches: [List<Size>], line: LineIndex) -> Bool {
-  any at in 0..tree.nodes.size { is_listed(tree, at) and tree.excludes(matches, line, at) }
+spec fn excludes_listed(tree: Tree, reach: Reach, line: LineIndex) -> Bool {
+  any at in 0..tree.nodes.size { is_listed(tree, at) and reach.excludes(line, at) }
 }
 
-pub spec fn old_list_excludes(tree: Tree, matches: [List<Size>], at: Size) -> Bool {
-  any line: LineIndex { tree.excludes(matches, line, at) }
+pub spec fn old_list_excludes(reach: Reach, at: Size) -> Bool {
+  any line in 0..reach.line_count() { reach.excludes(line, at) }
 }
 
-pub spec fn new_list_excludes(
-  tree: Tree,
-  matches: [List<Size>],
-  verdicts: [Verdict],
-  at: Size,
-) -> Bool {
-  any line, verdict in verdicts {
-    verdict is :kept | :unmatched and tree.excludes(matches, line, at)
-  }
+pub spec fn new_list_excludes(reach: Reach, verdicts: [Verdict], at: Size) -> Bool {
+  any line, verdict in verdicts { verdict is :kept | :unmatched and reach.excludes(line, at) }
 }
 
 // Whether a node is listed, and `pattern` is the only kept one that excludes it.
 pub spec fn depends_on(
   tree: Tree,
-  matches: [List<Size>],
+  reach: Reach,
   verdicts: [Verdict],
   at: Size,
   line: LineIndex,
 ) -> Bool {
-  is_listed(tree, at) and tree.excludes(matches, line, at) and every other, verdict in verdicts {
-    if verdict is :kept and other != line { not tree.excludes(matches, other, at) }
+  is_listed(tree, at) and reach.excludes(line, at) and every other, verdict in verdicts {
+    if verdict is :kept and other != line { not reach.excludes(other, at) }
   }
 }
 
 // The patterns that are named beside a dropped one are kept, and do all of its work.
-pub spec fn explains_drops(
-  tree: Tree,
-  matches: [List<Size>],
-  copies: Copies,
-  verdicts: [Verdict],
-) -> Bool {
-  copies.originals.size == verdicts.size and every line, verdict in verdicts {
+pub spec fn explains_drops(tree: Tree, reach: Reach, verdicts: [Verdict]) -> Bool {
+  reach.line_count() == verdicts.size and every line, verdict in verdicts {
     if verdict is :dropped(others) {
       (every other in others { verdicts.get(other) is some(:kept) })
         and every at in 0..tree.nodes.size {
-          if is_listed(tree, at) and tree.excludes(matches, copies.originals[line], at) {
-            any other in others { tree.excludes(matches, other, at) }
+          if is_listed(tree, at) and reach.excludes(line, at) {
+            any other in others { reach.excludes(other, at) }
           }
         }
     }
@@ -96,47 +82,33 @@ pub spec fn explains_drops(
 // excludes.
 pub spec fn has_no_spares(
   tree: Tree,
-  matches: [List<Size>],
+  reach: Reach,
   verdicts: [Verdict],
   pinned: [LineIndex],
 ) -> Bool {
   every line, verdict in verdicts {
     if verdict is :kept and not pinned.has(line) {
-      any at in 0..tree.nodes.size { depends_on(tree, matches, verdicts, at, line) }
+      any at in 0..tree.nodes.size { depends_on(tree, reach, verdicts, at, line) }
     }
   }
 }
 
-// `matches` has, for each of the tree's nodes, the originals that match its own path in tar, and
-// decides the files' fates. `if_mended` also has those that would, and decides what's dangerous.
-pub fn Plan.new(
-  tree: Tree,
-  matches: [List<Size>],
-  if_mended: [List<Size>],
-  copies: Copies,
-  pinned: [LineIndex],
-) -> Plan {
-  require every found in matches {
-    every line in found { copies.is_original(line) }
-  }
-
-  require every line in pinned { copies.is_original(line) }
-  claim result.verdicts.size == copies.originals.size
+pub fn Plan.new(tree: Tree, reach: Reach, pinned: [LineIndex]) -> Plan {
+  require reach.node_count() == tree.nodes.size
+  require every line in pinned { reach.is_original(line) }
+  claim result.verdicts.size == reach.line_count()
 
   // No pattern that stays matches a protected path, or any folder above one.
   claim every line, verdict in result.verdicts {
-    if verdict.stays() {
-      not catches_protected(tree, if_mended, copies.originals[line])
-    }
+    if verdict.stays() { not catches_protected(tree, reach, line) }
   }
 
   // A listed file is still excluded exactly if a harmless pattern excluded it before.
   claim every at in 0..tree.nodes.size {
     if is_listed(tree, at) {
-      new_list_excludes(tree, matches, result.verdicts, at)
-        == any line in 0..copies.originals.size {
-          tree.excludes(matches, line, at) and not catches_protected(tree, if_mended, line)
-        }
+      new_list_excludes(reach, result.verdicts, at) == any line in 0..reach.line_count() {
+        reach.excludes(line, at) and not catches_protected(tree, reach, line)
+      }
     }
   }
 
@@ -144,79 +116,63 @@ pub fn Plan.new(
   claim every at: Size {
     result.now_saved.has(at)
       == (is_listed(tree, at)
-        and old_list_excludes(tree, matches, at)
-          != new_list_excludes(tree, matches, result.verdicts, at))
+        and old_list_excludes(reach, at) != new_list_excludes(reach, result.verdicts, at))
   }
 
   claim every line, verdict in result.verdicts {
-    (verdict is :dangerous) == catches_protected(tree, if_mended, copies.originals[line])
+    (verdict is :dangerous) == catches_protected(tree, reach, line)
   }
 
   claim every line, verdict in result.verdicts {
-    original = copies.originals[line]
     (verdict is :unmatched)
-      == not (catches_protected(tree, if_mended, original)
-        or catches_listed(tree, matches, original))
+      == not (catches_protected(tree, reach, line) or excludes_listed(tree, reach, line))
   }
 
   claim every line, verdict in result.verdicts {
-    if verdict is :kept { copies.is_original(line) }
+    if verdict is :kept { reach.is_original(line) }
   }
 
-  claim explains_drops(tree, matches, copies, result.verdicts)
-  claim has_no_spares(tree, matches, result.verdicts, pinned)
+  claim explains_drops(tree, reach, result.verdicts)
+  claim has_no_spares(tree, reach, result.verdicts, pinned)
   claim every line in pinned { result.verdicts.get(line) is not some(:dropped(_)) }
-  claim result.pinned == pinned and result.copies == copies
+  claim result.pinned == pinned and result.reach == reach
   claim result.picks.is_empty()
-  claim result.excluders.size == tree.nodes.size and every at in 0..tree.nodes.size {
-    every line: LineIndex {
-      result.excluders[at].items.has(line) == tree.excludes(matches, line, at)
-    }
-  }
 
-  line_count = copies.originals.size
-  excluders = tree.excluders(matches)
-  prove every at in 0..tree.nodes.size {
-    old_list_excludes(tree, matches, at) == not excluders[at].is_empty()
-  }
-
-  catchers = tree.excluders(if_mended)
+  line_count = reach.line_count()
   protection = tree.protection()
-  listed = tree.nodes.map(node => node.presence is :listed)
-  is_dangerous = excludes_any(catchers, protection, line_count)
-  is_used = excludes_any(excluders, listed, line_count)
+  listed = tree.listed()
+  is_dangerous = reach.catches_any(protection)
+  is_used = reach.excludes_any(listed)
 
   // `judge` sets a pattern aside by this flag, so it has to mean what the claims above do.
-  prove every line in 0..line_count {
-    is_dangerous[line] == catches_protected(tree, if_mended, line)
-  }
+  prove every line in 0..line_count { is_dangerous[line] == catches_protected(tree, reach, line) }
 
   // It keeps one for review by this flag.
-  prove every line in 0..line_count { is_used[line] == catches_listed(tree, matches, line) }
+  prove every line in 0..line_count { is_used[line] == excludes_listed(tree, reach, line) }
 
-  files = harmless_excluders(excluders, listed, is_dangerous)
+  files = harmless_excluders(tree, reach, is_dangerous)
   prove every at in 0..tree.nodes.size {
     every line: LineIndex {
       files[at].items.has(line)
         == (is_listed(tree, at)
-          and line < line_count
-          and tree.excludes(matches, line, at)
+          and reach.is_original(line)
+          and reach.excludes(line, at)
           and not is_dangerous[line])
     }
   }
 
-  verdicts = judge(files, is_dangerous, is_used, copies, pinned)
+  verdicts = judge(files, is_dangerous, is_used, reach, pinned)
   prove every at in 0..tree.nodes.size {
     if is_listed(tree, at) {
-      new_list_excludes(tree, matches, verdicts, at) == not files[at].is_empty()
+      new_list_excludes(reach, verdicts, at) == not files[at].is_empty()
     }
   }
 
   prove every line, verdict in verdicts {
     if verdict is :dropped(others) {
       every at in 0..tree.nodes.size {
-        if is_listed(tree, at) and tree.excludes(matches, copies.originals[line], at) {
-          files[at].items.has(copies.originals[line])
+        if is_listed(tree, at) and reach.excludes(line, at) {
+          files[at].items.has(reach.original(line))
             and any other in others { files[at].items.has(other) }
         }
       }
@@ -225,7 +181,7 @@ pub fn Plan.new(
 
   prove every at in 0..tree.nodes.size {
     every line in 0..line_count {
-      if is_only_kept(files[at], verdicts, line) { depends_on(tree, matches, verdicts, at, line) }
+      if is_only_kept(files[at], verdicts, line) { depends_on(tree, reach, verdicts, at, line) }
     }
   }
 
@@ -236,13 +192,17 @@ pub fn Plan.new(
         == (done < at
           and listed[done]
           and files[done].is_empty()
-          and not excluders[done].is_empty())
+          and old_list_excludes(reach, done))
     }
 
-    if listed[at] and files[at].is_empty() and not excluders[at].is_empty() { now_saved.push(at) }
+    if listed[at] and files[at].is_empty() and reach.is_excluded(at) { now_saved.push(at) }
   }
 
-  Plan { verdicts, pinned, now_saved, copies, excluders, catchers, protection }
+  Plan { verdicts, pinned, now_saved, reach, protection }
+}
+
+pub fn Plan.dangerous_lines(self) -> List<LineIndex> {
+  lines_where(@verdicts.map(verdict => verdict is :dangerous))
 }
 
 // Returns the new lines that replace an old one, in order.
@@ -279,25 +239,39 @@ pub fn Plan.proposed(self, patterns: [Pattern]) -> List<Pattern> {
   lines
 }
 
-// Returns what the new list has to cover: for each listed node, the harmless patterns that exclude
+// Returns what the new list has to cover: for each listed node, the harmless originals that exclude
 // it.
-fn harmless_excluders(excluders: [LineSet], listed: [Bool], is_dangerous: [Bool]) -> List<LineSet> {
-  require listed.size == excluders.size
-  claim result.size == excluders.size
-  claim every at in 0..excluders.size {
+fn harmless_excluders(tree: Tree, reach: Reach, is_dangerous: [Bool]) -> List<LineSet> {
+  require reach.node_count() == tree.nodes.size, is_dangerous.size == reach.line_count()
+  claim result.size == tree.nodes.size
+  claim every at, file in result {
     every line: LineIndex {
-      result[at].items.has(line)
-        == (listed[at] and excluders[at].items.has(line) and is_dangerous.get(line) == false)
+      file.items.has(line)
+        == (is_listed(tree, at)
+          and reach.is_original(line)
+          and reach.excludes(line, at)
+          and not is_dangerous[line])
     }
   }
 
-  is_harmless = is_dangerous.map(dangerous => not dangerous)
+  excluders = reach.excluders(tree, is_dangerous.map(dangerous => not dangerous))
   nothing = LineSet([])
-  List.filled_by(excluders.size, at => if listed[at] {
-    excluders[at].only(is_harmless)
+  List.filled_by(excluders.size, at => if tree.nodes[at].presence is :listed {
+    excluders[at]
   } else {
     nothing
   })
+}
+
+fn lines_where(flags: [Bool]) -> List<LineIndex> {
+  claim every line: LineIndex { result.has(line) == (flags.get(line) == true) }
+
+  var lines = List<LineIndex>()
+  for line, flag in flags {
+    if flag { lines.push(line) }
+  }
+
+  lines
 }
 
 spec fn is_only_kept(file: LineSet, verdicts: [Verdict], line: LineIndex) -> Bool {
@@ -305,40 +279,26 @@ spec fn is_only_kept(file: LineSet, verdicts: [Verdict], line: LineIndex) -> Boo
     and every other in file.items.value { other == line or verdicts.get(other) is not some(:kept) }
 }
 
-// Whether `others` are kept, and exclude every file that `pattern` does.
-spec fn stand_in(
-  others: [LineIndex],
-  line: LineIndex,
-  files: [LineSet],
-  kept: [LineIndex],
-) -> Bool {
-  (every other in others { kept.has(other) }) and every file in files {
-    if file.items.has(line) { cover.is_covered(file, others) }
-  }
-}
-
-// `files` and the two flags are only about originals.
 fn judge(
   files: [LineSet],
   is_dangerous: [Bool],
   is_used: [Bool],
-  copies: Copies,
+  reach: Reach,
   pinned: [LineIndex],
 ) -> List<Verdict> {
-  require is_used.size == is_dangerous.size, copies.originals.size == is_dangerous.size
-  proved require every line in pinned { copies.is_original(line) }
+  require is_used.size == is_dangerous.size, reach.line_count() == is_dangerous.size
+  proved require every line in pinned { reach.is_original(line) }
   proved require every file in files {
     every line in file.items.value {
-      copies.is_original(line) and is_used[line] and not is_dangerous[line]
+      reach.is_original(line) and is_used[line] and not is_dangerous[line]
     }
   }
 
   claim result.size == is_dangerous.size
   claim every line, verdict in result {
-    original = copies.originals[line]
-    (verdict is :dangerous) == is_dangerous[original]
-      and (verdict is :unmatched) == not (is_dangerous[original] or is_used[original])
-      and (verdict is not :kept or original == line)
+    (verdict is :dangerous) == is_dangerous[line]
+      and (verdict is :unmatched) == not (is_dangerous[line] or is_used[line])
+      and (verdict is not :kept or reach.is_original(line))
   }
 
   claim every file in files {
@@ -355,7 +315,7 @@ fn judge(
   claim every line, verdict in result {
     if verdict is :dropped(others) {
       (every other in others { result.get(other) is some(:kept) }) and every file in files {
-        if file.items.has(copies.originals[line]) { cover.is_covered(file, others) }
+        if file.items.has(reach.original(line)) { cover.is_covered(file, others) }
       }
     }
   }
@@ -368,58 +328,24 @@ fn judge(
   is_kept = List.filled_by(line_count, line => kept.has(line))
   survivors = files.map(file => file.only(is_kept))
 
-  var verdicts = List<Verdict>(), explained = Map<Size, List<Size>>()
-  for next, original in copies.originals {
-    invariant verdicts.size == next
-    invariant every line, verdict in verdicts {
-      first = copies.originals[line]
-      (verdict is :dangerous) == is_dangerous[first]
-        and (verdict is :unmatched) == not (is_dangerous[first] or is_used[first])
-        and (verdict is :kept) == kept.has(line)
-    }
-
-    invariant every line, verdict in verdicts {
-      if verdict is :dropped(others) { stand_in(others, copies.originals[line], files, kept) }
-    }
-
-    invariant every line, others in explained { stand_in(others, line, files, kept) }
-
-    verdicts.push(
-      if is_dangerous[original] {
-        :dangerous
-      } else if not is_used[original] {
-        :unmatched
-      } else if is_kept[next] {
-        :kept
-      } else {
-        :dropped(
-          explained.get_or_insert_by(
-            original,
-            () => replacements(files, survivors, original, line_count),
-          )
-        )
-      }
+  dropped = lines_where(
+    List.filled_by(
+      line_count,
+      line => is_used[line] and not is_dangerous[line] and not is_kept[line],
     )
-  }
-
-  verdicts
-}
-
-// Says for each pattern whether it excludes any of the selected nodes.
-fn excludes_any(excluders: [LineSet], selected: [Bool], line_count: Size) -> List<Bool> {
-  require selected.size == excluders.size
-  claim result.size == line_count
-  claim every line in 0..line_count {
-    result[line] == any at in 0..excluders.size { selected[at] and excluders[at].items.has(line) }
-  }
-
-  var found = List.filled(line_count, false)
-  for at, patterns in excluders {
-    if not selected[at] { continue }
-    for each in patterns.items.value { found[each] = true }
-  }
-
-  found
+  )
+  covers = reach.answer_for_lines(dropped, line => replacements(files, survivors, line, line_count))
+  List.filled_by(line_count, line => {
+    if is_dangerous[line] {
+      Verdict.dangerous
+    } else if not is_used[line] {
+      :unmatched
+    } else if is_kept[line] {
+      :kept
+    } else {
+      :dropped(covers[line])
+    }
+  })
 }
 
 // Returns a few of the kept patterns that together exclude all the files that `dropped` does.

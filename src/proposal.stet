@@ -4,12 +4,12 @@ part proofs/proposal, proofs/picks
 
 import ./branches
 import ./completeness { are_complete, is_complete, same_completeness }
-import ./copies { Copies }
 import ./exclusions { LineIndex, Pattern, is_list_of }
 import ./matching { Fnmatch }
 import ./narrowing
 import ./paths { Entry, is_cut, is_within }
 import ./plan { Pick, Plan, Verdict, laid_out }
+import ./reach { Reach }
 import ./tree { Tree, lineage_follows_path, may_be_folder, names }
 
 // The inputs, and how fnmatch answers.
@@ -269,43 +269,33 @@ fn prune(
   proof same_completeness(tree, listing, protected)
   _ = take listing  // The tree has its own copy of each path, and there may be millions.
 
-  copies = Copies(patterns)
-  asked = copies.blanked(patterns)
-  if_mended = matching.matches(asked, tree.nodes)
-  matches = without_flawed(if_mended, asked)
-  plan = Plan.new(tree, matches, if_mended, copies, pinned)
+  reach = Reach.new(patterns, tree)
+  plan = Plan.new(tree, reach, pinned)
   spec lines = laid_out(patterns, plan.verdicts, [])
   prove every fnmatch: Fnmatch {
-    if fnmatch.explains(if_mended, asked, tree.nodes) {
-      Job { patterns, listing: old listing, protected, pinned, fnmatch }.is_mirrored(
-        tree, copies, matches, if_mended,
-      )
+    if reach.is_of(fnmatch, patterns, tree) {
+      Job { patterns, listing: old listing, protected, pinned, fnmatch }.is_mirrored(tree, reach)
     }
   } by {
     tree_mirrors_job(
       Job { patterns, listing: old listing, protected, pinned, fnmatch },
       tree,
-      copies,
-      asked,
-      matches,
-      if_mended,
+      reach,
     )
   }
 
   prove are_staying(lines, patterns, plan.verdicts) by { own_lines_stay(patterns, plan.verdicts) }
   prove every fnmatch: Fnmatch {
-    if fnmatch.explains(if_mended, asked, tree.nodes) {
+    if reach.is_of(fnmatch, patterns, tree) {
       Job { patterns, listing: old listing, protected, pinned, fnmatch }.has_same_fates(
-        tree, matches, plan.verdicts, lines,
+        tree, reach, plan.verdicts, lines,
       )
     }
   } by {
     same_fates(
       Job { patterns, listing: old listing, protected, pinned, fnmatch },
       tree,
-      matches,
-      if_mended,
-      copies,
+      reach,
       plan.verdicts,
       lines,
     )
@@ -313,17 +303,15 @@ fn prune(
 
   prove every fnmatch: Fnmatch {
     job = Job { patterns, listing: old listing, protected, pinned, fnmatch }
-    if fnmatch.explains(if_mended, asked, tree.nodes) {
+    if reach.is_of(fnmatch, patterns, tree) {
       job.explains_drops(lines, plan.verdicts) and job.has_no_spares(plan.verdicts)
     }
   } by {
-    if fnmatch.explains(if_mended, asked, tree.nodes) {
+    if reach.is_of(fnmatch, patterns, tree) {
       same_cover(
         Job { patterns, listing: old listing, protected, pinned, fnmatch },
         tree,
-        matches,
-        if_mended,
-        copies,
+        reach,
         plan.verdicts,
         lines,
       )
@@ -331,12 +319,4 @@ fn prune(
   }
 
   (tree, plan)
-}
-
-// Returns, for each node, just the matches that have an effect in tar.
-fn without_flawed(matches: [List<Size>], patterns: [Pattern]) -> List<List<Size>> {
-  claim are_unflawed(result, matches, patterns)
-
-  has_effect = patterns.map(pattern => pattern.flaw() is none)
-  matches.map(found => found.filter(pattern => has_effect[pattern]))
 }

@@ -21,29 +21,26 @@ pub fn Report.piece(self, at: Size) -> Text {
   require at < @piece_count()
 
   if at == 0 { return @first_piece() }
-  lines =
+  text =
     @now_saved_lines(@plan.now_saved[(at - 1) * paths_per_piece..].first_items(paths_per_piece))
-  if at > 1 { return lines }
-  section("Now saved, because only dangerous patterns excluded them", lines)
+  if at > 1 { return text }
+  section("Now saved, because only dangerous patterns excluded them", text)
 }
 
 // Returns all that comes before "Now saved".
 fn Report.first_piece(self) -> Text {
-  counts = @excluded_counts()
+  counts = @plan.reach.excluded_counts(@tree.listed())
+  catches = @plan.reach.answer_for_lines(@plan.dangerous_lines(), line => @catches(line))
   var set_aside = "", dropped = "", kept = "", unmatched = ""
-  var catches = Map<Size, Text>()
-  for at, verdict in @plan.verdicts {
-    original = @plan.copies.originals[at]
-    mark = if verdict is :kept and @plan.pinned.has(at) { ", pinned" } else { "" }
-    heading = "  {@label(at)}  ({counts[original].with_noun("path")}{mark})\n{@flaw_line(at)}"
+  for line, verdict in @plan.verdicts {
+    mark = if verdict is :kept and @plan.pinned.has(line) { ", pinned" } else { "" }
+    heading = "  {@label(line)}  ({counts[line].with_noun("path")}{mark})\n{@flaw_line(line)}"
     match verdict {
-      :dangerous => set_aside += heading
-        + catches.get_or_insert_by(original, () => @catches(original))
-        + @pick_lines(at)
+      :dangerous => set_aside += heading + catches[line] + @pick_lines(line)
       :dropped(others) =>
         dropped += heading + others.map(other => "    covered by {@label(other)}\n").join("")
       :kept => kept += heading
-      :unmatched => if not @is_comment(at) { unmatched += "  {@label(at)}\n{@flaw_line(at)}" }
+      :unmatched => if not @is_comment(line) { unmatched += "  {@label(line)}\n{@flaw_line(line)}" }
     }
   }
 
@@ -69,8 +66,8 @@ pub fn Report.needs_attention(self) -> Bool {
     or not hollow_folders(@tree).is_empty()
 }
 
-fn section(title: Str, lines: Str) -> Text {
-  if lines.is_empty() { "" } else { "\n{title}:\n{lines}" }
+fn section(title: Str, text: Str) -> Text {
+  if text.is_empty() { "" } else { "\n{title}:\n{text}" }
 }
 
 fn Report.label(self, line: LineIndex) -> Text {
@@ -89,8 +86,8 @@ fn Report.is_comment(self, line: LineIndex) -> Bool {
 
 fn Report.summary(self) -> Text {
   var verdicts = List<Verdict>()
-  for at, verdict in @plan.verdicts {
-    if not @is_comment(at) { verdicts.push(verdict) }
+  for line, verdict in @plan.verdicts {
+    if not @is_comment(line) { verdicts.push(verdict) }
   }
 
   staying = verdicts.count(verdict => verdict.stays())
@@ -107,24 +104,13 @@ fn Report.summary(self) -> Text {
     }
 }
 
-// Returns how many listed paths each original excludes.
-fn Report.excluded_counts(self) -> List<Int> {
-  var counts = List.filled(@patterns.size, 0)
-  for at, node in @tree.nodes {
-    if node.presence is not :listed { continue }
-    for line in @plan.excluders[at].items.value { counts[line] += 1 }
-  }
-
-  counts
-}
-
 fn Report.is_caught(self, at: Size, line: LineIndex) -> Bool {
-  @plan.protection[at] and @plan.catchers[at].has(line)
+  @plan.protection[at] and @plan.reach.is_caught_by(at, line)
 }
 
 // Names the protected paths that a pattern catches. A folder stands for all that's in it.
 fn Report.catches(self, line: LineIndex) -> Text {
-  var lines = "", count = 0
+  var text = "", count = 0
   for at, node in @tree.nodes {
     if not @is_caught(at, line) { continue }
     if node.parent is some(parent) and @is_caught(parent, line) { continue }
@@ -132,7 +118,9 @@ fn Report.catches(self, line: LineIndex) -> Text {
     if count > max_catches { continue }
 
     var top = at
-    while @tree.nodes[top].parent is some(above) and @plan.catchers[above].has(line) { top = above }
+    while @tree.nodes[top].parent is some(above) and @plan.reach.is_caught_by(above, line) {
+      top = above
+    }
 
     through = if top == at {
       ""
@@ -140,24 +128,24 @@ fn Report.catches(self, line: LineIndex) -> Text {
       "  (through the folder {printable(@tree.nodes[top].path)})"
     }
 
-    lines += "    catches {printable(node.path)}{through}\n"
+    text += "    catches {printable(node.path)}{through}\n"
   }
 
   if count > max_catches {
-    lines += "    and {(count - max_catches).with_commas()} more\n"
+    text += "    and {(count - max_catches).with_commas()} more\n"
   }
 
-  lines
+  text
 }
 
 fn Report.pick_lines(self, line: LineIndex) -> Text {
-  var lines = ""
+  var text = ""
   for pick in @plan.picks_for(line) {
     count = pick.excluded.size.with_noun("path")
-    lines += "    replaced by {printable(pick.pattern.text())}  ({count})\n"
+    text += "    replaced by {printable(pick.pattern.text())}  ({count})\n"
   }
 
-  lines
+  text
 }
 
 fn Report.path_lines(self, nodes: [Size]) -> Text {
@@ -165,19 +153,14 @@ fn Report.path_lines(self, nodes: [Size]) -> Text {
 }
 
 fn Report.now_saved_lines(self, nodes: [Size]) -> Text {
-  groups = @plan.copies.groups()
-  var lines = "", causes = Map<List<Size>, Text>()
-  for at in nodes {
-    originals = @plan.excluders[at].items.value
-    cause = causes.get_or_insert_by(originals, () => {
-      line_numbers(originals.flat_map(original => groups[original]).sorted())
-    })
-
+  causes = @plan.reach.describe_excluders(nodes, line_numbers)
+  var text = ""
+  for each, at in nodes {
     mark = if @plan.protection[at] { "protected, " } else { "" }
-    lines += "  {printable(@tree.nodes[at].path)}  ({mark}was excluded by {cause})\n"
+    text += "  {printable(@tree.nodes[at].path)}  ({mark}was excluded by {causes[each].value})\n"
   }
 
-  lines
+  text
 }
 
 fn line_numbers(lines: [LineIndex]) -> Text {

@@ -1,8 +1,6 @@
 // The machine's files, the protected paths, and every folder above them. Whatever is said of a
 // folder, that it's protected or that it's excluded, holds for everything below it.
 import ./paths { Entry, is_cut, is_within }
-import ./exclusions { LineIndex }
-import ./line_set { LineSet }
 
 pub type Presence =
   | listed
@@ -239,10 +237,8 @@ pub spec fn Tree.is_protected(self, at: Size) -> Bool {
   any above in @lineage(at) { @nodes[above].is_marked }
 }
 
-// `matches` has, for each node, the patterns that match its own path.
-pub spec fn Tree.excludes(self, matches: [List<Size>], line: LineIndex, at: Size) -> Bool {
-  any above in @lineage(at) { matches.get(above) is some(lines) and lines.has(line) }
-}
+// Says for each node whether the listing names it.
+pub fn Tree.listed(self) -> List<Bool> { @nodes.map(node => node.presence is :listed) }
 
 // Says for each node whether it, or a folder above it, is in the protected list.
 pub fn Tree.protection(self) -> List<Bool> {
@@ -255,23 +251,6 @@ pub fn Tree.protection(self) -> List<Bool> {
   }
 
   protection
-}
-
-// Returns, for each node, the patterns that match it or a folder above it.
-pub fn Tree.excluders(self, matches: [List<Size>]) -> List<LineSet> {
-  require matches.size == @nodes.size
-  claim result.size == @nodes.size
-  claim every at in 0..@nodes.size {
-    every line: LineIndex { result[at].items.has(line) == @excludes(matches, line, at) }
-  }
-
-  var excluders = List<LineSet>()
-  for at, node in @nodes {
-    inherited = if node.parent is some(parent) { excluders[parent] } else { LineSet([]) }
-    excluders.push(inherited.plus(matches[at]))
-  }
-
-  excluders
 }
 
 // Whether the tree's nodes are those at these positions of `whole`, each in the same folder.

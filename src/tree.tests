@@ -26,8 +26,3 @@ test "protection reaches down, and not up or to a longer name" {
   expect tree_of("/a/b/c\n/a/bc", "/a/b").protection() == [false, false, true, true, false]
   expect tree_of("/a", "/").protection() == [true, true]
 }
-
-test "a pattern that matches a folder excludes what's in it, and counts once" {
-  excluders = tree_of("/a/b\n/c").excluders([[], [1], [0, 1], []])
-  expect excluders.map(set => copy set.items.value) == [[], [1], [0, 1], []]
-}

@@ -22,17 +22,36 @@ spec fn Fnmatch.finds_node(self, questions: [Question], line: LineIndex, node: N
     or (text_tail(node.path) is some(tail) and @finds(questions, line, tail, node.is_folder))
 }
 
-// Whether the questions are the patterns' globs, each with its own pattern.
-spec fn are_for(questions: [Question], patterns: [Pattern]) -> Bool {
+// Whether the questions are these lines' globs, each with its own line.
+spec fn are_for(questions: [Question], patterns: [Pattern], lines: [LineIndex]) -> Bool {
   opaque
   (every question in questions {
-    patterns.get(question.line) is some(pattern)
+    lines.has(question.line)
+      and patterns.get(question.line) is some(pattern)
       and pattern.globs().has(question.glob)
       and question.is_for_folders == pattern.is_for_folders()
   })
-    and every line, pattern in patterns {
-      every glob in pattern.globs() {
+    and every line in lines {
+      line < patterns.size and every glob in patterns[line].globs() {
         any question in questions { question.line == line and question.glob == glob }
       }
     }
+}
+
+// Whether `found` has, for each node, just those of the lines that match its own path.
+spec fn Fnmatch.explains(
+  self,
+  found: [List<LineIndex>],
+  patterns: [Pattern],
+  lines: [LineIndex],
+  nodes: [Node],
+) -> Bool {
+  found.size == nodes.size and every at, node in nodes {
+    every line: LineIndex {
+      found[at].has(line)
+        == (lines.has(line)
+          and line < patterns.size
+          and @matches(patterns[line], node.path, node.is_folder))
+    }
+  }
 }

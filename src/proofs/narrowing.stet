@@ -19,12 +19,14 @@ spec fn are_reached(
 proof fn same_excluders(
   fnmatch: Fnmatch,
   patterns: [Pattern],
+  lines: [LineIndex],
   tree: Tree,
   branch: Branch,
   own: Tree,
   excluders: [LineSet],
 ) {
-  require own.is_part_of(tree, branch.nodes), fnmatch.has_catchers(excluders, patterns, own)
+  require own.is_part_of(tree, branch.nodes), fnmatch.has_catchers(excluders, patterns, lines, own)
+  require every line in 0..patterns.size { lines.has(line) }
   claim are_reached(fnmatch, patterns, tree, branch, excluders)
 
   prove every each, at in branch.nodes {

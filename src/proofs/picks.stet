@@ -6,16 +6,7 @@ spec fn Job.is_planned_by(self, tree: Tree, pruned: Plan) -> Bool {
   own = laid_out(@patterns, pruned.verdicts, [])
   @is_pruned_to(own, pruned.verdicts)
     and @announces_changes(own, tree, pruned.now_saved)
-    and @has_excluders(tree, pruned)
-}
-
-spec fn Job.has_excluders(self, tree: Tree, pruned: Plan) -> Bool {
-  pruned.copies.originals.size == @patterns.size and every at, node in tree.nodes {
-    every line: LineIndex {
-      narrowing.was_excluded(pruned, at, line)
-        == (pruned.copies.is_original(line) and @excludes(@patterns[line], node.path))
-    }
-  }
+    and @is_mirrored(tree, pruned.reach)
 }
 
 // What narrowing.narrow claims.
@@ -56,13 +47,6 @@ proof fn own_lines_stay(patterns: [Pattern], verdicts: [Verdict]) {
 proof fn same_lineage(job: Job, tree: Tree, above: Size, at: Size) {
   require tree.is_of(job.listing, job.protected), above < tree.nodes.size, at < tree.nodes.size
   claim tree.lineage(at).has(above) == is_within(tree.nodes[at].path, tree.nodes[above].path)
-}
-
-proof fn same_reach(job: Job, tree: Tree, pattern: Pattern, at: Size) {
-  require tree.is_of(job.listing, job.protected), at < tree.nodes.size
-  claim job.fnmatch.catches(pattern, tree, at) == job.catches(pattern, tree.nodes[at].path)
-
-  lineage_follows_path(tree, at)
 }
 
 proof fn stays_in_branch(job: Job, tree: Tree, pick: Pick, path: List<u8>) {
@@ -110,7 +94,7 @@ proof fn pick_is_counted(job: Job, tree: Tree, pick: Pick) {
     // fnmatch was only asked about the pick's branch, and this covers the other nodes.
     stays_in_branch(job, tree, pick, node.path)
     same_lineage(job, tree, pick.branch, at)
-    same_reach(job, tree, pick.pattern, at)
+    same_catch(job, tree, pick.pattern, at)
   }
 }
 

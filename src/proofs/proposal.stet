@@ -1,124 +1,36 @@
-// Shows that what plan.stet proves of nodes and matches is also true of paths and patterns.
+// Shows that what plan.stet proves of lines and nodes is also true of patterns and paths.
 part of proposal
 
-// Whether `matches` is `if_mended` without the patterns that have a flaw.
-spec fn are_unflawed(matches: [List<Size>], if_mended: [List<Size>], patterns: [Pattern]) -> Bool {
-  matches.size == if_mended.size and every at, found in matches {
-    every pattern: Size {
-      found.has(pattern)
-        == (if_mended[at].has(pattern)
-          and pattern < patterns.size
-          and patterns[pattern].flaw() is none)
-    }
+// Whether the reach says of lines and nodes what the job does of patterns and paths.
+spec fn Job.is_mirrored(self, tree: Tree, reach: Reach) -> Bool {
+  reach.line_count() == @patterns.size and every line, pattern in @patterns {
+    plan.catches_protected(tree, reach, line) == @is_dangerous(pattern)
+      and every at, node in tree.nodes { reach.excludes(line, at) == @excludes(pattern, node.path) }
   }
 }
 
-// Whether the tree has what the originals exclude, and they stand for their copies.
-spec fn Job.is_mirrored(
-  self,
-  tree: Tree,
-  copies: Copies,
-  matches: [List<Size>],
-  if_mended: [List<Size>],
-) -> Bool {
-  copies.originals.size == @patterns.size
-    and (every at, node in tree.nodes {
-      every pattern: Size {
-        tree.excludes(matches, pattern, at)
-          == (copies.is_original(pattern) and @excludes(@patterns[pattern], node.path))
-      }
-    })
-    and (every at, node in tree.nodes {
-      every pattern, original in copies.originals {
-        tree.excludes(matches, original, at) == @excludes(@patterns[pattern], node.path)
-      }
-    })
-    and every pattern, original in copies.originals {
-      plan.catches_protected(tree, if_mended, original) == @is_dangerous(@patterns[pattern])
-    }
-}
-
-proof fn tree_mirrors_job(
-  job: Job,
-  tree: Tree,
-  copies: Copies,
-  asked: [Pattern],
-  matches: [List<Size>],
-  if_mended: [List<Size>],
-) {
+proof fn tree_mirrors_job(job: Job, tree: Tree, reach: Reach) {
   require tree.is_of(job.listing, job.protected),
-    copies.are_of(job.patterns),
-    are_blanked(asked, job.patterns, copies),
-    job.fnmatch.explains(if_mended, asked, tree.nodes),
-    are_unflawed(matches, if_mended, asked)
-  claim job.is_mirrored(tree, copies, matches, if_mended)
+    reach.line_count() == job.patterns.size,
+    reach.is_of(job.fnmatch, job.patterns, tree)
+  claim job.is_mirrored(tree, reach)
 
-  prove every at, node in tree.nodes {
-    every pattern: Size {
-      tree.excludes(matches, pattern, at)
-        == (pattern < asked.size and job.excludes(asked[pattern], node.path))
-    }
+  prove every line, pattern in job.patterns {
+    every at, node in tree.nodes { reach.excludes(line, at) == job.excludes(pattern, node.path) }
   } by {
-    same_catch(job, asked, tree, if_mended, pattern, at)
+    same_catch(job, tree, pattern, at)
   }
 
-  prove every pattern, line in asked {
-    every node in tree.nodes {
-      copies.is_original(pattern) or not job.excludes(line, node.path)
-    }
+  prove every line, pattern in job.patterns {
+    plan.catches_protected(tree, reach, line) == job.is_dangerous(pattern)
   } by {
-    blank_excludes_nothing(job, line, node.path)
-  }
-
-  prove every pattern, original in copies.originals {
-    every node in tree.nodes {
-      job.excludes(job.patterns[pattern], node.path)
-        == job.excludes(job.patterns[original], node.path)
-    }
-  } by {
-    same_meaning(job, job.patterns[pattern], job.patterns[original])
-  }
-
-  prove every pattern, original in copies.originals {
-    plan.catches_protected(tree, if_mended, original) == job.is_dangerous(job.patterns[pattern])
-  } by {
-    same_danger(job, asked, tree, if_mended, original)
-    same_meaning(job, job.patterns[pattern], job.patterns[original])
+    same_danger(job, tree, reach, line)
   }
 }
 
-// Whether `asked` is the patterns, with a blank line in the place of each copy.
-spec fn are_blanked(asked: [Pattern], patterns: [Pattern], copies: Copies) -> Bool {
-  asked.size == patterns.size and every at, line in asked {
-    if copies.is_original(at) { line == patterns[at] } else { line.line.size == 0 }
-  }
-}
-
-proof fn blank_excludes_nothing(job: Job, pattern: Pattern, path: [u8]) {
-  claim if pattern.line.size == 0 { not job.excludes(pattern, path) }
-}
-
-// Final blanks change nothing about a line.
-proof fn same_meaning(job: Job, one: Pattern, other: Pattern) {
-  require one.trimmed() == other.trimmed()
-  claim every path: List<u8> { job.excludes(one, path) == job.excludes(other, path) }
-  claim job.is_dangerous(one) == job.is_dangerous(other)
-
-  prove every path: List<u8> { job.matches(one, path) == job.matches(other, path) }
-}
-
-proof fn same_catch(
-  job: Job,
-  asked: [Pattern],
-  tree: Tree,
-  matches: [List<Size>],
-  pattern: Size,
-  at: Size,
-) {
-  require tree.is_of(job.listing, job.protected), job.fnmatch.explains(matches, asked, tree.nodes)
-  require at < tree.nodes.size
-  claim tree.excludes(matches, pattern, at)
-    == (pattern < asked.size and job.catches(asked[pattern], tree.nodes[at].path))
+proof fn same_catch(job: Job, tree: Tree, pattern: Pattern, at: Size) {
+  require tree.is_of(job.listing, job.protected), at < tree.nodes.size
+  claim job.fnmatch.catches(pattern, tree, at) == job.catches(pattern, tree.nodes[at].path)
 
   lineage_follows_path(tree, at)
 }
@@ -138,27 +50,27 @@ proof fn passes_down(job: Job, pattern: Pattern, folder: [u8], path: [u8]) {
   claim if job.is_protected(folder) { job.is_protected(path) }
 }
 
-proof fn same_danger(job: Job, asked: [Pattern], tree: Tree, matches: [List<Size>], pattern: Size) {
-  require tree.is_of(job.listing, job.protected), job.fnmatch.explains(matches, asked, tree.nodes)
-  require pattern < asked.size
-  claim plan.catches_protected(tree, matches, pattern) == job.is_dangerous(asked[pattern])
+proof fn same_danger(job: Job, tree: Tree, reach: Reach, line: LineIndex) {
+  require tree.is_of(job.listing, job.protected), reach.is_of(job.fnmatch, job.patterns, tree)
+  require line < job.patterns.size
+  claim plan.catches_protected(tree, reach, line) == job.is_dangerous(job.patterns[line])
 
-  line = asked[pattern]
+  pattern = job.patterns[line]
   prove every at, node in tree.nodes {
     tree.is_protected(at) == job.is_protected(node.path)
-      and tree.excludes(matches, pattern, at) == job.catches(line, node.path)
+      and reach.catches(line, at) == job.catches(pattern, node.path)
   } by {
     same_protection(job, tree, at)
-    same_catch(job, asked, tree, matches, pattern, at)
+    same_catch(job, tree, pattern, at)
   }
 
   prove every node in tree.nodes {
-    if job.is_protected(node.path) and job.catches(line, node.path) { job.is_dangerous(line) }
+    if job.is_protected(node.path) and job.catches(pattern, node.path) { job.is_dangerous(pattern) }
   } by {
     if job.listing.first_where(entry => is_within(entry.path, node.path)) is some(entry) {
-      passes_down(job, line, node.path, entry.path)
+      passes_down(job, pattern, node.path, entry.path)
     } else if job.protected.first_where(entry => is_within(entry.path, node.path)) is some(entry) {
-      passes_down(job, line, node.path, entry.path)
+      passes_down(job, pattern, node.path, entry.path)
     }
   }
 }
@@ -177,61 +89,34 @@ spec fn are_staying(lines: [Pattern], patterns: [Pattern], verdicts: [Verdict]) 
 spec fn Job.has_same_fates(
   self,
   tree: Tree,
-  matches: [List<Size>],
+  reach: Reach,
   verdicts: [Verdict],
   lines: [Pattern],
 ) -> Bool {
   every at, node in tree.nodes {
-    plan.old_list_excludes(tree, matches, at) == @skips(@patterns, node.path)
-      and plan.new_list_excludes(tree, matches, verdicts, at) == @skips(lines, node.path)
+    plan.old_list_excludes(reach, at) == @skips(@patterns, node.path)
+      and plan.new_list_excludes(reach, verdicts, at) == @skips(lines, node.path)
   }
 }
 
-proof fn same_fates(
-  job: Job,
-  tree: Tree,
-  matches: [List<Size>],
-  if_mended: [List<Size>],
-  copies: Copies,
-  verdicts: [Verdict],
-  lines: [Pattern],
-) {
-  require job.is_mirrored(tree, copies, matches, if_mended),
-    are_staying(lines, job.patterns, verdicts),
-    job.patterns.size <= 1 << 48
-  require every at, original in copies.originals {
-    if verdicts[at].stays() { verdicts[original].stays() }
-  }
-
-  claim job.has_same_fates(tree, matches, verdicts, lines)
+proof fn same_fates(job: Job, tree: Tree, reach: Reach, verdicts: [Verdict], lines: [Pattern]) {
+  require job.is_mirrored(tree, reach), are_staying(lines, job.patterns, verdicts)
+  claim job.has_same_fates(tree, reach, verdicts, lines)
 }
 
-proof fn same_cover(
-  job: Job,
-  tree: Tree,
-  matches: [List<Size>],
-  if_mended: [List<Size>],
-  copies: Copies,
-  verdicts: [Verdict],
-  lines: [Pattern],
-) {
+proof fn same_cover(job: Job, tree: Tree, reach: Reach, verdicts: [Verdict], lines: [Pattern]) {
   require tree.is_of(job.listing, job.protected),
-    job.is_mirrored(tree, copies, matches, if_mended),
+    job.is_mirrored(tree, reach),
     are_staying(lines, job.patterns, verdicts),
-    plan.explains_drops(tree, matches, copies, verdicts),
-    plan.has_no_spares(tree, matches, verdicts, job.pinned),
-    job.patterns.size <= 1 << 48
-  require every at, verdict in verdicts {
-    if verdict is :kept { copies.is_original(at) }
-  }
-
+    plan.explains_drops(tree, reach, verdicts),
+    plan.has_no_spares(tree, reach, verdicts, job.pinned)
   claim job.explains_drops(lines, verdicts)
   claim job.has_no_spares(verdicts)
 
   prove every at, node in tree.nodes {
-    every pattern in 0..job.patterns.size {
-      if plan.depends_on(tree, matches, verdicts, at, pattern) {
-        job.depends_on(verdicts, node.path, pattern)
+    every line in 0..job.patterns.size {
+      if plan.depends_on(tree, reach, verdicts, at, line) {
+        job.depends_on(verdicts, node.path, line)
       }
     }
   }
