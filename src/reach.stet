@@ -202,14 +202,11 @@ pub fn Reach.describe_excluders(
   describe: fn([LineIndex]) -> Text,
 ) -> List<Frozen<Text>> {
   groups = @copies.groups()
-  var descriptions = List<Frozen<Text>>(), known = Map<List<LineIndex>, Frozen<Text>>()
-  for at in nodes {
-    catchers = @catchers[at].items.value
-    descriptions.push(known.get_or_insert_by(catchers, () => {
-      excluders = catchers.filter(original => @is_active[original])
-      Frozen.of(describe(excluders.flat_map(original => groups[original]).sorted()))
-    }))
-  }
-
-  descriptions
+  var known = Map<LineSet, Frozen<Text>>()
+  nodes.map(at => {
+    originals = @catchers[at].only(@is_active)
+    copy known.get_or_insert_by(originals, () => {
+      Frozen.of(describe(originals.items.flat_map(original => groups[original]).sorted()))
+    })
+  })
 }
