@@ -1,4 +1,6 @@
-// Decides what becomes of each pattern, given which patterns match which paths.
+// Decides what becomes of each line, given what each catches and excludes.
+part proofs/plan
+
 import ./cover
 import ./exclusions { LineIndex, Pattern }
 import ./line_set { LineSet }
@@ -8,7 +10,7 @@ import ./tree { Tree }
 pub type Verdict =
   | kept                          // the shorter list needs it, or it's pinned
   | unmatched                     // it excludes nothing today, and stays for review
-  | dropped(by: List<LineIndex>)  // these kept patterns exclude all that it does
+  | dropped(by: List<LineIndex>)  // these kept lines exclude all that it does
   | dangerous                     // it catches something protected, and is set aside
 
 // Whether the pattern is in the proposed list.
@@ -16,15 +18,15 @@ pub fn Verdict.stays(self) -> Bool { self is :kept | :unmatched }
 
 // A new line that does some of the work of one that was set aside.
 pub data Pick {
-  origin: LineIndex,  // the position of the old line
+  origin: LineIndex,  // the old line
   branch: Size,       // the node whose path it starts with
   pattern: Pattern,
   excluded: List<Size>,  // the listed nodes that it excludes
 }
 
 pub data Plan {
-  verdicts: List<Verdict>,  // one for each pattern
-  pinned: List<LineIndex>,  // the patterns that can't be dropped
+  verdicts: List<Verdict>,  // one for each line
+  pinned: List<LineIndex>,  // the lines that can't be dropped
   now_saved: List<Size>,    // the listed nodes whose fate changes
   reach: Reach,             // what each line catches and excludes
   protection: List<Bool>,   // for each node, whether it's protected
@@ -51,7 +53,43 @@ pub spec fn new_list_excludes(reach: Reach, verdicts: [Verdict], at: Size) -> Bo
   any line, verdict in verdicts { verdict is :kept | :unmatched and reach.excludes(line, at) }
 }
 
-// Whether a node is listed, and `pattern` is the only kept one that excludes it.
+// A line is set aside exactly if it catches a protected path, so none that stays does. Otherwise
+// it's kept for review exactly if it excludes nothing. A copy is never needed.
+pub spec fn judges_fairly(tree: Tree, reach: Reach, verdicts: [Verdict]) -> Bool {
+  verdicts.size == reach.line_count() and every line, verdict in verdicts {
+    is_dangerous = catches_protected(tree, reach, line)
+    (verdict is :dangerous) == is_dangerous
+      and (verdict is :unmatched) == not (is_dangerous or excludes_listed(tree, reach, line))
+      and (verdict is not :kept or reach.is_original(line))
+  }
+}
+
+// A listed file is still excluded exactly if a harmless line excluded it before.
+pub spec fn keeps_fates(tree: Tree, reach: Reach, verdicts: [Verdict]) -> Bool {
+  every at in 0..tree.nodes.size {
+    if is_listed(tree, at) {
+      new_list_excludes(reach, verdicts, at) == any line in 0..reach.line_count() {
+        reach.excludes(line, at) and not catches_protected(tree, reach, line)
+      }
+    }
+  }
+}
+
+// No file's fate changes unannounced, and none is announced in vain.
+pub spec fn announces_changes(
+  tree: Tree,
+  reach: Reach,
+  verdicts: [Verdict],
+  now_saved: [Size],
+) -> Bool {
+  every at: Size {
+    now_saved.has(at)
+      == (is_listed(tree, at)
+        and old_list_excludes(reach, at) != new_list_excludes(reach, verdicts, at))
+  }
+}
+
+// Whether a node is listed, and `line` is the only kept one that excludes it.
 pub spec fn depends_on(
   tree: Tree,
   reach: Reach,
@@ -64,7 +102,7 @@ pub spec fn depends_on(
   }
 }
 
-// The patterns that are named beside a dropped one are kept, and do all of its work.
+// The lines that are named beside a dropped one are kept, and do all of its work.
 pub spec fn explains_drops(tree: Tree, reach: Reach, verdicts: [Verdict]) -> Bool {
   reach.line_count() == verdicts.size and every line, verdict in verdicts {
     if verdict is :dropped(others) {
@@ -78,7 +116,7 @@ pub spec fn explains_drops(tree: Tree, reach: Reach, verdicts: [Verdict]) -> Boo
   }
 }
 
-// The list can't lose another pattern: each kept one is pinned, or has a file that no other
+// The list can't lose another line: each kept one is pinned, or has a file that no other
 // excludes.
 pub spec fn has_no_spares(
   tree: Tree,
@@ -93,112 +131,35 @@ pub spec fn has_no_spares(
   }
 }
 
+// The rules for a plan that hasn't been narrowed.
+pub spec fn Plan.follows_rules(self, tree: Tree) -> Bool {
+  judges_fairly(tree, @reach, @verdicts)
+    and keeps_fates(tree, @reach, @verdicts)
+    and announces_changes(tree, @reach, @verdicts, @now_saved)
+    and explains_drops(tree, @reach, @verdicts)
+    and has_no_spares(tree, @reach, @verdicts, @pinned)
+    and every line in @pinned { @verdicts.get(line) is not some(:dropped(_)) }
+}
+
 pub fn Plan.new(tree: Tree, reach: Reach, pinned: [LineIndex]) -> Plan {
   require reach.node_count() == tree.nodes.size
   require every line in pinned { reach.is_original(line) }
-  claim result.verdicts.size == reach.line_count()
+  claim result.reach == reach and result.pinned == pinned and result.picks.is_empty()
+  claim result.follows_rules(tree)
 
-  // No pattern that stays matches a protected path, or any folder above one.
-  claim every line, verdict in result.verdicts {
-    if verdict.stays() { not catches_protected(tree, reach, line) }
-  }
-
-  // A listed file is still excluded exactly if a harmless pattern excluded it before.
-  claim every at in 0..tree.nodes.size {
-    if is_listed(tree, at) {
-      new_list_excludes(reach, result.verdicts, at) == any line in 0..reach.line_count() {
-        reach.excludes(line, at) and not catches_protected(tree, reach, line)
-      }
-    }
-  }
-
-  // No file's fate changes unannounced, and none is announced in vain.
-  claim every at: Size {
-    result.now_saved.has(at)
-      == (is_listed(tree, at)
-        and old_list_excludes(reach, at) != new_list_excludes(reach, result.verdicts, at))
-  }
-
-  claim every line, verdict in result.verdicts {
-    (verdict is :dangerous) == catches_protected(tree, reach, line)
-  }
-
-  claim every line, verdict in result.verdicts {
-    (verdict is :unmatched)
-      == not (catches_protected(tree, reach, line) or excludes_listed(tree, reach, line))
-  }
-
-  claim every line, verdict in result.verdicts {
-    if verdict is :kept { reach.is_original(line) }
-  }
-
-  claim explains_drops(tree, reach, result.verdicts)
-  claim has_no_spares(tree, reach, result.verdicts, pinned)
-  claim every line in pinned { result.verdicts.get(line) is not some(:dropped(_)) }
-  claim result.pinned == pinned and result.reach == reach
-  claim result.picks.is_empty()
-
-  line_count = reach.line_count()
   protection = tree.protection()
-  listed = tree.listed()
   is_dangerous = reach.catches_any(protection)
-  is_used = reach.excludes_any(listed)
-
-  // `judge` sets a pattern aside by this flag, so it has to mean what the claims above do.
-  prove every line in 0..line_count { is_dangerous[line] == catches_protected(tree, reach, line) }
-
-  // It keeps one for review by this flag.
-  prove every line in 0..line_count { is_used[line] == excludes_listed(tree, reach, line) }
+  is_used = reach.excludes_any(tree.listed())
+  prove every line in 0..reach.line_count() {
+    is_dangerous[line] == catches_protected(tree, reach, line)
+      and is_used[line] == excludes_listed(tree, reach, line)
+  }
 
   files = harmless_excluders(tree, reach, is_dangerous)
-  prove every at in 0..tree.nodes.size {
-    every line: LineIndex {
-      files[at].items.has(line)
-        == (is_listed(tree, at)
-          and reach.is_original(line)
-          and reach.excludes(line, at)
-          and not is_dangerous[line])
-    }
-  }
-
   verdicts = judge(files, is_dangerous, is_used, reach, pinned)
-  prove every at in 0..tree.nodes.size {
-    if is_listed(tree, at) {
-      new_list_excludes(reach, verdicts, at) == not files[at].is_empty()
-    }
-  }
+  proof cover_follows_rules(tree, reach, files, verdicts, pinned)
 
-  prove every line, verdict in verdicts {
-    if verdict is :dropped(others) {
-      every at in 0..tree.nodes.size {
-        if is_listed(tree, at) and reach.excludes(line, at) {
-          files[at].items.has(reach.original(line))
-            and any other in others { files[at].items.has(other) }
-        }
-      }
-    }
-  }
-
-  prove every at in 0..tree.nodes.size {
-    every line in 0..line_count {
-      if is_only_kept(files[at], verdicts, line) { depends_on(tree, reach, verdicts, at, line) }
-    }
-  }
-
-  var now_saved = List<Size>()
-  for at in 0..tree.nodes.size {
-    invariant every done: Size {
-      now_saved.has(done)
-        == (done < at
-          and listed[done]
-          and files[done].is_empty()
-          and old_list_excludes(reach, done))
-    }
-
-    if listed[at] and files[at].is_empty() and reach.is_excluded(at) { now_saved.push(at) }
-  }
-
-  Plan { verdicts, pinned, now_saved, reach, protection }
+  Plan { verdicts, pinned, now_saved: left_uncovered(tree, reach, files), reach, protection }
 }
 
 pub fn Plan.dangerous_lines(self) -> List<LineIndex> {
@@ -213,30 +174,30 @@ pub fn Plan.picks_for(self, origin: LineIndex) -> List<Pick> {
 // The patterns that stay, in their old order, with the picks where their old lines stood.
 pub spec fn laid_out(patterns: [Pattern], verdicts: [Verdict], picks: [Pick]) -> [Pattern] {
   last = patterns.last() else return []
-  at = patterns.size - 1
-  before = laid_out(patterns[..at], verdicts, picks)
-  match verdicts.get(at) {
+  line = patterns.size - 1
+  before = laid_out(patterns[..line], verdicts, picks)
+  match verdicts.get(line) {
     some(:kept | :unmatched) => before + [last]
-    some(:dangerous) => before + picks.filter(pick => pick.origin == at).map(pick => pick.pattern)
+    some(:dangerous) => before + picks.filter(pick => pick.origin == line).map(pick => pick.pattern)
     else => before
   }
 }
 
-// Returns the lines of the proposed list.
+// Returns the patterns of the proposed list.
 pub fn Plan.proposed(self, patterns: [Pattern]) -> List<Pattern> {
   require patterns.size == @verdicts.size
   claim result == laid_out(patterns, @verdicts, @picks)
 
-  var lines = List<Pattern>()
-  for at, verdict in @verdicts {
+  var list = List<Pattern>()
+  for line, verdict in @verdicts {
     match verdict {
-      :kept | :unmatched => lines.push(patterns[at])
-      :dangerous => lines.append(@picks_for(at).map(pick => pick.pattern))
+      :kept | :unmatched => list.push(patterns[line])
+      :dangerous => list.append(@picks_for(line).map(pick => pick.pattern))
       :dropped(_) => {}
     }
   }
 
-  lines
+  list
 }
 
 // Returns what the new list has to cover: for each listed node, the harmless originals that exclude
@@ -263,6 +224,24 @@ fn harmless_excluders(tree: Tree, reach: Reach, is_dangerous: [Bool]) -> List<Li
   })
 }
 
+// Returns the listed nodes that the old list excludes, and that no harmless line does.
+fn left_uncovered(tree: Tree, reach: Reach, files: [LineSet]) -> List<Size> {
+  require files.size == tree.nodes.size
+  claim every at: Size {
+    result.has(at)
+      == (is_listed(tree, at) and files[at].is_empty() and old_list_excludes(reach, at))
+  }
+
+  var uncovered = List<Size>()
+  for at, node in tree.nodes {
+    if node.presence is :listed and files[at].is_empty() and reach.is_excluded(at) {
+      uncovered.push(at)
+    }
+  }
+
+  uncovered
+}
+
 fn lines_where(flags: [Bool]) -> List<LineIndex> {
   claim every line: LineIndex { result.has(line) == (flags.get(line) == true) }
 
@@ -279,6 +258,27 @@ spec fn is_only_kept(file: LineSet, verdicts: [Verdict], line: LineIndex) -> Boo
     and every other in file.items.value { other == line or verdicts.get(other) is not some(:kept) }
 }
 
+// Whether the kept lines exclude every file that any line does, with none to spare, and those that
+// are named beside a dropped line exclude all of its files.
+spec fn is_cover(verdicts: [Verdict], files: [LineSet], reach: Reach, pinned: [LineIndex]) -> Bool {
+  (every file in files {
+    file.is_empty() or any line in file.items.value { verdicts.get(line) is some(:kept) }
+  })
+    and (every line, verdict in verdicts {
+      if verdict is :kept and not pinned.has(line) {
+        any at in 0..files.size { is_only_kept(files[at], verdicts, line) }
+      }
+    })
+    and every line, verdict in verdicts {
+      if verdict is :dropped(others) {
+        (every other in others { verdicts.get(other) is some(:kept) }) and every file in files {
+          if file.items.has(reach.original(line)) { cover.is_covered(file, others) }
+        }
+      }
+    }
+}
+
+// `is_used` says for each line whether it excludes a listed path.
 fn judge(
   files: [LineSet],
   is_dangerous: [Bool],
@@ -301,39 +301,17 @@ fn judge(
       and (verdict is not :kept or reach.is_original(line))
   }
 
-  claim every file in files {
-    file.is_empty() or any line in file.items.value { result[line] is :kept }
-  }
-
+  claim is_cover(result, files, reach, pinned)
   claim every line in pinned { result.get(line) is not some(:dropped(_)) }
-  claim every line, verdict in result {
-    if verdict is :kept and not pinned.has(line) {
-      any at in 0..files.size { is_only_kept(files[at], result, line) }
-    }
-  }
-
-  claim every line, verdict in result {
-    if verdict is :dropped(others) {
-      (every other in others { result.get(other) is some(:kept) }) and every file in files {
-        if file.items.has(reach.original(line)) { cover.is_covered(file, others) }
-      }
-    }
-  }
 
   line_count = is_dangerous.size
+  is_candidate = List.filled_by(line_count, line => is_used[line] and not is_dangerous[line])
 
-  // A pin doesn't stop a pattern from being set aside, or kept for review.
-  picked_first = pinned.filter(line => is_used[line] and not is_dangerous[line])
-  kept = cover.choose_after(picked_first, files, line_count)
+  // A pin doesn't stop a line from being set aside, or kept for review.
+  kept = cover.choose_after(pinned.filter(line => is_candidate[line]), files, line_count)
   is_kept = List.filled_by(line_count, line => kept.has(line))
   survivors = files.map(file => file.only(is_kept))
-
-  dropped = lines_where(
-    List.filled_by(
-      line_count,
-      line => is_used[line] and not is_dangerous[line] and not is_kept[line],
-    )
-  )
+  dropped = lines_where(is_candidate).filter(line => not is_kept[line])
   covers = reach.answer_for_lines(dropped, line => replacements(files, survivors, line, line_count))
   List.filled_by(line_count, line => {
     if is_dangerous[line] {
@@ -348,14 +326,14 @@ fn judge(
   })
 }
 
-// Returns a few of the kept patterns that together exclude all the files that `dropped` does.
-// `survivors` has, for each file, the kept patterns that exclude it.
+// Returns a few of the kept lines that together exclude all the files that `dropped` does.
+// `survivors` has, for each file, the kept lines that exclude it.
 fn replacements(
   files: [LineSet],
   survivors: [LineSet],
   dropped: LineIndex,
   line_count: Size,
-) -> List<Size> {
+) -> List<LineIndex> {
   proved require survivors.size == files.size and every at, file in files {
     every line in survivors[at].items.value { file.items.has(line) }
   }
@@ -378,7 +356,7 @@ fn replacements(
     if file.has(dropped) { own.push(survivors[at]) }
   }
 
-  // Many pinned patterns may share a file, which makes counting them slow. The earliest that has
+  // Many pinned lines may share a file, which makes counting them slow. The earliest that has
   // all the files is what the count would choose.
   if own.first() is some(first)
       and first.items.first_where(line => own.all(file => file.has(line))) is some(sole) {
