@@ -21,6 +21,18 @@ spec data Job {
   fnmatch: Fnmatch,
 }
 
+// The inputs alone, which make a Job with each way that fnmatch could answer.
+spec data Inputs {
+  patterns: List<Pattern>,
+  listing: List<Entry>,
+  protected: List<Entry>,
+  pinned: List<LineIndex>,
+}
+
+spec fn Inputs.job(self, fnmatch: Fnmatch) -> Job {
+  Job { patterns: @patterns, listing: @listing, protected: @protected, pinned: @pinned, fnmatch }
+}
+
 // Whether a pattern matches a path, or any folder above it, or would once it's mended.
 spec fn Job.catches(self, pattern: Pattern, path: [u8]) -> Bool {
   opaque
@@ -184,14 +196,14 @@ spec fn Job.is_served_by(self, list: [Pattern], tree: Tree, plan: Plan) -> Bool 
 spec fn Job.is_done_by(self, proposal: Proposal) -> Bool {
   verdicts = proposal.plan.verdicts
   @is_pruned_to(laid_out(@patterns, verdicts, []), verdicts)
-    and @is_served_by(proposal.lines, proposal.tree, proposal.plan)
+    and @is_served_by(proposal.patterns, proposal.tree, proposal.plan)
 }
 
 pub data Proposal {
   tree: Tree,
   plan: Plan,
-  list: List<u8>,                   // the proposed list, as it's to be saved
-  lines: ProofOnly<List<Pattern>>,  // the patterns in `list`
+  list: List<u8>,                      // the proposed list, as it's to be saved
+  patterns: ProofOnly<List<Pattern>>,  // what `list` holds
 }
 
 pub fn Proposal.new(
@@ -201,45 +213,32 @@ pub fn Proposal.new(
   narrows: Bool = false,
   pinned: [LineIndex] = [],
 ) -> Proposal {
+  spec inputs = Inputs { patterns, listing: old listing, protected, pinned }
   claim succeeds == matching.has_only_plain_answers()  // This is rule 6.
   claim if succeeds { result.tree.is_of(old listing, protected) }
   claim if succeeds {
     is_complete(result.tree) == are_complete(old listing, protected)
   }
 
-  claim if succeeds { is_list_of(result.list, result.lines) }
+  claim if succeeds { is_list_of(result.list, result.patterns) }
   claim if succeeds {
-    result.lines == laid_out(patterns, result.plan.verdicts, result.plan.picks)
+    result.patterns == laid_out(patterns, result.plan.verdicts, result.plan.picks)
   }
 
   claim if succeeds and not narrows { result.plan.picks.is_empty() }
   claim if succeeds { result.plan.pinned == pinned }
 
   claim every fnmatch: Fnmatch {
-    if succeeds and fnmatch.agrees() {
-      Job { patterns, listing: old listing, protected, pinned, fnmatch }.is_done_by(result)
-    }
+    if succeeds and fnmatch.agrees() { inputs.job(fnmatch).is_done_by(result) }
   }
 
   var (tree, plan) = prune(patterns, listing, protected, pinned)
   spec pruned = plan
   if narrows { narrowing.narrow(edit plan, patterns, tree) }
-  prove every fnmatch: Fnmatch {
-    job = Job { patterns, listing: old listing, protected, pinned, fnmatch }
-    if job.is_planned_by(tree, pruned) and job.adds_picks(tree, pruned, plan) {
-      job.is_served_by(laid_out(patterns, plan.verdicts, plan.picks), tree, plan)
-    }
-  } by {
-    picks_keep_rules(
-      Job { patterns, listing: old listing, protected, pinned, fnmatch },
-      tree,
-      pruned,
-      plan,
-    )
-  }
+  proof narrowing_keeps_rules(inputs, tree, pruned, plan)
 
-  lines = plan.proposed(patterns)
-  Proposal { list: exclusions.render(lines), lines: proof_only(lines), tree, plan }
+  proposed = plan.proposed(patterns)
+  Proposal { list: exclusions.render(proposed), patterns: proof_only(proposed), tree, plan }
 }
 
 // Decides what becomes of the operator's own lines.
@@ -249,6 +248,7 @@ fn prune(
   protected: [Entry],
   pinned: [LineIndex],
 ) -> (Tree, Plan) {
+  spec inputs = Inputs { patterns, listing: old listing, protected, pinned }
   claim succeeds == matching.has_only_plain_answers()
   claim if succeeds {
     result.0.is_of(old listing, protected)
@@ -258,11 +258,7 @@ fn prune(
   }
 
   claim every fnmatch: Fnmatch {
-    if succeeds and fnmatch.agrees() {
-      Job { patterns, listing: old listing, protected, pinned, fnmatch }.is_planned_by(
-        result.0, result.1,
-      )
-    }
+    if succeeds and fnmatch.agrees() { inputs.job(fnmatch).is_planned_by(result.0, result.1) }
   }
 
   tree = Tree.new(listing, protected)
@@ -271,52 +267,6 @@ fn prune(
 
   reach = Reach.new(patterns, tree)
   plan = Plan.new(tree, reach, pinned)
-  spec lines = laid_out(patterns, plan.verdicts, [])
-  prove every fnmatch: Fnmatch {
-    if reach.is_of(fnmatch, patterns, tree) {
-      Job { patterns, listing: old listing, protected, pinned, fnmatch }.is_mirrored(tree, reach)
-    }
-  } by {
-    tree_mirrors_job(
-      Job { patterns, listing: old listing, protected, pinned, fnmatch },
-      tree,
-      reach,
-    )
-  }
-
-  prove are_staying(lines, patterns, plan.verdicts) by { own_lines_stay(patterns, plan.verdicts) }
-  prove every fnmatch: Fnmatch {
-    if reach.is_of(fnmatch, patterns, tree) {
-      Job { patterns, listing: old listing, protected, pinned, fnmatch }.has_same_fates(
-        tree, reach, plan.verdicts, lines,
-      )
-    }
-  } by {
-    same_fates(
-      Job { patterns, listing: old listing, protected, pinned, fnmatch },
-      tree,
-      reach,
-      plan.verdicts,
-      lines,
-    )
-  }
-
-  prove every fnmatch: Fnmatch {
-    job = Job { patterns, listing: old listing, protected, pinned, fnmatch }
-    if reach.is_of(fnmatch, patterns, tree) {
-      job.explains_drops(lines, plan.verdicts) and job.has_no_spares(plan.verdicts)
-    }
-  } by {
-    if reach.is_of(fnmatch, patterns, tree) {
-      same_cover(
-        Job { patterns, listing: old listing, protected, pinned, fnmatch },
-        tree,
-        reach,
-        plan.verdicts,
-        lines,
-      )
-    }
-  }
-
+  proof pruning_keeps_rules(inputs, tree, plan)
   (tree, plan)
 }

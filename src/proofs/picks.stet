@@ -1,14 +1,6 @@
 // Shows that the rules still hold once the picks have been added to a plan.
 part of proposal
 
-// Whether a plan with no picks follows the rules.
-spec fn Job.is_planned_by(self, tree: Tree, pruned: Plan) -> Bool {
-  own = laid_out(@patterns, pruned.verdicts, [])
-  @is_pruned_to(own, pruned.verdicts)
-    and @announces_changes(own, tree, pruned.now_saved)
-    and @is_mirrored(tree, pruned.reach)
-}
-
 // What narrowing.narrow claims.
 spec fn Job.adds_picks(self, tree: Tree, pruned: Plan, narrowed: Plan) -> Bool {
   narrowed.verdicts == pruned.verdicts
@@ -19,6 +11,18 @@ spec fn Job.adds_picks(self, tree: Tree, pruned: Plan, narrowed: Plan) -> Bool {
       narrowed.now_saved.has(at)
         == (pruned.now_saved.has(at) and not any pick in narrowed.picks { pick.excluded.has(at) })
     }
+}
+
+proof fn narrowing_keeps_rules(inputs: Inputs, tree: Tree, pruned: Plan, narrowed: Plan) {
+  require tree.is_of(inputs.listing, inputs.protected)
+  claim every fnmatch: Fnmatch {
+    job = inputs.job(fnmatch)
+    if job.is_planned_by(tree, pruned) and job.adds_picks(tree, pruned, narrowed) {
+      job.is_served_by(laid_out(inputs.patterns, narrowed.verdicts, narrowed.picks), tree, narrowed)
+    }
+  } by {
+    picks_keep_rules(inputs.job(fnmatch), tree, pruned, narrowed)
+  }
 }
 
 proof fn lines_laid_out(patterns: [Pattern], verdicts: [Verdict], picks: [Pick]) {
@@ -37,11 +41,6 @@ proof fn lines_laid_out(patterns: [Pattern], verdicts: [Verdict], picks: [Pick])
   if patterns.size > 0 {
     lines_laid_out(patterns[..patterns.size - 1], verdicts, picks)
   }
-}
-
-proof fn own_lines_stay(patterns: [Pattern], verdicts: [Verdict]) {
-  require verdicts.size == patterns.size
-  claim are_staying(laid_out(patterns, verdicts, []), patterns, verdicts)
 }
 
 proof fn same_lineage(job: Job, tree: Tree, above: Size, at: Size) {

@@ -1,6 +1,44 @@
 // Shows that what plan.stet proves of lines and nodes is also true of patterns and paths.
 part of proposal
 
+// Whether a plan with no picks follows the rules.
+spec fn Job.is_planned_by(self, tree: Tree, pruned: Plan) -> Bool {
+  own = laid_out(@patterns, pruned.verdicts, [])
+  @is_pruned_to(own, pruned.verdicts)
+    and @announces_changes(own, tree, pruned.now_saved)
+    and @is_mirrored(tree, pruned.reach)
+}
+
+proof fn pruning_keeps_rules(inputs: Inputs, tree: Tree, pruned: Plan) {
+  require tree.is_of(inputs.listing, inputs.protected),
+    pruned.follows_rules(tree),
+    pruned.pinned == inputs.pinned,
+    pruned.reach.line_count() == inputs.patterns.size
+  claim every fnmatch: Fnmatch {
+    if pruned.reach.is_of(fnmatch, inputs.patterns, tree) {
+      inputs.job(fnmatch).is_planned_by(tree, pruned)
+    }
+  } by {
+    if pruned.reach.is_of(fnmatch, inputs.patterns, tree) {
+      tree_mirrors_job(inputs.job(fnmatch), tree, pruned.reach)
+      plan_serves_job(inputs.job(fnmatch), tree, pruned)
+    }
+  }
+}
+
+proof fn plan_serves_job(job: Job, tree: Tree, pruned: Plan) {
+  require tree.is_of(job.listing, job.protected),
+    job.is_mirrored(tree, pruned.reach),
+    pruned.follows_rules(tree),
+    pruned.pinned == job.pinned
+  claim job.is_planned_by(tree, pruned)
+
+  own = laid_out(job.patterns, pruned.verdicts, [])
+  own_lines_stay(job.patterns, pruned.verdicts)
+  same_fates(job, tree, pruned.reach, pruned.verdicts, own)
+  same_cover(job, tree, pruned.reach, pruned.verdicts, own)
+}
+
 // Whether the reach says of lines and nodes what the job does of patterns and paths.
 spec fn Job.is_mirrored(self, tree: Tree, reach: Reach) -> Bool {
   reach.line_count() == @patterns.size and every line, pattern in @patterns {
@@ -75,15 +113,20 @@ proof fn same_danger(job: Job, tree: Tree, reach: Reach, line: LineIndex) {
   }
 }
 
-// Whether `lines` are the patterns that stay.
-spec fn are_staying(lines: [Pattern], patterns: [Pattern], verdicts: [Verdict]) -> Bool {
+// Whether `own` are the patterns that stay.
+spec fn are_staying(own: [Pattern], patterns: [Pattern], verdicts: [Verdict]) -> Bool {
   verdicts.size == patterns.size
-    and (every line in lines {
-      any at, pattern in patterns { pattern == line and verdicts[at].stays() }
+    and (every each in own {
+      any line, pattern in patterns { pattern == each and verdicts[line].stays() }
     })
-    and every at, pattern in patterns {
-      if verdicts[at].stays() { lines.has(pattern) }
+    and every line, pattern in patterns {
+      if verdicts[line].stays() { own.has(pattern) }
     }
+}
+
+proof fn own_lines_stay(patterns: [Pattern], verdicts: [Verdict]) {
+  require verdicts.size == patterns.size
+  claim are_staying(laid_out(patterns, verdicts, []), patterns, verdicts)
 }
 
 spec fn Job.has_same_fates(
@@ -91,26 +134,26 @@ spec fn Job.has_same_fates(
   tree: Tree,
   reach: Reach,
   verdicts: [Verdict],
-  lines: [Pattern],
+  own: [Pattern],
 ) -> Bool {
   every at, node in tree.nodes {
     plan.old_list_excludes(reach, at) == @skips(@patterns, node.path)
-      and plan.new_list_excludes(reach, verdicts, at) == @skips(lines, node.path)
+      and plan.new_list_excludes(reach, verdicts, at) == @skips(own, node.path)
   }
 }
 
-proof fn same_fates(job: Job, tree: Tree, reach: Reach, verdicts: [Verdict], lines: [Pattern]) {
-  require job.is_mirrored(tree, reach), are_staying(lines, job.patterns, verdicts)
-  claim job.has_same_fates(tree, reach, verdicts, lines)
+proof fn same_fates(job: Job, tree: Tree, reach: Reach, verdicts: [Verdict], own: [Pattern]) {
+  require job.is_mirrored(tree, reach), are_staying(own, job.patterns, verdicts)
+  claim job.has_same_fates(tree, reach, verdicts, own)
 }
 
-proof fn same_cover(job: Job, tree: Tree, reach: Reach, verdicts: [Verdict], lines: [Pattern]) {
+proof fn same_cover(job: Job, tree: Tree, reach: Reach, verdicts: [Verdict], own: [Pattern]) {
   require tree.is_of(job.listing, job.protected),
     job.is_mirrored(tree, reach),
-    are_staying(lines, job.patterns, verdicts),
+    are_staying(own, job.patterns, verdicts),
     plan.explains_drops(tree, reach, verdicts),
     plan.has_no_spares(tree, reach, verdicts, job.pinned)
-  claim job.explains_drops(lines, verdicts)
+  claim job.explains_drops(own, verdicts)
   claim job.has_no_spares(verdicts)
 
   prove every at, node in tree.nodes {
