@@ -165,6 +165,9 @@ fn Picker.offers(self, branch: Branch) -> List<Offer> {
   path = @tree.nodes[branch.top].path
   var offered = List<Offer>(), cuts = List<(LineIndex, Split)>()
   for origin in @origins(branch) {
+    invariant every offer in offered { @plan.reach.is_original(offer.origin) }
+    invariant every cut in cuts { @plan.reach.is_original(cut.0) }
+
     if @plan.reach.is_excluded_by(branch.top, origin) {
       offered.push(Offer { origin, pattern: offers.whole(path) })
     } else {
@@ -177,6 +180,8 @@ fn Picker.offers(self, branch: Branch) -> List<Offer> {
   }
 
   for at in fitting {
+    invariant every offer in offered { @plan.reach.is_original(offer.origin) }
+
     (origin, split) = cuts[at]
     offered.push(Offer { origin, pattern: offers.inside(path, split.rest) })
   }

@@ -310,10 +310,9 @@ fn judge(
   // A pin doesn't stop a line from being set aside, or kept for review.
   kept = cover.choose_after(pinned.filter(line => is_candidate[line]), files, line_count)
   is_kept = List.filled_by(line_count, line => kept.has(line))
-  survivors = files.map(file => file.only(is_kept))
   dropped = lines_where(is_candidate).filter(line => not is_kept[line])
-  covers = reach.answer_for_lines(dropped, line => replacements(files, survivors, line, line_count))
-  List.filled_by(line_count, line => {
+  covers = explain(dropped, files, is_kept, reach)
+  verdicts = List.filled_by(line_count, line => {
     if is_dangerous[line] {
       Verdict.dangerous
     } else if not is_used[line] {
@@ -324,6 +323,50 @@ fn judge(
       :dropped(covers[line])
     }
   })
+
+  prove every line: LineIndex { (verdicts.get(line) is some(:kept)) == kept.has(line) }
+  prove every line, verdict in verdicts {
+    if verdict is :dropped(others) { stand_in(others, reach.original(line), files, is_kept) }
+  }
+
+  verdicts
+}
+
+// Whether `others` are kept, and exclude every file that `line` does.
+spec fn stand_in(others: [LineIndex], line: LineIndex, files: [LineSet], is_kept: [Bool]) -> Bool {
+  (every other in others { is_kept.get(other) == true }) and every file in files {
+    if file.items.has(line) { cover.is_covered(file, others) }
+  }
+}
+
+// Returns the lines to name beside each dropped one.
+fn explain(
+  dropped: [LineIndex],
+  files: [LineSet],
+  is_kept: [Bool],
+  reach: Reach,
+) -> Map<LineIndex, List<LineIndex>> {
+  proved require every file in files {
+    file.is_empty() or any line in file.items.value { is_kept.get(line) == true }
+  }
+
+  claim every line, others in result { stand_in(others, reach.original(line), files, is_kept) }
+
+  survivors = files.map(file => file.only(is_kept))
+  covers =
+    reach.answer_for_lines(dropped, line => replacements(files, survivors, line, is_kept.size))
+  prove are_within(survivors, files)
+  prove every _, others in covers {
+    every other in others { is_kept.get(other) == true }
+  }
+
+  prove every line, others in covers {
+    every file in files {
+      if file.items.has(reach.original(line)) { cover.is_covered(file, others) }
+    }
+  }
+
+  covers
 }
 
 // Returns a few of the kept lines that together exclude all the files that `dropped` does.
@@ -334,16 +377,15 @@ fn replacements(
   dropped: LineIndex,
   line_count: Size,
 ) -> List<LineIndex> {
-  proved require survivors.size == files.size and every at, file in files {
-    every line in survivors[at].items.value { file.items.has(line) }
-  }
-
+  require survivors.size == files.size
   claim every line in result {
     any file in survivors { file.items.has(line) }
   }
 
-  claim every at, file in files {
-    if file.items.has(dropped) and not survivors[at].is_empty() { cover.is_covered(file, result) }
+  claim if are_within(survivors, files) {
+    every at, file in files {
+      if file.items.has(dropped) and not survivors[at].is_empty() { cover.is_covered(file, result) }
+    }
   }
 
   var own = List<LineSet>()

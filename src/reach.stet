@@ -40,7 +40,7 @@ pub spec fn Reach.original(self, line: LineIndex) -> LineIndex {
 
 // Whether each line reaches just the nodes that fnmatch says it does.
 pub spec fn Reach.is_of(self, fnmatch: Fnmatch, patterns: [Pattern], tree: Tree) -> Bool {
-  every line, pattern in patterns {
+  @line_count() == patterns.size and every line, pattern in patterns {
     every at in 0..tree.nodes.size {
       @catches(line, at) == fnmatch.catches(pattern, tree, at)
         and @excludes(line, at) == (pattern.flaw() is none and fnmatch.catches(pattern, tree, at))
@@ -101,8 +101,19 @@ pub fn Reach.catches_any(self, selected: [Bool]) -> List<Bool> {
 
   var found = List.filled(@line_count(), false)
   for at, catchers in @catchers {
+    invariant found.size == @line_count() and every original, flag in found {
+      flag == any done in 0..at { selected[done] and @catchers[done].items.has(original) }
+    }
+
     if not selected[at] { continue }
-    for original in catchers.items.value { found[original] = true }
+    spec before = found
+    for done, original in catchers.items.value {
+      invariant found.size == before.size and every each, flag in found {
+        flag == (before[each] or catchers.items.value[..done].has(each))
+      }
+
+      found[original] = true
+    }
   }
 
   @copies.originals.map(original => found[original])

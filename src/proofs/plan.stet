@@ -1,6 +1,13 @@
 // Shows that a cover of the harmless lines' files follows the rules for a plan.
 part of plan
 
+// Whether each of `parts` has only lines of the file at the same position.
+spec fn are_within(parts: [LineSet], files: [LineSet]) -> Bool {
+  parts.size == files.size and every at, file in files {
+    every line in parts[at].items.value { file.items.has(line) }
+  }
+}
+
 proof fn cover_follows_rules(
   tree: Tree,
   reach: Reach,
