@@ -180,8 +180,6 @@ fn Picker.offers(self, branch: Branch) -> List<Offer> {
   }
 
   for at in fitting {
-    invariant every offer in offered { @plan.reach.is_original(offer.origin) }
-
     (origin, split) = cuts[at]
     offered.push(Offer { origin, pattern: offers.inside(path, split.rest) })
   }

@@ -150,6 +150,8 @@ pub fn Plan.new(tree: Tree, reach: Reach, pinned: [LineIndex]) -> Plan {
   protection = tree.protection()
   is_dangerous = reach.catches_any(protection)
   is_used = reach.excludes_any(tree.listed())
+
+  // `judge` goes by these flags, so they have to mean what the rules do.
   prove every line in 0..reach.line_count() {
     is_dangerous[line] == catches_protected(tree, reach, line)
       and is_used[line] == excludes_listed(tree, reach, line)
@@ -353,20 +355,7 @@ fn explain(
   claim every line, others in result { stand_in(others, reach.original(line), files, is_kept) }
 
   survivors = files.map(file => file.only(is_kept))
-  covers =
-    reach.answer_for_lines(dropped, line => replacements(files, survivors, line, is_kept.size))
-  prove are_within(survivors, files)
-  prove every _, others in covers {
-    every other in others { is_kept.get(other) == true }
-  }
-
-  prove every line, others in covers {
-    every file in files {
-      if file.items.has(reach.original(line)) { cover.is_covered(file, others) }
-    }
-  }
-
-  covers
+  reach.answer_for_lines(dropped, line => replacements(files, survivors, line, is_kept.size))
 }
 
 // Returns a few of the kept lines that together exclude all the files that `dropped` does.

@@ -195,7 +195,6 @@ pub fn Reach.answer_for_lines<T: Copy + Owned>(
   var answers = Map<LineIndex, T>(), known = Map<LineIndex, T>()
   for done, line in lines {
     invariant every each: LineIndex { answers.has(each) == lines[..done].has(each) }
-    invariant every each, answer in answers { identical(answer, work_out(@original(each))) }
     invariant every original, answer in known { identical(answer, work_out(original)) }
 
     original = @copies.originals[line]

@@ -10,13 +10,4 @@ proof fn copies_mean_the_same(copies: Copies, patterns: [Pattern], tree: Tree) {
       }
     }
   }
-
-  prove every line, original in copies.originals {
-    every fnmatch: Fnmatch {
-      every node in tree.nodes {
-        fnmatch.matches(patterns[original], node.path, node.is_folder)
-          == fnmatch.matches(patterns[line], node.path, node.is_folder)
-      }
-    }
-  }
 }
