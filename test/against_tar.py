@@ -6,30 +6,16 @@ import random
 import re
 import shutil
 import subprocess
-import sys
 
-if not shutil.which("tar") or b"GNU tar" not in subprocess.check_output(["tar", "--version"]):
-    with open(os.environ["SKIP_FILE"], "w") as reason:
-        reason.write("GNU tar isn't installed")
-    sys.exit(0)
+from harness import BYTES, now_saved, picks_in, prune, read_lines, skip_without_gnu_tar, write_lines
 
-# Python holds a byte that isn't UTF-8 as a surrogate, so "\udce9" is Latin-1's é.
-BYTES = {"encoding": "utf-8", "errors": "surrogateescape"}
+skip_without_gnu_tar()
+
 FOLDERS = ["home", "cache", ".cache", "café", "my docs", "caf\udce9"]
 FILES = ["core", "x.o", "y.log", ".z.swp", "#draft#", "é.o", "s*r", "\udce9.o"]
 PIECES = FOLDERS + FILES + ["*", "*.o", "*.log", "caf?", "?.o", "[xé].*", ".*.swp", "#*#", r"s\*r", "none"]
 PIECES += ["*[é].o", "??.o"]
 BYTE_ORDER_MARK = "\ufeff"
-
-
-def write_lines(name, lines, ending="\n"):
-    with open(name, "w", **BYTES) as file:
-        file.writelines(line + ending for line in lines)
-
-
-def read_lines(name):
-    with open(name, newline="", **BYTES) as file:
-        return file.read().split("\n")[:-1]
 
 
 def backup(top, patterns):
@@ -59,31 +45,12 @@ def make_tree(rng, top):
         open(os.path.join(folder, rng.choice(FILES)).encode(**BYTES), "w").close()
 
 
-def unescaped(name):
-    return re.sub(rb"\\x(..)", lambda m: bytes([int(m[1], 16)]), name).decode(**BYTES)
-
-
-def now_saved(report):
-    """Returns the paths that the report says are now saved, without its escapes."""
-    lines = report.partition(b"\nNow saved")[2].splitlines()[1:]
-    return {unescaped(line[2:].rpartition(b"  (")[0]) for line in lines}
-
-
-def picks_in(report):
-    """Yields each pick's old line's position, its text, and how many paths it's said to exclude."""
-    for line in report.splitlines():
-        if heading := re.match(rb"  line (\d+):", line):
-            origin = int(heading[1]) - 1
-        elif pick := re.fullmatch(rb"    replaced by (.*)  \((\d+) paths?\)", line):
-            yield origin, unescaped(pick[1]), int(pick[2])
-
-
-def prune(exclusions, listing, *options):
+def prune_list(exclusions, listing, *options):
     """Runs the program. A name only keeps a final carriage return with -0, as README.md says."""
     needs_zero = any(path.endswith("\r") for path in listing)
     write_lines("listing", sorted(listing), "\0" if needs_zero else "\n")
-    command = [os.environ["PROGRAM"], exclusions, "listing", "protected", *options]
-    return subprocess.run(command + (["-0"] if needs_zero else []), stdout=subprocess.PIPE)
+    options += ("-0",) if needs_zero else ()
+    return prune(*options, inputs=[exclusions, "listing", "protected"])
 
 
 def check(top, old, named, unannounced=frozenset()):
@@ -92,7 +59,7 @@ def check(top, old, named, unannounced=frozenset()):
     protected = {path for path in listing for name in named if (path + "/").startswith(name + "/")}
     write_lines("old", old)
     write_lines("protected", named)
-    run = prune("old", listing, "-o", "new")
+    run = prune_list("old", listing, "-o", "new")
     saved = backup(top, read_lines("new"))
 
     harmless = [pattern for pattern in old if not is_dangerous(top, pattern, protected)]
@@ -100,29 +67,29 @@ def check(top, old, named, unannounced=frozenset()):
     assert run.returncode == (0 if harmless == old else 1), case
     assert protected <= saved, case
     assert saved == backup(top, harmless), case
-    assert now_saved(run.stdout) == (saved ^ backup(top, old)) - unannounced, case
+    assert set(now_saved(run.stdout)) == (saved ^ backup(top, old)) - unannounced, case
 
     # The proposed list is safe, and can't be pruned again.
-    again = prune("new", listing)
+    again = prune_list("new", listing)
     assert again.returncode == 0 and b": 0 set aside, 0 dropped." in again.stdout, case
 
     # With --narrow, the same lines stay, and the report is still true.
-    narrowed = prune("old", listing, "--narrow", "-o", "narrowed")
+    narrowed = prune_list("old", listing, "--narrow", "-o", "narrowed")
     picks = list(picks_in(narrowed.stdout))
     saved = backup(top, read_lines("narrowed"))
     assert narrowed.returncode == run.returncode, case
     assert sorted(read_lines("narrowed")) == sorted(read_lines("new") + [pick[1] for pick in picks]), case
     assert protected <= saved, case
-    assert now_saved(narrowed.stdout) == (saved ^ backup(top, old)) - unannounced, case
+    assert set(now_saved(narrowed.stdout)) == (saved ^ backup(top, old)) - unannounced, case
     for origin, line, count in picks:
         skipped = listing - backup(top, [line])
         assert len(skipped) == count and not skipped & backup(top, [old[origin]]), (case, line)
 
     # New lines spare what's in a protected folder, even if they were made before it was listed.
-    early = prune("old", listing - protected, "--narrow")
+    early = prune_list("old", listing - protected, "--narrow")
     assert early.returncode == 1, case
     assert protected <= backup(top, [line for _, line, _ in picks_in(early.stdout)]), case
-    return now_saved(narrowed.stdout)
+    return set(now_saved(narrowed.stdout))
 
 
 for seed in range(60):

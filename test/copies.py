@@ -2,24 +2,16 @@
 """Checks that more copies of a line cost about as little as lines that match nothing."""
 import math
 import os
-import resource
 import subprocess
 
-
-def write_lines(name, lines):
-    with open(name, "w") as file:
-        file.writelines(line + "\n" for line in lines)
+from harness import command, time_limit, write_lines
 
 
 def measure(patterns, options, max_seconds):
     """Returns processor time, which a busy machine doesn't change, and MB. Neither counts fnmatch."""
     write_lines("list", patterns)
     with open("report", "w") as report:
-        run = subprocess.Popen(
-            [os.environ["PROGRAM"], "list", "listing", "protected", *options],
-            stdout=report,
-            preexec_fn=lambda: resource.setrlimit(resource.RLIMIT_CPU, (max_seconds, max_seconds)),
-        )
+        run = subprocess.Popen(command(*options), stdout=report, preexec_fn=time_limit(max_seconds))
     _, status, usage = os.wait4(run.pid, 0)
     assert os.waitstatus_to_exitcode(status) in (0, 1), f"{patterns[-1]!r}: no report in {max_seconds} s"
     return usage.ru_utime + usage.ru_stime, usage.ru_maxrss // 1024

@@ -3,9 +3,9 @@
 
 The listing has 200,000 files, or as many as the first argument says.
 """
-import os
-import subprocess
 import sys
+
+from harness import now_saved, prune, read_lines, write_inputs
 
 file_count = int(sys.argv[1]) if len(sys.argv) > 1 else 200_000
 KINDS = ["cache", "documents", "mail", "projects"]
@@ -21,19 +21,9 @@ redundant += [f"*/cache/*.v{version}" for version in range(100)]
 unmatched = [f"old-thing-{n}" for n in range(199)]
 paths = [path_of(n) for n in range(file_count)]
 
-with open("list", "w") as file:
-    file.write("\n".join(needed + redundant + ["mail"] + unmatched))
-with open("listing", "w") as file:
-    file.write("\n".join(paths))
-with open("protected", "w") as file:
-    file.write("/home/user7/mail\n")
-
-command = [os.environ["PROGRAM"], "list", "listing", "protected", "-o", "new"]
-run = subprocess.run(command, stdout=subprocess.PIPE, text=True)
+write_inputs(needed + redundant + ["mail"] + unmatched, paths, ["/home/user7/mail"])
+run = prune("-o", "new")
 assert run.returncode == 1
-assert run.stdout.startswith("The proposed list has 299 of 500 patterns: 1 set aside, 200 dropped.")
-with open("new") as file:
-    assert file.read().splitlines() == needed + unmatched
-
-changes = run.stdout.partition("\nNow saved")[2].splitlines()[1:]
-assert [line.split()[0] for line in changes] == [path for path in paths if "/mail/" in path]
+assert run.stdout.startswith(b"The proposed list has 299 of 500 patterns: 1 set aside, 200 dropped.")
+assert read_lines("new") == needed + unmatched
+assert now_saved(run.stdout) == [path for path in paths if "/mail/" in path]

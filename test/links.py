@@ -5,6 +5,8 @@ import pathlib
 import re
 import subprocess
 
+from harness import prune, write_lines
+
 README = pathlib.Path(__file__).parent.parent / "README.md"
 [FIND] = re.findall(r"^    find /srv (.*)$", README.read_text(), re.MULTILINE)
 top = os.path.abspath("machine")
@@ -15,15 +17,14 @@ def make_listing():
     return pathlib.Path("listing").read_text().split("\0")[:-1]
 
 
-def prune(protected):
-    pathlib.Path("list").write_text("*.db\n")
-    pathlib.Path("protected").write_text(protected + "\n")
-    command = [os.environ["PROGRAM"], "list", "listing", "protected", "-0"]
-    return subprocess.run(command, stdout=subprocess.PIPE, text=True)
+def run_protecting(path):
+    write_lines("list", ["*.db"])
+    write_lines("protected", [path])
+    return prune("-0", text=True)
 
 
 def is_reported_empty(path):
-    run = prune(path)
+    run = run_protecting(path)
     return run.returncode == 1 and f"listed with nothing inside (check the listing):\n  {path}\n" in run.stdout
 
 
@@ -35,7 +36,7 @@ make_listing()
 assert is_reported_empty(f"{top}/home/ann")
 
 # README.md says to protect the folder that the link leads to.
-assert f"catches {top}/data/ann/books.db\n" in prune(f"{top}/data/ann").stdout
+assert f"catches {top}/data/ann/books.db\n" in run_protecting(f"{top}/data/ann").stdout
 
 # However a protected name leads to a folder, it never passes unchecked. Whatever else a link leads
 # to, it's listed as a file, and nothing is listed through it.

@@ -3,10 +3,10 @@
 
 The listing has 200,000 files, or as many as the first argument says.
 """
-import os
-import subprocess
 import sys
 import time
+
+from harness import now_saved, picks_in, prune, read_lines, write_inputs
 
 file_count = int(sys.argv[1]) if len(sys.argv) > 1 else 200_000
 BRANCHES = 20_000
@@ -17,15 +17,12 @@ unmatched = [f"old-thing-{n}" for n in range(497)]
 mail = [f"/home/ann/mail/odd.{kind}" for kind in JUNK]
 paths = [f"/home/user{n % BRANCHES}/src/{n}.{KINDS[n // BRANCHES % 10]}" for n in range(file_count)]
 patterns = [f"*.{kind}" for kind in JUNK] + unmatched
-for name, lines in [("list", patterns), ("listing", mail + paths), ("protected", ["/home/ann/mail"])]:
-    with open(name, "w") as file:
-        file.write("\n".join(lines))
+write_inputs(patterns, mail + paths, ["/home/ann/mail"])
 
 
 def timed_run(*options):
-    command = [os.environ["PROGRAM"], "list", "listing", "protected", "-o", "new", *options]
     start = time.monotonic()
-    run = subprocess.run(command, stdout=subprocess.PIPE, text=True)
+    run = prune("-o", "new", *options)
     assert run.returncode == 1
     return time.monotonic() - start, run.stdout
 
@@ -33,11 +30,10 @@ def timed_run(*options):
 seconds_before, _ = timed_run()
 seconds, report = timed_run("--narrow")
 picks = [f"/home/user{user}/*.{kind}" for kind in JUNK for user in range(BRANCHES)]
-with open("new") as file:
-    assert file.read().splitlines() == picks + unmatched
-assert report.splitlines()[2] == "It also has 60,000 new lines."
-assert [line.split()[2] for line in report.splitlines() if "replaced by" in line] == picks
-assert [line.split()[0] for line in report.partition("\nNow saved")[2].splitlines()[1:]] == mail
+assert read_lines("new") == picks + unmatched
+assert report.splitlines()[2] == b"It also has 60,000 new lines."
+assert [line for _, line, _ in picks_in(report)] == picks
+assert now_saved(report) == mail
 
 # Trying every offer on every path would take 60 times as long as a plain run. One of those is timed
 # on each side, and the limit is loose, so that a machine that gets busy doesn't matter.

@@ -1,28 +1,14 @@
 #!/usr/bin/env python3
 """Prunes lists whose patterns overlap. The time should still only grow with patterns × paths."""
-import os
-import resource
-import subprocess
+from harness import expect_summary, write_inputs
 
-# Each case has about ten million pairs of a pattern and a path, which take a second or so. The
-# limit is on processor time, so that a busy machine doesn't matter.
+# Each case has about ten million pairs of a pattern and a path, which take a second or so.
 MAX_SECONDS = 15
 
 
-def limit_time():
-    resource.setrlimit(resource.RLIMIT_CPU, (MAX_SECONDS, MAX_SECONDS))
-
-
 def check(case, patterns, paths, protected, summary, pinned=()):
-    for name, lines in [("list", patterns), ("listing", paths), ("protected", [protected])]:
-        with open(name, "w") as file:
-            file.write("\n".join(lines))
-
-    command = [os.environ["PROGRAM"], "list", "listing", "protected"]
-    command += [f"--keep={line}" for line in pinned]
-    run = subprocess.run(command, stdout=subprocess.PIPE, text=True, preexec_fn=limit_time)
-    assert run.returncode >= 0, f"{case}: killed after {MAX_SECONDS} s"
-    assert run.stdout.partition("\n")[0].endswith(summary), (case, run.stdout[:200])
+    write_inputs(patterns, paths, [protected])
+    expect_summary(case, summary, MAX_SECONDS, pinned)
 
 
 # A nightly job has added the same line for two years.

@@ -5,6 +5,8 @@ import os
 import socket
 import subprocess
 
+from harness import prune
+
 # As any of the three inputs, this gives another report than an empty file does.
 TEXT = b"/home/a\n"
 with open("file", "wb") as file:
@@ -15,8 +17,7 @@ os.symlink("fifo", "link")
 
 def run(inputs, **options):
     """Returns the exit code, the report and the proposed list."""
-    command = [os.environ["PROGRAM"], *inputs, "-o", "new"]
-    done = subprocess.run(command, capture_output=True, timeout=60, **options)
+    done = prune("-o", "new", inputs=inputs, stderr=subprocess.DEVNULL, timeout=60, **options)
     if not os.path.exists("new"):
         return done.returncode, done.stdout, None
     with open("new", "rb") as file:

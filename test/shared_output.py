@@ -12,11 +12,10 @@ import subprocess
 import termios
 import tty
 
-for name, text in [("list", "*.o\n"), ("listing", "/a.o\n/b.c\n"), ("protected", "/b.c\n")]:
-    with open(name, "w") as file:
-        file.write(text)
-COMMAND = [os.environ["PROGRAM"], "list", "listing", "protected"]
-REPORT = subprocess.check_output(COMMAND)
+from harness import command, prune, write_inputs
+
+write_inputs(["*.o"], ["/a.o", "/b.c"], ["/b.c"])
+REPORT = prune(check=True).stdout
 
 open("file", "w").close()
 os.link("file", "hard-link")
@@ -68,8 +67,9 @@ def take_terminal():
 
 def run(writer, reader, out):
     """Returns the exit code, what arrived in the report's place, and the message."""
-    done = subprocess.run(
-        [*COMMAND, "-o", out],
+    done = prune(
+        "-o",
+        out,
         stdout=writer,
         stderr=subprocess.PIPE,
         pass_fds=[writer],
@@ -101,10 +101,10 @@ for place in [new_file, appended_file, pipe, named_pipe, connection, terminal]:
 
 # /dev/null is allowed even when the report goes there, or it's an input.
 for exclusions in ["list", "/dev/null"]:
-    command = [COMMAND[0], exclusions, "listing", "protected", "-o", "/dev/null"]
-    assert subprocess.run(command, stdout=subprocess.DEVNULL).returncode == 0, exclusions
+    inputs = [exclusions, "listing", "protected"]
+    assert prune("-o", "/dev/null", inputs=inputs, stdout=subprocess.DEVNULL).returncode == 0, exclusions
 
 # Exit 0 isn't given for a report that couldn't be written.
 for redirection in [">&-", "> /dev/full", "1< file"]:
-    command = ["sh", "-c", f'"$@" -o new {redirection}', "sh", *COMMAND]
-    assert subprocess.run(command, stderr=subprocess.DEVNULL).returncode == 2, redirection
+    shell = ["sh", "-c", f'"$@" {redirection}', "sh", *command("-o", "new")]
+    assert subprocess.run(shell, stderr=subprocess.DEVNULL).returncode == 2, redirection
