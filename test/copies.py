@@ -4,7 +4,7 @@ import math
 import os
 import subprocess
 
-from harness import command, time_limit, write_lines
+from harness import command, expect_summary, time_limit, write_inputs, write_lines
 
 
 def measure(patterns, options, max_seconds):
@@ -88,3 +88,23 @@ with open("report") as report:
     for n in range(100_000):
         assert report.readline() == f"  /home/u1/{n}.tmp{cause}"
     assert report.read() == ""
+
+# Lists that are mostly copies get the same time as those in overlap.py, which have none.
+MAX_SECONDS = 15
+modules = [f"/home/ann/node_modules/package{n // 100}/{n}.js" for n in range(14_000)]
+write_inputs(["node_modules"] * 730, modules + ["/etc"], ["/etc"])
+expect_summary("one line, repeated", ": 0 set aside, 729 dropped.", MAX_SECONDS)
+
+# Thousands of copies exclude a path, by its folder, its own name or both. Each file has its own line too.
+logs = [f"/var/{n}.log" for n in range(400)]
+files = [f"/srv/cache/{n}.tmp" for n in range(400)] + logs
+for line in ["cache", "*.tmp", "*cache*"]:
+    write_inputs([line] * 12_000 + files, files + ["/etc"], ["/etc"])
+    expect_summary(f"harmless {line}", ": 0 set aside, 12,399 dropped.", MAX_SECONDS)
+    write_lines("protected", ["/srv"])
+    expect_summary(f"dangerous {line}", ": 12,400 set aside, 0 dropped.", MAX_SECONDS)
+
+# Thousands of pinned lines exclude the same paths, and each has a copy.
+spellings = [f"*.tm[p{n}]" for n in range(6_000)]
+write_inputs(spellings * 2 + files, files + ["/etc"], ["/etc"])
+expect_summary("pinned", ": 0 set aside, 6,400 dropped.", MAX_SECONDS, pinned=spellings + logs)
