@@ -4,7 +4,6 @@ import itertools
 import os
 import random
 import re
-import shutil
 import subprocess
 
 from harness import BYTES, now_saved, picks_in, prune, read_lines, skip_without_gnu_tar, write_lines
@@ -16,6 +15,8 @@ FILES = ["core", "x.o", "y.log", ".z.swp", "#draft#", "é.o", "s*r", "\udce9.o"]
 PIECES = FOLDERS + FILES + ["*", "*.o", "*.log", "caf?", "?.o", "[xé].*", ".*.swp", "#*#", r"s\*r", "none"]
 PIECES += ["*[é].o", "??.o"]
 BYTE_ORDER_MARK = "\ufeff"
+MARKED_NAME = BYTE_ORDER_MARK + "marked"
+PLAIN_NAMES = ["kept", "other", MARKED_NAME]
 
 
 def backup(top, patterns):
@@ -38,11 +39,19 @@ def is_dangerous(top, line, protected):
     return not protected <= backup(top, [line]) or (mended != line and not at_risk <= backup(top, [mended]))
 
 
-def make_tree(rng, top):
-    for _ in range(40):
-        folder = os.path.join(top, *rng.choices(FOLDERS, k=rng.randint(0, 3)))
-        os.makedirs(folder.encode(**BYTES), exist_ok=True)
-        open(os.path.join(folder, rng.choice(FILES)).encode(**BYTES), "w").close()
+def make_files(folder, names):
+    """Makes empty files in a new folder, with any folders that they're in. Returns its path."""
+    top = os.path.abspath(folder)
+    for name in names:
+        path = f"{top}/{name}".encode(**BYTES)
+        os.makedirs(os.path.dirname(path), exist_ok=True)
+        open(path, "w").close()
+    return top
+
+
+def strings(characters, size):
+    """Returns every string of up to this many of the characters."""
+    return ["".join(each) for each in itertools.product(["", *characters], repeat=size)]
 
 
 def prune_list(exclusions, listing, *options):
@@ -92,81 +101,99 @@ def check(top, old, named, unannounced=frozenset()):
     return set(now_saved(narrowed.stdout))
 
 
-for seed in range(60):
-    rng = random.Random(seed)
-    top = os.path.abspath(f"machine{seed}")
-    make_tree(rng, top)
-    named = rng.sample(sorted(backup(top, []))[1:], 2)
-    old = [
-        rng.choice(["", "", top + "/"]) + "/".join(rng.choices(PIECES, k=rng.randint(1, 2)))
-        for _ in range(15)
+ODD_NAMES = ["q" + ending for ending in strings("\\[* ", 2)]
+
+
+def random_lists():
+    """Random lines on random trees, and then the same lines among other spellings of them."""
+    for seed in range(60):
+        rng = random.Random(seed)
+        files = ["/".join(rng.choices(FOLDERS, k=rng.randint(0, 3)) + [rng.choice(FILES)]) for _ in range(40)]
+        top = make_files(f"machine{seed}", files)
+        named = rng.sample(sorted(backup(top, []))[1:], 2)
+        old = [
+            rng.choice(["", "", top + "/"]) + "/".join(rng.choices(PIECES, k=rng.randint(1, 2)))
+            for _ in range(15)
+        ]
+        check(top, old, named)
+
+        respelled = [
+            rng.choice(["", "", BYTE_ORDER_MARK])
+            + rng.choice([line, line, "./" + line.lstrip("/")])
+            + rng.choice(["", "", "/", "//", "/ "])
+            for line in old
+        ]
+        check(top, rng.sample(old + respelled, 20), named)
+
+
+def special_characters():
+    """Every short pattern of the characters that tar or fnmatch treats specially, against such names."""
+    top = make_files("odd", ODD_NAMES)
+    for ending in strings("\\[* \v\f", 2):
+        check(top, ["q" + ending], [top])
+
+
+def special_characters_in_new_lines():
+    """Such a pattern means the same after a branch's escaped name, so only protected files are now saved."""
+    top = make_files("twice", [f"{folder}/{name}" for folder in ["kept", "b*["] for name in ODD_NAMES])
+    for line in ODD_NAMES:
+        changed = check(top, [line], [top + "/kept"])
+        assert all(path.startswith(top + "/kept/") for path in changed), line
+
+
+def special_characters_in_branches():
+    """Branches with such names, each next to protected ones that its name would match as a pattern."""
+    top = make_files("branches", [f"q{ending}/x.o" for ending in strings("\\[]*? \rxé\udce9", 2)])
+    named = [f"{top}/{name}" for name in ["q", "qx", "qxx"]]
+    objects = {name + "/x.o" for name in named}
+    assert check(top, [top + "/q*"], named) == objects | set(named)
+    assert check(top, ["x.[/o]"], named) == objects
+
+
+def offer_that_excludes_too_much():
+    """Only the offer /café/*.o, and not the line itself, matches the name that isn't UTF-8."""
+    top = make_files("mixed", ["cafe/key.o", "café/x.o", "café/\udce9.o"])
+    check(top, [top + "/caf?/*.o"], [top + "/cafe"])
+
+
+def old_encodings():
+    """Each byte that could start a character, then as many more as one could have.
+
+    The folders' names are ASCII, Latin-1 and GB2312.
+    """
+    folders = [b"cafe", b"caf\xe9", b"caf\xe9/\xf5\xa1\xb0\xa1", b"\xf5\xa1\xb0\xa1/caf\xe9"]
+    firsts = b"\xc1\xc2\xe0\xed" + bytes(range(0xF0, 0x100))
+    files = [
+        b"%s/%c%c%s.db" % (folder, first, second, b"\x80" * more)
+        for folder, first, second, more in itertools.product(folders, firsts, b"\x80\x90\xa0", range(5))
     ]
-    check(top, old, named)
+    top = make_files("encodings", [file.decode(**BYTES) for file in files])
+    for line in ["?.db", "??.db", "?/?.db", "[! -~].db", "*/[!é].db"]:
+        check(top, [line], [top + "/cafe"])
+        check(top, [line], [top + "/caf\udce9"])
 
-    # The same list, among other spellings of its lines.
-    respelled = [
-        rng.choice(["", "", BYTE_ORDER_MARK])
-        + rng.choice([line, line, "./" + line.lstrip("/")])
-        + rng.choice(["", "", "/", "//", "/ "])
-        for line in old
-    ]
-    check(top, rng.sample(old + respelled, 20), named)
 
-# Every short pattern of the characters that tar or fnmatch treats specially, against such names.
-top = os.path.abspath("odd")
-os.mkdir(top)
-names = ["q" + "".join(ending) for ending in itertools.product(["", "\\", "[", "*", " "], repeat=2)]
-for name in names:
-    open(os.path.join(top, name), "w").close()
-for ending in itertools.product(["", "\\", "[", "*", " ", "\v", "\f"], repeat=2):
-    check(top, ["q" + "".join(ending)], [top])
+def lines_that_match_the_top():
+    """Every short line that might match / itself, next to a line that's set aside."""
+    top = make_files("plain", PLAIN_NAMES)
+    for line in sorted(set(strings("/*\\.", 3))):
+        check(top, [line, "kept"], [top + "/kept"])
 
-# Such a pattern means the same after a branch's escaped name, so only protected files are now saved.
-top = os.path.abspath("twice")
-for folder in ["kept", "b*["]:
-    shutil.copytree("odd", f"{top}/{folder}")
-for ending in itertools.product(["", "\\", "[", "*", " "], repeat=2):
-    changed = check(top, ["q" + "".join(ending)], [top + "/kept"])
-    assert all(path.startswith(top + "/kept/") for path in changed), ending
 
-# Branches with such names, each next to protected ones that its name would match as a pattern.
-top = os.path.abspath("branches")
-for ending in itertools.product(["", "\\", "[", "]", "*", "?", " ", "\r", "x", "é", "\udce9"], repeat=2):
-    folder = os.path.join(top, "q" + "".join(ending))
-    os.makedirs(folder.encode(**BYTES), exist_ok=True)
-    open(f"{folder}/x.o".encode(**BYTES), "w").close()
-named = [f"{top}/{name}" for name in ["q", "qx", "qxx"]]
-objects = {name + "/x.o" for name in named}
-assert check(top, [top + "/q*"], named) == objects | set(named)
-assert check(top, ["x.[/o]"], named) == objects
+def name_with_a_byte_order_mark():
+    """tar takes a byte-order mark as part of the pattern, and a name can start with one too.
 
-# Only the offer /café/*.o, and not the line itself, matches the name that isn't UTF-8.
-top = os.path.abspath("mixed")
-for name in ["cafe/key.o", "café/x.o", "café/\udce9.o"]:
-    os.makedirs(os.path.dirname(f"{top}/{name}").encode(**BYTES), exist_ok=True)
-    open(f"{top}/{name}".encode(**BYTES), "w").close()
-check(top, [top + "/caf?/*.o"], [top + "/cafe"])
+    The file has to be saved, though such a line plays no part in "Now saved". README.md gives that limit.
+    """
+    top = make_files("with-mark", PLAIN_NAMES)
+    check(top, [MARKED_NAME, "kept"], [top], unannounced={f"{top}/{MARKED_NAME}"})
 
-# Each byte that could start a character, then as many more as one could have. The folders' names are
-# ASCII, Latin-1 and GB2312.
-top = os.path.abspath("encodings")
-for folder in [b"cafe", b"caf\xe9", b"caf\xe9/\xf5\xa1\xb0\xa1", b"\xf5\xa1\xb0\xa1/caf\xe9"]:
-    os.makedirs(top.encode() + b"/" + folder)
-    for first, second, more in itertools.product(b"\xc1\xc2\xe0\xed" + bytes(range(0xF0, 0x100)), b"\x80\x90\xa0", range(5)):
-        open(b"%s/%s/%c%c%s.db" % (top.encode(), folder, first, second, b"\x80" * more), "w").close()
-for line in ["?.db", "??.db", "?/?.db", "[! -~].db", "*/[!é].db"]:
-    check(top, [line], [top + "/cafe"])
-    check(top, [line], [top + "/caf\udce9"])
 
-# Every short line that might match / itself, next to a line that's set aside.
-top = os.path.abspath("plain")
-os.mkdir(top)
-for name in ["kept", "other", BYTE_ORDER_MARK + "marked"]:
-    open(os.path.join(top, name), "w").close()
-for line in sorted({"".join(line) for line in itertools.product(["", "/", "*", "\\", "."], repeat=3)}):
-    check(top, [line, "kept"], [top + "/kept"])
-
-# tar takes a byte-order mark as part of the pattern, and a name can start with one too. The file has
-# to be saved, though such a line plays no part in "Now saved". README.md gives that limit.
-marked = BYTE_ORDER_MARK + "marked"
-check(top, [marked, "kept"], [top], unannounced={f"{top}/{marked}"})
+random_lists()
+special_characters()
+special_characters_in_new_lines()
+special_characters_in_branches()
+offer_that_excludes_too_much()
+old_encodings()
+lines_that_match_the_top()
+name_with_a_byte_order_mark()
