@@ -1,11 +1,13 @@
 """How the scripts in this folder write the inputs, run the built program and read its report."""
 import os
+import pathlib
 import re
 import resource
 import shutil
 import subprocess
 import sys
 
+README = pathlib.Path(__file__).parent.parent / "README.md"
 INPUTS = ["list", "listing", "protected"]
 
 # Python holds a byte that isn't UTF-8 as a surrogate, so "\udce9" is Latin-1's é.

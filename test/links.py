@@ -5,10 +5,9 @@ import pathlib
 import re
 import subprocess
 
-from harness import prune, write_lines
+from harness import README, prune, write_lines
 
-README = pathlib.Path(__file__).parent.parent / "README.md"
-[FIND] = re.findall(r"^    find /srv (.*)$", README.read_text(), re.MULTILINE)
+[FIND] = re.findall(r"^    \$ find (?:/\S+ )+(.*)$", README.read_text(encoding="utf-8"), re.MULTILINE)
 top = os.path.abspath("machine")
 
 
