@@ -89,6 +89,8 @@ fn all_picks(plan: Plan, patterns: [Pattern], tree: Tree) -> List<Pick> {
 
   is_wanted = flags(tree, plan.now_saved)
   picker = Picker { tree, plan, is_wanted, splits: patterns.map(pattern => offers.splits(pattern)) }
+
+  // No line can name a path that has a line break.
   nameable = branches.find(tree).filter(branch => not tree.nodes[branch.top].path.has('\n'))
   tasks
     .map(nameable, max_tasks: matching.max_calls, branch => picker.picks(branch))
@@ -127,6 +129,8 @@ fn Picker.picks(self, branch: Branch) -> List<Pick> {
   own = @tree.only(branch.nodes)
   new_patterns = offered.map(offer => offer.pattern)
   every_offer = List.filled_by(offered.size, offer => LineIndex(offer))
+
+  // A new line has no flaw, so it excludes all that it catches.
   excluders = matching.catchers(new_patterns, every_offer, own) catch e {
     fail e.traced_to(offered.map(offer => offer.origin))
   }
