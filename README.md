@@ -152,7 +152,8 @@ that's in it. In both files, `a/b`, `./a/b` and `/a/b` are the same path, and `.
 **Large lists take time.**
 
 - Time grows with patterns × paths, and memory with the paths and how many patterns match each. On four
-  cores, 500 patterns and a million paths took under 20 seconds and about 300 MB.
+  cores, 500 patterns and a million paths took about 300 MB, and under 20 seconds on one machine and
+  35 on another.
 - Pinning 200 of them added nothing. Narrowing four added about a second with 20,000 folders to write
   lines for, six with a new line for each of 300,000 files, and 130 MB with all the paths in one folder.
 - It's slower if thousands of kept lines exclude the same paths, and each dropped line needs several of
